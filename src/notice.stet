@@ -1,0 +1,94 @@
+// Billing notices, and the file that holds one on each line.
+import json { Json }
+import time
+import ./plan { Cents, Interval, Plan }
+
+pub type Event =
+  | trial(plan: Plan, until: Moment)
+  | failed
+  | paid(plan: Plan, until: Moment)
+  | changed(plan: Plan)
+  | resumed
+  | canceled
+
+// `name` and `email` are empty if the notice doesn't give them.
+pub data Notice { customer: Text, at: Moment, event: Event, name: Text = "", email: Text = "" }
+
+pub data SkippedLine { number: Size, reason: Text }
+pub data NoticeFile { notices: List<Notice> = [], skipped: List<SkippedLine> = [] }
+
+type Kind = trial | failed | paid | changed | resumed | canceled
+
+// A line as it's written. Which of the optional fields it needs depends on its kind.
+data Line {
+  customer: Text,
+  at: Text,
+  kind: Kind,
+  plan: Text = "",
+  cents: Cents?,
+  interval: Interval?,
+  until: Text?,
+  name: Text?,
+  email: Text?,
+}
+
+Line is Json {
+  kind as "type"
+  interval as "per"
+}
+
+data Invalid { reason: Text }
+
+// One bad line mustn't hide the rest, so it's set aside with its reason for the user to see.
+pub fn parse_file(contents: [u8]) -> NoticeFile {
+  var file = NoticeFile {}, number = 0
+  for line in contents.split('\n') {
+    number += 1
+    if line.trim().is_empty() { continue }
+    notice = parse_line(line) catch e {
+      file.skipped.push(SkippedLine { number, reason: e.reason })
+      continue
+    }
+
+    file.notices.push(notice)
+  }
+
+  file
+}
+
+fn parse_line(bytes: [u8]) -> Notice {
+  line = json.decode<Line>(bytes) catch e { fail Invalid { reason: "{e}" } }
+  if line.customer.is_blank() { fail invalid("customer", "can't be blank") }
+
+  at = parse_time("at", line.at)
+  event: Event = match line.kind {
+    :trial => :trial(line.whole_plan(), line.period_end(at))
+    :failed => :failed
+    :paid => :paid(line.whole_plan(), line.period_end(at))
+    :changed => :changed(line.whole_plan())
+    :resumed => :resumed
+    :canceled => :canceled
+  }
+
+  Notice { customer: line.customer, at, event, name: line.name else "", email: line.email else "" }
+}
+
+fn Line.whole_plan(self) -> Plan {
+  Plan {
+    name: @plan,
+    cents: @cents else fail invalid("cents", "is needed"),
+    interval: @interval else fail invalid("per", "is needed"),
+  }
+}
+
+fn Line.period_end(self, start: Moment) -> Moment {
+  until = parse_time("until", @until else fail invalid("until", "is needed"))
+  if until <= start { fail invalid("until", `must be later than "at"`) }
+  until
+}
+
+fn parse_time(field: Str, text: Str) -> Moment {
+  time.parse(text) else fail invalid(field, "must be a time such as 2027-01-07T09:30:00Z")
+}
+
+fn invalid(field: Str, problem: Str) -> Invalid { Invalid { reason: "\"{field}\": {problem}" } }
