@@ -1,0 +1,84 @@
+// The billing rules: what each notice does to one customer's account, and what time does to it.
+import ./notice { Event }
+import ./plan { Cents, Plan }
+
+// The latest trial or paid period, which may be over.
+pub data Term { plan: Plan, until: Moment, is_paid: Bool, is_canceled: Bool = false }
+
+// `failed_at` is the time of the last failed payment, unless a payment has succeeded since.
+pub data Account { term: Term? = none, failed_at: Moment? = none }
+
+pub table Status | is_paying: Bool | label: Str {
+  prospect       | false           | "never subscribed"
+  trialing       | false           | "on trial"
+  trial_due      | false           | "trial over, not yet paid"
+  trial_expired  | false           | "trial expired"
+  active         | true            | "active"
+  leaving        | true            | "canceled, still paid up"
+  overdue        | true            | "in grace period"
+  canceled       | false           | "left by canceling"
+  lapsed         | false           | "left without paying"
+}
+
+// When the customer is gone, unless another notice comes first. Someone who has canceled owes
+// nothing more, so there's no payment to wait for.
+pub fn Term.ends_at(self, grace: Duration) -> Moment {
+  if @is_canceled { @until } else { @until + grace }
+}
+
+pub fn Account.apply(edit self, event: Event, at: Moment) {
+  match event {
+    :trial(plan, until) => {
+      is_paid_up = @term is some(term) and term.is_paid and at < term.until
+      if not is_paid_up { @term = Term { plan, until, is_paid: false } }
+    }
+    :failed => @failed_at = at
+    :paid(plan, until) => {
+      @failed_at = none
+
+      // A charge inside a period that's already paid for, as for an upgrade, isn't a renewal. So
+      // it neither shortens that period nor undoes a cancellation.
+      if edit @term is some(term) and term.is_paid and until <= term.until {
+        term.plan = plan
+      } else {
+        @term = Term { plan, until, is_paid: true }
+      }
+    }
+    :changed(plan) => if edit @term is some(term) { term.plan = plan }
+    // Once the period is over, only a payment brings someone back.
+    :resumed => if edit @term is some(term) and at < term.until { term.is_canceled = false }
+    :canceled => if edit @term is some(term) { term.is_canceled = true }
+  }
+}
+
+pub fn Account.status(self, now: Moment, grace: Duration) -> Status {
+  term = @term else return :prospect
+  phase: Phase = if now < term.until {
+    :running
+  } else if now < term.ends_at(grace) {
+    :grace
+  } else {
+    :over
+  }
+
+  status_of(term.is_paid, phase, term.is_canceled)
+}
+
+type Phase = running | grace | over
+
+table status_of(is_paid: Bool, phase: Phase, is_canceled: Bool) -> Status {
+  false | :running | _     => :trialing
+  false | :grace   | _     => :trial_due
+  false | :over    | _     => :trial_expired
+  true  | :running | false => :active
+  true  | :running | true  => :leaving
+  true  | :grace   | _     => :overdue
+  true  | :over    | true  => :canceled
+  true  | :over    | false => :lapsed
+}
+
+// What this customer adds to monthly revenue.
+pub fn Account.revenue(self, now: Moment, grace: Duration) -> Cents {
+  term = @term else return 0
+  if @status(now, grace).is_paying { term.plan.monthly_cents() } else { 0 }
+}

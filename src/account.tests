@@ -1,0 +1,70 @@
+import ./helpers { changed, day, paid, trial, week, yearly }
+
+fn account_after(events: [(Int, Event)]) -> Account {
+  var account = Account {}
+  for (number, event) in events { account.apply(event, day(number)) }
+  account
+}
+
+fn Account.on(self, now: Moment) -> (Status, Int) { (@status(now, week), @revenue(now, week)) }
+
+test "someone who cancels stays until the last instant of the paid period" {
+  account = account_after([(0, paid(900, 30)), (5, :canceled)])
+  expect account.on(day(30) - 1us) == (:leaving, 900)
+  expect account.on(day(30)) == (:canceled, 0)
+}
+
+test "a yearly plan that's canceled counts for the rest of its year" {
+  account = account_after([(0, :paid(yearly(12_000), day(365))), (1, :canceled)])
+  expect account.on(day(364)) == (:leaving, 1000)
+}
+
+test "an unpaid renewal gets one grace period, however often it's retried" {
+  account = account_after([(0, paid(900, 30)), (30, :failed), (36, :failed)])
+  expect account.failed_at == day(36)
+  expect account.on(day(37) - 1us) == (:overdue, 900)
+  expect account.on(day(37)) == (:lapsed, 0)
+}
+
+test "a payment settles a failure" {
+  account = account_after([(0, paid(900, 30)), (30, :failed), (33, paid(900, 60))])
+  expect account.failed_at is none and account.on(day(40)) == (:active, 900)
+}
+
+test "canceling in the grace period ends it" {
+  expect account_after([(0, paid(900, 30)), (32, :canceled)]).on(day(32)) == (:canceled, 0)
+}
+
+test "a trial runs out with the clock, and is never revenue" {
+  account = account_after([(0, trial(900, 14))])
+  expect account.on(day(13)) == (:trialing, 0)
+  expect account.on(day(14)) == (:trial_due, 0)
+  expect account.on(day(21)) == (:trial_expired, 0)
+}
+
+test "a payment ends a trial, even one that would have lasted longer" {
+  account = account_after([(0, trial(900, 90)), (1, paid(900, 31))])
+  expect account.on(day(1)) == (:active, 900) and account.on(day(38)) == (:lapsed, 0)
+}
+
+test "a trial doesn't replace a period that's paid for" {
+  expect account_after([(0, paid(900, 30)), (1, trial(2900, 15))]).on(day(20)) == (:active, 900)
+}
+
+test "resuming undoes a cancellation, but only while the period lasts" {
+  (resumed_on, expected) = each((29, Status.overdue), (30, Status.canceled))
+  account = account_after([(0, paid(900, 30)), (5, :canceled), (resumed_on, :resumed)])
+  expect account.status(day(31), week) == expected
+}
+
+test "a renewal undoes a cancellation, and a charge inside the period doesn't" {
+  (until, expected) = each((60, Status.active), (30, Status.leaving), (20, Status.leaving))
+  account = account_after([(0, paid(900, 30)), (5, :canceled), (6, paid(2900, until))])
+  expect account.on(day(29)) == (expected, 2900)
+}
+
+test "only a payment makes a stranger or a former subscriber count" {
+  event = each(changed(2900), Event.resumed, Event.canceled, Event.failed, trial(900, 60))
+  expect account_after([(40, event)]).revenue(day(40), week) == 0
+  expect account_after([(0, paid(900, 30)), (40, event)]).revenue(day(40), week) == 0
+}
