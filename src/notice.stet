@@ -14,6 +14,37 @@ pub type Event =
 // `name` and `email` are empty if the notice doesn't give them.
 pub data Notice { customer: Text, at: Moment, event: Event, name: Text = "", email: Text = "" }
 
+// Returns each distinct notice once, by customer and then by time. Everything else is worked out
+// from this list, which is why duplicates and the order of the file can't matter.
+pub fn in_order(take notices: List<Notice>) -> List<Notice> {
+  var ordered = notices
+  ordered.sort_with((a, b) => a.sort_key() < b.sort_key())
+  ordered.dedup()
+  ordered
+}
+
+// This has to take in every field, so that no tie is left for the order of the file to settle.
+fn Notice.sort_key(self) -> (Str, Moment, EventKey, Str, Str) {
+  (@customer, @at, @event.sort_key(), @name, @email)
+}
+
+type EventKey = (Int, Moment, (Int, Int, Int, Str))
+
+// Of two notices at one instant, the later one here has the last word: a payment settles a failure,
+// a cancellation stands, and of two plans the dearer one wins.
+fn Event.sort_key(self) -> EventKey {
+  no_time = Moment.epoch()
+  no_plan: (Int, Int, Int, Str) = (0, 0, 0, "")
+  match self {
+    :trial(plan, until) => (0, until, plan.sort_key())
+    :failed => (1, no_time, no_plan)
+    :paid(plan, until) => (2, until, plan.sort_key())
+    :changed(plan) => (3, no_time, plan.sort_key())
+    :resumed => (4, no_time, no_plan)
+    :canceled => (5, no_time, no_plan)
+  }
+}
+
 pub data SkippedLine { number: Size, reason: Text }
 pub data NoticeFile { notices: List<Notice> = [], skipped: List<SkippedLine> = [] }
 

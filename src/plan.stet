@@ -21,6 +21,10 @@ pub fn Plan.monthly_cents(self) -> Cents {
   (@cents + @interval.months / 2) / @interval.months
 }
 
+pub fn Plan.sort_key(self) -> (Int, Int, Int, Str) {
+  (@monthly_cents(), @cents, @interval.months, @name)
+}
+
 test "a yearly plan is a twelfth of its price, to the nearest cent" {
   (cents, monthly) = each((12_000, 1000), (9900, 825), (10_000, 833), (1205, 100), (1206, 101))
   expect Plan { name: "Pro", cents, interval: :year }.monthly_cents() == monthly

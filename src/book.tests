@@ -1,0 +1,46 @@
+import random
+import ./helpers { Draft, changed, day, notices_from, notices_of, paid, week }
+import ./notice { Event }
+
+test "duplicate or shuffled notices make the same book" (drafts: List<Draft>, seed: u32) {
+  notices = notices_from(drafts)
+  var rng = random.new(seed), jumbled = notices
+  for each in notices {
+    if rng.chance(0.5) { jumbled.push(each) }
+  }
+
+  rng.shuffle(edit jumbled)
+  expect Book.new(jumbled, week) == Book.new(notices, week)
+}
+
+test "notices of one instant are settled the same way in either order" {
+  (first, second, status, revenue, has_failure) = each(
+    (paid(900, 60), Event.failed, "active", 900, false),
+    (paid(900, 60), Event.canceled, "leaving", 900, false),
+    (Event.resumed, Event.canceled, "leaving", 500, false),
+    (changed(2900), changed(900), "active", 2900, false),
+    (changed(100), paid(900, 60), "active", 100, false),
+    (changed(100), Event.failed, "active", 100, true),
+  )
+  (a, b) = each((first, second), (second, first))
+  book = Book.new(notices_of("ann", [(0, paid(500, 30)), (9, a), (9, b)]), week)
+  step = book.people[0].history.step_at(day(9)) else panic("she has paid")
+  expect step.status.name == status and step.revenue == revenue
+  expect (step.account.failed_at is not none) == has_failure
+}
+
+test "a person goes by their latest name and address, or else by their id" {
+  book = Book.new(
+    [
+      Notice { customer: "c2", at: day(3), event: :failed },
+      Notice { customer: "c2", at: day(2), event: :failed, name: "Ann Lee" },
+      Notice { customer: "c1", at: day(1), event: :failed },
+      Notice { customer: "c2", at: day(1), event: :failed, name: "Ann", email: "ann@example.com" },
+    ],
+    week,
+  )
+  expect book.people.map(person => "{person.name} <{person.email}>")
+    == ["c1 <>", "Ann Lee <ann@example.com>"]
+  expect book.find("c2")?.name == "Ann Lee"
+  expect book.find(each("c0", "c15", "c3")) is none
+}
