@@ -24,6 +24,10 @@ fn Person.new(notices: [Notice], grace: Duration) -> Person {
   }
 }
 
+pub fn Book.revenue_at(self, now: Moment) -> Int {
+  @people.sum(person => person.history.revenue_at(now))
+}
+
 pub fn Book.find(self, customer: Str) -> read Person? {
   person = try @people.get(@people.partition_point(each => each.customer < customer))
   if person.customer == customer { person } else { none }
