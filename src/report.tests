@@ -1,0 +1,66 @@
+import ./helpers { Day, Draft, day, notices_from, notices_of, paid, trial, week }
+import ./notice { Notice }
+
+fn report_on(today: Int, notices: List<Notice>) -> Report {
+  Report.new(Frozen.of(Book.new(notices, week)), day(today))
+}
+
+fn Report.names(self, figure: Figure) -> Text {
+  @people_behind(figure).map(row => "{@book.people[row.person].name} {row.cents}").join(", ")
+}
+
+test "each watched group has its people, with the most urgent first" {
+  report = report_on(
+    34,
+    notices_of("ann", [(0, paid(100, 20)), (20, :failed)])
+      + notices_of("bob", [(0, paid(200, 33)), (33, :failed)])
+      + notices_of("cy", [(0, paid(300, 30)), (30, :failed)])
+      + notices_of("di", [(0, paid(400, 60)), (9, :canceled)])
+      + notices_of("ed", [(30, trial(500, 44))])
+      + notices_of("flo", [(0, paid(600, 32))])
+      + notices_of("gus", [(0, paid(700, 30)), (30, :failed), (31, paid(700, 60))]),
+  )
+  expect report.names(:watch(:trials)) == "ed 500"
+  expect report.names(:watch(:leaving)) == "di 400"
+  expect report.names(:watch(:overdue)) == "cy 300, flo 600, bob 200"
+  expect report.names(:watch(:failures)) == "cy 300, bob 200, ann 100"
+}
+
+test "a failed payment is listed while they're a subscriber, or else for 30 days" {
+  notices =
+    notices_of("ann", [(0, :failed)]) + notices_of("bob", [(0, paid(900, 365)), (1, :failed)])
+  expect report_on(29, notices).names(:watch(:failures)) == "bob 900, ann 0"
+  expect report_on(each(30, 300), notices).names(:watch(:failures)) == "bob 900"
+}
+
+test "the people behind every number add up to it" (drafts: List<Draft>, today: Day) {
+  report = report_on(today, notices_from(drafts))
+  for line in report.statement_lines + report.watch_lines {
+    rows = report.people_behind(line.figure)
+    expect rows.size == line.count and rows.sum(row => row.cents) == line.cents
+  }
+
+  for cohort in report.cohorts {
+    expect report.people_behind(:joined(cohort.month)).size == cohort.members.size
+    for month in cohort.month.through(report.month()) {
+      expect report.people_behind(:remaining(cohort.month, month)).size
+        == cohort.remaining_in(month)
+    }
+  }
+}
+
+test "a month opens with what the last one closed with" (drafts: List<Draft>) {
+  book = Frozen.of(Book.new(notices_from(drafts), week))
+  expect Report.new(book, day(45)).statement.opening
+    == Report.new(book, day(31) - 1us).statement.current
+}
+
+test "notices from the distant past and future are no trouble" {
+  file = notice.parse_file("""
+    \{"customer":"a","at":"0000-01-01T00:00:00Z","type":"paid","cents":5,"per":"month","until":"9999-12-31T23:59:59Z"}
+    \{"customer":"b","at":"9999-12-30T00:00:00Z","type":"paid","cents":7,"per":"month","until":"9999-12-31T23:59:59Z"}
+    """)
+  report = report_on(0, file.notices)
+  expect file.notices.size == 2 and report.names(:current) == "a 5"
+  expect report.cohorts.map(cohort => cohort.remaining.size) == [1970 * 12 + 1]
+}
