@@ -57,3 +57,13 @@ pub fn notices_from(drafts: [Draft]) -> List<Notice> {
 pub fn notices_of(customer: Str, events: [(Int, Event)]) -> List<Notice> {
   events.map(((number, event)) => Notice { customer, at: day(number), event })
 }
+
+// A screen's text without its borders, bars or padding.
+pub fn words(screen: Str) -> Text {
+  var plain = ""
+  for char in screen.chars {
+    plain.push_char(if char is '─'..='▟' { ' ' } else { char })
+  }
+
+  plain.words().list().join(" ")
+}

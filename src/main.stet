@@ -6,22 +6,29 @@ import io
 import screen_io { ScreenIo }
 import terminal
 import extra/term_ui as ui
-import ./notice { NoticeFile }
+import ./app { App }
+import ./notice
 import ./view
 
 // Explains every change in monthly revenue, from a file of billing notices.
-data Options { notices: cli.File }
+data Options {
+  notices: cli.File,
+  grace_days: u16 = 7,  // how long an unpaid subscriber still counts
+}
 
 Options is cli.Cli { notices as "NOTICES" }
+
+const tick = 1s
 
 // How long the program has to finish after a signal such as SIGTERM.
 const time_to_stop = 5s
 
 // Takes over the terminal, runs the view until it ends, and then puts the terminal back.
-fn run_on_screen(edit file: NoticeFile) -> ui.Ending {
+fn run_on_screen(edit state: App) -> ui.Ending {
   (ending, received) = terminal.full_screen(time_to_stop, screen => with ScreenIo = screen.io() {
-    ui.run(edit file, (edit draft, edit provider) => with ui.View = edit provider {
-      view.show(draft)
+    ui.run(edit state, (edit draft, edit provider) => with ui.View = edit provider {
+      if ui.every("clock", tick) { draft.set_time(Clock.now()) }
+      view.show(edit draft)
     })
   })
 
@@ -33,8 +40,8 @@ fn run_on_screen(edit file: NoticeFile) -> ui.Ending {
 fn main() -> u8 {
   options = cli.read<Options>("ticker") catch e { return cli.report(e) }
   contents = io.read(options.notices.path()) catch e { return io.report(1, "ticker: {e}") }
-  var file = notice.parse_file(contents)
-  ending = run_on_screen(edit file) catch e {
+  var state = App.new(notice.parse_file(contents), options.grace_days * 24h, Clock.now())
+  ending = run_on_screen(edit state) catch e {
     return io.report(1, "ticker: can't use the terminal: {e}")
   }
 

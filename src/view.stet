@@ -1,9 +1,30 @@
-// What the screen shows, and what each key does.
+// The frame around every screen, and the keys that work everywhere.
 import extra/term_ui as ui
-import ./notice { NoticeFile }
+import extra/tui { Run, Style }
+import ./app { App }
+import ./dashboard { change_style }
+import ./report { Report }
+import ./wording { clock_time, dollars, full_date, signed_dollars }
 
-pub fn show(file: NoticeFile) {
-  ui.label("{file.notices.size} notices, {file.skipped.size} skipped")
+pub fn show(edit state: App) {
+  headline(state.report.value)
+  dashboard.show(state)
   if ui.is_pressed(:char('q'), help: "quit") { ui.quit() }
   ui.key_help()
+}
+
+fn headline(report: Report) {
+  net = report.statement.current - report.statement.opening
+  ui.row(gap: 1, padding: (1, 0), () => {
+    ui.styled_text(
+      runs: [
+        Run { text: dollars(report.statement.current), style: Style { bold: true } },
+        Run { text: " a month  " },
+        Run { text: "{signed_dollars(net)} this month", style: change_style(net) },
+      ],
+      wraps: false,
+      width: :fill,
+    )
+    ui.label("{full_date(report.now)} {clock_time(report.now)} UTC", style: Style { dim: true })
+  })
 }

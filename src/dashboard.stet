@@ -1,0 +1,106 @@
+// The first screen: this month's gains and losses, and what may change next.
+import extra/term_ui as ui
+import extra/tui { Style }
+import ./app { App }
+import ./report { Figure, Line, Report }
+import ./wording { day_and_month, dollars, month_name, signed_dollars }
+
+const partial_blocks = ["", "▏", "▎", "▍", "▌", "▋", "▊", "▉"]
+
+pub fn show(state: App) {
+  ui.column(height: :fill, () => {
+    statement_panel(state)
+    watch_panel(state)
+    latest_panel(state.report.value)
+  })
+}
+
+// Gains are green and losses are red.
+pub fn change_style(cents: Int) -> Style {
+  Style { color: if cents > 0 { :green } else if cents < 0 { :red } else { :usual } }
+}
+
+fn statement_panel(state: App) {
+  (month, lines) = (state.report.month(), state.report.statement_lines)
+  largest = lines.filter(line => line.figure is :changes(_)).map(line => line.cents.abs()).max()
+    else panic("there's a line for each kind of change")
+  ui.panel(
+    "{month_name(month)} {month.year}",
+    height: :fit,
+    () => for line in lines {
+      if line.figure is :current { ui.separator() }
+      show_line(line, amount_width(lines), () => if line.figure is :changes(_) {
+        bar(line.cents, largest)
+      } else {
+        ui.spacer()
+      })
+    },
+  )
+}
+
+fn watch_panel(state: App) {
+  lines = state.report.watch_lines
+  ui.panel(
+    "To watch",
+    height: :fit,
+    () => for line in lines { show_line(line, amount_width(lines), () => ui.spacer()) },
+  )
+}
+
+// One more than the widest amount, for its sign.
+fn amount_width(lines: [Line]) -> Size {
+  (lines.map(line => dollars(line.cents).size).max() else 0) + 1
+}
+
+fn show_line(line: Line, width: Size, middle: fn()) {
+  ui.row(height: :fixed(1), gap: 1, () => {
+    style = Style { bold: line.figure is :current }
+    count = line.count.with_commas()
+    ui.label(line_title(line.figure).pad_end(max(19 - count.size, 0)) + " " + count, style: style)
+    middle()
+    if line.figure is :changes(_) {
+      ui.label(signed_dollars(line.cents).pad_start(width), style: change_style(line.cents))
+    } else {
+      ui.label(dollars(line.cents).pad_start(width), style: style)
+    }
+  })
+}
+
+fn line_title(figure: Figure) -> Str {
+  match figure {
+    :opening => "Opening"
+    :changes(kind) => kind.plural
+    :current => "Now"
+    :watch(watch) => watch.label
+    :joined(_) | :remaining(_, _) => panic("only the grid has cohorts")
+  }
+}
+
+// The largest change fills the room, and any change at all gets at least a sliver.
+fn bar(cents: Int, largest: Int) {
+  ui.canvas((edit frame) => if cents != 0 {
+    eighths =
+      cents.abs().mul_div(frame.columns * 8, largest, :up) else panic("it's a share of the room")
+    frame.put(0, 0, "█".repeat(eighths / 8) + partial_blocks[eighths % 8], change_style(cents))
+  })
+}
+
+fn latest_panel(report: Report) {
+  changes = report.statement.changes
+  ui.panel("Latest changes", height: :fill, () => ui.with_size((_, rows) => {
+    if changes.is_empty() {
+      ui.label("Nothing has changed this month.", style: Style { dim: true })
+    }
+
+    shown = changes.first_items(rows)
+    width = shown.map(change => signed_dollars(change.cents()).size).max() else 0
+    for change in shown {
+      ui.row(gap: 1, () => {
+        ui.label(day_and_month(change.at).pad_start(6), style: Style { dim: true })
+        ui.label(report.book.people[change.person].name, width: :fill)
+        amount = signed_dollars(change.cents()).pad_start(width)
+        ui.label("{change.kind.label} {amount}", style: change_style(change.cents()))
+      })
+    }
+  }))
+}
