@@ -1,18 +1,38 @@
-// The first screen: this month's gains and losses, and what may change next.
+// The first screen: this month's gains and losses and what may change next, beside the grid.
 import extra/term_ui as ui
-import extra/tui { Style }
+import extra/tui { Key, Style }
 import ./app { App }
+import ./cursor { Move }
+import ./grid
 import ./report { Figure, Line, Report }
 import ./wording { day_and_month, dollars, month_name, signed_dollars }
 
+const title_width = 19
 const partial_blocks = ["", "▏", "▎", "▍", "▌", "▋", "▊", "▉"]
 
-pub fn show(state: App) {
-  ui.column(height: :fill, () => {
-    statement_panel(state)
-    watch_panel(state)
-    latest_panel(state.report.value)
+const move_keys: [(Key, Char, Move); 4] = [
+  (:up, 'k', :up),
+  (:down, 'j', :down),
+  (:left, 'h', :left),
+  (:right, 'l', :right),
+]
+
+pub fn show(edit state: App) {
+  ui.row(height: :fill, () => {
+    ui.column(width: :percent(55), () => {
+      statement_panel(state)
+      watch_panel(state)
+      latest_panel(state.report.value)
+    })
+
+    grid.show(state.report.value, state.figure)
   })
+
+  for (arrow, letter, move) in move_keys {
+    if ui.is_pressed(arrow) or ui.is_pressed(:char(letter)) { state.move(move) }
+  }
+
+  if ui.is_pressed(:tab, help: "other side") { state.move(:other_panel) }
 }
 
 // Gains are green and losses are red.
@@ -29,7 +49,7 @@ fn statement_panel(state: App) {
     height: :fit,
     () => for line in lines {
       if line.figure is :current { ui.separator() }
-      show_line(line, amount_width(lines), () => if line.figure is :changes(_) {
+      show_line(line, state.figure, amount_width(lines), () => if line.figure is :changes(_) {
         bar(line.cents, largest)
       } else {
         ui.spacer()
@@ -43,7 +63,9 @@ fn watch_panel(state: App) {
   ui.panel(
     "To watch",
     height: :fit,
-    () => for line in lines { show_line(line, amount_width(lines), () => ui.spacer()) },
+    () => for line in lines {
+      show_line(line, state.figure, amount_width(lines), () => ui.spacer())
+    },
   )
 }
 
@@ -52,11 +74,12 @@ fn amount_width(lines: [Line]) -> Size {
   (lines.map(line => dollars(line.cents).size).max() else 0) + 1
 }
 
-fn show_line(line: Line, width: Size, middle: fn()) {
+fn show_line(line: Line, selected: Figure, width: Size, middle: fn()) {
   ui.row(height: :fixed(1), gap: 1, () => {
     style = Style { bold: line.figure is :current }
     count = line.count.with_commas()
-    ui.label(line_title(line.figure).pad_end(max(19 - count.size, 0)) + " " + count, style: style)
+    title = line_title(line.figure).pad_end(max(title_width - count.size - 1, 0)) + " " + count
+    ui.label(title, style: Style { ..style, reverse: line.figure == selected })
     middle()
     if line.figure is :changes(_) {
       ui.label(signed_dollars(line.cents).pad_start(width), style: change_style(line.cents))

@@ -8,7 +8,7 @@ import ./wording { clock_time, dollars, full_date, signed_dollars }
 
 pub fn show(edit state: App) {
   headline(state.report.value)
-  dashboard.show(state)
+  dashboard.show(edit state)
   if ui.is_pressed(:char('q'), help: "quit") { ui.quit() }
   ui.key_help()
 }

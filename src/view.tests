@@ -1,4 +1,5 @@
 // A Session runs the view with no terminal.
+import extra/tui
 import ./helpers { changed, day, notices_of, paid, trial, week, words, yearly }
 import ./notice { NoticeFile }
 
@@ -14,10 +15,17 @@ fn example() -> App {
   App.new(NoticeFile { notices }, week, day(68))
 }
 
-fn screen(edit state: App, keys: Str = "") -> Text {
+const up = "\x1b[A"
+const down = "\x1b[B"
+const right = "\x1b[C"
+const left = "\x1b[D"
+
+fn screen(edit state: App, keys: Str = "") -> Text { frame(edit state, keys).text() }
+
+fn frame(edit state: App, keys: Str) -> tui.Frame {
   var session = ui.Session.new((80, 24))
   session.send_keys(keys, uses_alt: false)
-  session.render((edit provider) => with ui.View = edit provider { show(edit state) }).text()
+  session.render((edit provider) => with ui.View = edit provider { show(edit state) })
 }
 
 test "the dashboard explains the month" {
@@ -32,6 +40,11 @@ test "the dashboard explains the month" {
     "Departures 1 -$29.00",
     "Now 5 $64.33",
     "On trial 1 $9.00",
+    "Signup New Jan Feb Now",
+    "Mar 1970 1 1",
+    "Feb 1970 2 2 2",
+    "Jan 1970 3 3 2 2",
+    "5 of 6 (83%) remain in all",
     "9 Mar flo downgrade -$10.00",
   )
   expect words(screen(edit state)).contains(expected)
@@ -46,4 +59,37 @@ test "the clock alone ends a grace period" {
 test "an empty file has a dashboard too" {
   var state = App.new(NoticeFile {}, week, day(0))
   expect screen(edit state).contains("Nothing has changed this month.")
+}
+
+test "the arrows move between the numbers, and stop at the edges" {
+  (keys, selected, caption) = each(
+    ("{up}", "Departures 1", "5 of 6"),
+    ("k".repeat(20) + left, "Opening 4", "5 of 6"),
+    (down.repeat(20), "Failed payments 1", "5 of 6"),
+    (right + down + down + down, "3", "5 of 6"),
+    (right + down + down + right + right, "2", "2 of 3 (66%) at end of Feb 1970"),
+    (right + "jjlk", "2", "2 of 2 (100%) at end of Feb 1970"),
+    ("\tjj" + right, "2", "2 of 3 (66%) remain now"),
+    ("\t" + left + left, "Now 5", "5 of 6"),
+    ("\t\t", "Now 5", "5 of 6"),
+  )
+  var state = example()
+  shown = frame(edit state, keys)
+  expect words(ui.highlighted_text(shown)) == selected and shown.text().contains(caption)
+}
+
+test "the grid scrolls to its oldest cell" {
+  notices = List.filled_by(30, month => notices_of("c{month}", [(month * 31, paid(900, 2000))]))
+  var state = App.new(NoticeFile { notices: notices.flat_map(own => own) }, week, day(910))
+  expect not screen(edit state).contains("Jan 1970")
+
+  shown = words(screen(edit state, "l" + "j".repeat(29) + "l"))
+  expect shown.contains("Signup New Jan Feb Mar") and shown.contains("Jan 1970 1 1 1 1")
+}
+
+test "the cursor leaves a cell that's gone when the clock is set back" {
+  var state = example()
+  _ = screen(edit state, "\t")
+  state.set_time(day(40))
+  expect words(ui.highlighted_text(frame(edit state, ""))) == "Now 4"
 }
