@@ -8,16 +8,16 @@ pub data Term { plan: Plan, until: Moment, is_paid: Bool, is_canceled: Bool = fa
 // `failed_at` is the time of the last failed payment, unless a payment has succeeded since.
 pub data Account { term: Term? = none, failed_at: Moment? = none }
 
-pub table Status | is_paying: Bool | label: Str {
-  prospect       | false           | "never subscribed"
-  trialing       | false           | "on trial"
-  trial_due      | false           | "trial over, not yet paid"
-  trial_expired  | false           | "trial expired"
-  active         | true            | "active"
-  leaving        | true            | "canceled, still paid up"
-  overdue        | true            | "in grace period"
-  canceled       | false           | "left by canceling"
-  lapsed         | false           | "left without paying"
+pub table Status | is_paying: Bool {
+  prospect       | false  // Has never had a trial or paid.
+  trialing       | false
+  trial_due      | false  // The trial is over, and its first payment has a grace period to arrive.
+  trial_expired  | false
+  active         | true
+  leaving        | true  // Has canceled, and the paid period isn't over.
+  overdue        | true  // Is in the grace period.
+  canceled       | false
+  lapsed         | false  // The grace period ran out.
 }
 
 // When the customer is gone, unless another notice comes first. Someone who has canceled owes

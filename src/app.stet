@@ -3,23 +3,59 @@
 import ./book { Book }
 import ./cursor
 import ./notice { NoticeFile }
-import ./report { Figure, Report }
+import ./report { Figure, Report, Row }
+
+pub data Listing { rows: Frozen<List<Row>>, selected: Size = 0 }
 
 // The whole App is copied for each key, so whatever grows with the file is Frozen.
 pub type App {
   pub readonly report: Frozen<Report>,
   pub readonly figure: Figure = :current,  // The number that's selected on the dashboard.
+  pub readonly listing: Listing? = none,   // The people behind it, while they're open.
 }
 
 pub fn App.new(take file: NoticeFile, grace: Duration, now: Moment) -> App {
   App { report: Frozen.of(Report.new(Frozen.of(Book.new(take file.notices, grace)), now)) }
 }
 
-pub fn App.set_time(edit self, now: Moment) {
-  @report = Frozen.of(Report.new(@report.book, now))
-  if not cursor.is_on_dashboard(@report.value, @figure) { @figure = :current }
+pub fn App.set_time(edit self, now: Moment) { @set_report(Report.new(@report.book, now)) }
+
+// Keeps the selection on the same person as the list changes around them, so that a key can't act
+// on someone else.
+fn App.set_report(edit self, take report: Report) {
+  selected = @selected_row().map(row => row_key(@report.value, row))
+  @report = Frozen.of(report)
+  if not cursor.is_on_dashboard(@report.value, @figure) { (@figure, @listing) = (:current, none) }
+
+  if edit @listing is some(listing) {
+    rows = @report.people_behind(@figure)
+    listing.selected = rows.find_where(row => row_key(@report.value, row) == selected)
+      else min(listing.selected, max(rows.size - 1, 0))
+    listing.rows = Frozen.of(rows)
+  }
+}
+
+// Unlike a position in the book, this still names the row after the file has been read again.
+fn row_key(report: Report, row: Row) -> (Text, Moment?) {
+  (report.book.people[row.person].customer, row.changed_at)
 }
 
 pub fn App.move(edit self, move: cursor.Move) {
   @figure = cursor.moved(@report.value, @figure, move)
 }
+
+pub fn App.open_figure(edit self, figure: Figure) {
+  @figure = figure
+  @listing = Listing { rows: Frozen.of(@report.people_behind(figure)) }
+}
+
+pub fn App.select_row(edit self, index: Size) {
+  if edit @listing is some(listing) { listing.selected = index }
+}
+
+fn App.selected_row(self) -> Row? {
+  listing = try @listing
+  listing.rows.get(listing.selected)
+}
+
+pub fn App.go_back(edit self) { @listing = none }

@@ -32,6 +32,8 @@ pub fn show(edit state: App) {
     if ui.is_pressed(arrow) or ui.is_pressed(:char(letter)) { state.move(move) }
   }
 
+  if ui.is_pressed(:enter, help: "see who") { state.open_figure(state.figure) }
+  if ui.is_pressed(:char('p'), help: "failed payments") { state.open_figure(:watch(:failures)) }
   if ui.is_pressed(:tab, help: "other side") { state.move(:other_panel) }
 }
 

@@ -3,12 +3,19 @@ import extra/term_ui as ui
 import extra/tui { Run, Style }
 import ./app { App }
 import ./dashboard { change_style }
+import ./people
 import ./report { Report }
 import ./wording { clock_time, dollars, full_date, signed_dollars }
 
 pub fn show(edit state: App) {
   headline(state.report.value)
-  dashboard.show(edit state)
+  if state.listing is some(listing) {
+    people.show(edit state, listing)
+    if ui.is_pressed(:escape, help: "back") or ui.is_pressed(:left) { state.go_back() }
+  } else {
+    dashboard.show(edit state)
+  }
+
   if ui.is_pressed(:char('q'), help: "quit") { ui.quit() }
   ui.key_help()
 }

@@ -93,3 +93,44 @@ test "the cursor leaves a cell that's gone when the clock is set back" {
   state.set_time(day(40))
   expect words(ui.highlighted_text(frame(edit state, ""))) == "Now 4"
 }
+
+test "Enter opens the people behind a number" {
+  (keys, title, row, total) = each(
+    ("\r", "Paying now", "di Monthly grace ends 15 Mar 1970 $9.00", "5 in all: $64.33"),
+    ("k\r", "Departures in Mar 1970", "bob Monthly 3 Mar canceled -$29.00", "1 in all: -$29.00"),
+    (
+      "kkk\r",
+      "Upgrades in Mar 1970",
+      "cy Monthly 6 Mar $9.00 to $29.00 +$20.00",
+      "1 in all: +$20.00",
+    ),
+    ("kkkkkk\r", "Paying at the start", "bob Monthly canceled and left $29.00", "4 in all: $55.33"),
+    ("j\r", "On trial", "gus Monthly on trial until 16 Mar 1970 $9.00", "1 in all: $9.00"),
+    ("jj\r", "Leaving", "Nobody", "0 in all: $0.00"),
+    ("p", "Failed payments", "di Monthly", "1 in all: $9.00"),
+    ("ljj\r", "Signed up in Jan 1970", "bob Monthly canceled and left $0.00", "3 in all: $17.33"),
+    (
+      "\tjjh\r",
+      "paying at the end of Feb 1970",
+      "ann Yearly paid until 4 Jan 1971",
+      "2 in all: $37.33",
+    ),
+  )
+  var state = example()
+  shown = words(screen(edit state, keys))
+  expect shown.contains(title) and shown.contains(row) and shown.contains(total)
+}
+
+test "Escape goes back to the same number" {
+  var state = example()
+  expect words(ui.highlighted_text(frame(edit state, "k\r" + left))) == "Departures 1"
+  _ = screen(edit state, "\r")
+  expect words(ui.highlighted_text(frame(edit state, "\x1b"))) == "Departures 1"
+}
+
+test "the selection stays on its person when someone above them leaves" {
+  var state = example()
+  expect ui.highlighted_text(frame(edit state, "\rjj" + down)).starts_with("ed")
+  state.set_time(day(73))
+  expect ui.highlighted_text(frame(edit state, "")).starts_with("ed")
+}

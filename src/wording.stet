@@ -1,5 +1,7 @@
-// How amounts and dates are written on the screen. Every date is in UTC.
+// How amounts, dates and people are written on the screen. Every date is in UTC.
 import time { YearMonth }
+import ./book { Person }
+import ./history { Step }
 
 pub fn dollars(cents: Int) -> Text {
   sign = if cents < 0 { "-" } else { "" }
@@ -24,6 +26,31 @@ pub fn full_date(moment: Moment) -> Text { "{day_and_month(moment)} {time.date(m
 pub fn clock_time(moment: Moment) -> Text {
   clock = time.time_of_day(moment)
   "{clock.hour.zero_pad(2)}:{clock.minute.zero_pad(2)}:{clock.second.zero_pad(2)}"
+}
+
+pub fn contact(person: Person) -> Text {
+  if person.email.is_empty() { person.customer } else { "{person.email}  {person.customer}" }
+}
+
+// Where someone stands, with the next date that matters.
+pub fn standing(step: Step, grace: Duration) -> Text {
+  term = step.account.term else return "never subscribed"
+  (until, end) = (full_date(term.until), full_date(term.ends_at(grace)))
+  match step.status {
+    :prospect => panic("a prospect has no term")
+    :trialing => if term.is_canceled {
+      "trial canceled, ends {until}"
+    } else {
+      "on trial until {until}"
+    }
+    :trial_due => "first payment due by {end}"
+    :trial_expired => "trial expired"
+    :active => "paid until {until}"
+    :leaving => "canceled, leaves {end}"
+    :overdue => "grace ends {end}"
+    :canceled => "canceled and left"
+    :lapsed => "left without paying"
+  }
 }
 
 expect dollars(0) == "$0.00" and dollars(-5) == "-$0.05" and dollars(123_456_789) == "$1,234,567.89"

@@ -1,0 +1,93 @@
+// The screen that lists the people behind a number.
+import extra/term_ui as ui
+import extra/tui { Style }
+import ./app { App, Listing }
+import ./dashboard { change_style }
+import ./history { History }
+import ./report { Figure, Report, Row }
+import ./wording { day_and_month, dollars, month_and_year, signed_dollars }
+
+pub fn show(edit state: App, listing: Listing) {
+  (report, figure, rows) = (state.report, state.figure, listing.rows.value)
+  columns = [
+    ui.TableColumn { title: "Name", width: :weighted(3) },
+    ui.TableColumn { title: "Plan", width: :at_most(12) },
+    ui.TableColumn {
+      title: if figure is :changes(_) { "Change" } else { "Now" },
+      width: :weighted(4),
+    },
+    ui.TableColumn { title: "Monthly", width: :fit, align: :right },
+  ]
+
+  ui.panel(title(report.value, figure), height: :fill, () => {
+    selected = ui.table_list("people", columns, rows.size, listing.selected, (row, column) => {
+      cell(report.value, rows[row], column)
+    })
+
+    state.select_row(selected)
+
+    ui.separator()
+    footer(report.value, figure, rows, selected)
+  })
+
+  if ui.is_pressed(:char('j')) and listing.selected + 1 < rows.size {
+    state.select_row(listing.selected + 1)
+  }
+
+  if ui.is_pressed(:char('k')) and listing.selected > 0 { state.select_row(listing.selected - 1) }
+}
+
+fn title(report: Report, figure: Figure) -> Text {
+  match figure {
+    :opening => "Paying at the start of {month_and_year(report.month())}"
+    :changes(kind) => "{kind.plural} in {month_and_year(report.month())}"
+    :current => "Paying now"
+    :watch(watch) => watch.label
+    :joined(signup) => "Signed up in {month_and_year(signup)}"
+    :remaining(signup, month) => {
+      when = if month == report.month() { "now" } else { "at the end of {month_and_year(month)}" }
+      "Signed up in {month_and_year(signup)}, and paying {when}"
+    }
+  }
+}
+
+fn cell(report: Report, row: Row, column: Size) {
+  person = report.book.people[row.person]
+  index = person.history.steps_by(row.changed_at else report.now) - 1
+  step = person.history.steps[index]
+  match (column, row.changed_at) {
+    (0, _) => ui.label(person.name)
+    (1, _) => ui.label(step.account.term?.plan.name else "")
+    (2, none) => ui.label(wording.standing(step, report.book.grace))
+    (2, some(at)) => ui.label("{day_and_month(at).pad_start(6)} {cause(person.history, index)}")
+    (_, none) => ui.label(dollars(row.cents), align: :right)
+    (_, some(_)) =>
+      ui.label(signed_dollars(row.cents), style: change_style(row.cents), align: :right)
+  }
+}
+
+fn cause(history: History, index: Size) -> Text {
+  step = history.steps[index]
+  match step.status {
+    :canceled => "canceled"
+    :lapsed => "payment never came"
+    :trialing => "went back on trial"
+    else => "{dollars(history.revenue_before(index))} to {dollars(step.revenue)}"
+  }
+}
+
+// The total is added up from the rows, so the user can see that it matches the dashboard.
+fn footer(report: Report, figure: Figure, rows: [Row], selected: Size) {
+  contact = if rows.get(selected) is some(row) {
+    wording.contact(report.book.people[row.person])
+  } else {
+    "Nobody"
+  }
+
+  cents = rows.sum(row => row.cents)
+  total = if figure is :changes(_) { signed_dollars(cents) } else { dollars(cents) }
+  ui.row(gap: 2, () => {
+    ui.label(contact, style: Style { dim: true }, width: :fill)
+    ui.label("{rows.size.with_commas()} in all: {total}", style: Style { bold: true })
+  })
+}
