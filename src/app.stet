@@ -1,6 +1,6 @@
 // The state of the interface, and what the user can do to it. There are no ports here, so the
 // caller says what time it is.
-import ./book { Book }
+import ./book { Book, Person }
 import ./cursor
 import ./notice { NoticeFile }
 import ./report { Figure, Report, Row }
@@ -12,6 +12,7 @@ pub type App {
   pub readonly report: Frozen<Report>,
   pub readonly figure: Figure = :current,  // The number that's selected on the dashboard.
   pub readonly listing: Listing? = none,   // The people behind it, while they're open.
+  opened_customer: Text? = none,           // Whose history is open, on top of the listing.
 }
 
 pub fn App.new(take file: NoticeFile, grace: Duration, now: Moment) -> App {
@@ -26,6 +27,7 @@ fn App.set_report(edit self, take report: Report) {
   selected = @selected_row().map(row => row_key(@report.value, row))
   @report = Frozen.of(report)
   if not cursor.is_on_dashboard(@report.value, @figure) { (@figure, @listing) = (:current, none) }
+  if @opened_person() is none { @opened_customer = none }
 
   if edit @listing is some(listing) {
     rows = @report.people_behind(@figure)
@@ -58,4 +60,13 @@ fn App.selected_row(self) -> Row? {
   listing.rows.get(listing.selected)
 }
 
-pub fn App.go_back(edit self) { @listing = none }
+pub fn App.open_selected_person(edit self) {
+  row = @selected_row() else return
+  @opened_customer = @report.book.people[row.person].customer
+}
+
+pub fn App.opened_person(self) -> read Person? { @report.book.find(try @opened_customer) }
+
+pub fn App.go_back(edit self) {
+  if @opened_customer is none { @listing = none } else { @opened_customer = none }
+}

@@ -30,6 +30,7 @@ pub fn show(edit state: App, listing: Listing) {
     footer(report.value, figure, rows, selected)
   })
 
+  if ui.is_pressed(:enter, help: "history") { state.open_selected_person() }
   if ui.is_pressed(:char('j')) and listing.selected + 1 < rows.size {
     state.select_row(listing.selected + 1)
   }

@@ -5,19 +5,29 @@ import ./app { App }
 import ./dashboard { change_style }
 import ./people
 import ./report { Report }
+import ./timeline
 import ./wording { clock_time, dollars, full_date, signed_dollars }
 
 pub fn show(edit state: App) {
   headline(state.report.value)
-  if state.listing is some(listing) {
+  if state.opened_person() is some(person) {
+    timeline.show(state.report.value, person)
+    back_keys(edit state)
+  } else if state.listing is some(listing) {
     people.show(edit state, listing)
-    if ui.is_pressed(:escape, help: "back") or ui.is_pressed(:left) { state.go_back() }
+    back_keys(edit state)
   } else {
     dashboard.show(edit state)
   }
 
   if ui.is_pressed(:char('q'), help: "quit") { ui.quit() }
   ui.key_help()
+}
+
+fn back_keys(edit state: App) {
+  if ui.is_pressed(:escape, help: "back") or ui.is_pressed(:left) or ui.is_pressed(:char('h')) {
+    state.go_back()
+  }
 }
 
 fn headline(report: Report) {

@@ -134,3 +134,23 @@ test "the selection stays on its person when someone above them leaves" {
   state.set_time(day(73))
   expect ui.highlighted_text(frame(edit state, "")).starts_with("ed")
 }
+
+test "Enter on a person opens their history, newest first" {
+  var state = example()
+  expect words(screen(edit state, "\rjjj\r")).contains(
+    "ed ed $9.00 a month, paid until 7 Apr 1970 "
+      + "7 Mar 1970 00:00 Paid for Monthly $9.00/month until 7 Apr return +$9.00 1970 "
+      + "8 Feb 1970 00:00 Time to pay ran out departure -$9.00 "
+      + "1 Feb 1970 00:00 Renewal fell due "
+      + "1 Jan 1970 00:00 Paid for Monthly $9.00/month until 1 Feb signup +$9.00 1970"
+  )
+  expect ui.highlighted_text(frame(edit state, "\x1b")).starts_with("ed")
+}
+
+test "a history shows a notice from the future, but doesn't count it" {
+  notices = notices_of("ann", [(0, paid(900, 31)), (20, changed(2900))])
+  var state = App.new(NoticeFile { notices }, week, day(10))
+  shown = words(screen(edit state, "\r\r"))
+  expect shown.contains("$9.00 a month, paid until 1 Feb 1970 21 Jan 1970 00:00 Changed to")
+  expect shown.contains("still to come") and not shown.contains("departure")
+}

@@ -1,0 +1,90 @@
+// The screen with one person's history: each notice, each deadline, and what they did to revenue.
+import extra/term_ui as ui
+import extra/tui { Style }
+import ./book { Person }
+import ./dashboard { change_style }
+import ./history { Step }
+import ./notice { Event, Notice }
+import ./plan { Plan }
+import ./report { Report }
+import ./wording { dollars, full_date, signed_dollars }
+
+const muted = Style { dim: true }
+
+pub fn show(report: Report, person: Person) {
+  ui.panel(person.name, height: :fill, () => {
+    ui.label(wording.contact(person), style: muted)
+    if person.history.step_at(report.now) is some(step) {
+      standing = wording.standing(step, report.book.grace)
+      ui.label("{dollars(step.revenue)} a month, {standing}", style: Style { bold: true })
+    }
+
+    ui.separator()
+    shown = shown_steps(person, report.now)
+    ui.scroll_list("history", shown.size, row => show_step(person, shown[row], report.now))
+  })
+
+  if ui.is_pressed(:char('j')) { ui.scroll_by("history", 1) }
+  if ui.is_pressed(:char('k')) { ui.scroll_by("history", -1) }
+}
+
+// The newest comes first. A notice that's dated in the future is shown, but a future deadline
+// isn't, since it will usually be met.
+fn shown_steps(person: Person, now: Moment) -> List<Size> {
+  var shown = List<Size>()
+  for index, step in reverse person.history.steps {
+    if step.at <= now or not notices_at(person, step.at).is_empty() { shown.push(index) }
+  }
+
+  shown
+}
+
+fn notices_at(person: Person, at: Moment) -> [Notice] {
+  first = person.notices.partition_point(each => each.at < at)
+  person.notices[first..person.notices.partition_point(each => each.at <= at)]
+}
+
+fn show_step(person: Person, index: Size, now: Moment) {
+  step = person.history.steps[index]
+  ui.row(gap: 2, () => {
+    when = "{full_date(step.at)} {wording.clock_time(step.at)[..5]}"
+    ui.label(when.pad_start(17), style: muted)
+    ui.text(what_happened(person, step), width: :fill)
+    if step.at > now {
+      ui.label("still to come", style: muted)
+    } else if person.history.change_kind(index) is some(kind) {
+      cents = step.revenue - person.history.revenue_before(index)
+      ui.label("{kind.label} {signed_dollars(cents)}", style: change_style(cents))
+    }
+  })
+}
+
+fn what_happened(person: Person, step: Step) -> Text {
+  var events = notices_at(person, step.at).map(each => describe(each.event))
+  events.dedup()  // Two notices may differ only in a name or an address.
+  if not events.is_empty() { return events.join(". ") }
+
+  match step.status {
+    :trial_due => "Trial ended"
+    :trial_expired => "Trial expired without a payment"
+    :overdue => "Renewal fell due"
+    :canceled => "Paid period ended"
+    :lapsed => "Time to pay ran out"
+    :prospect | :trialing | :active | :leaving => panic("no deadline leads to this")
+  }
+}
+
+fn describe(event: Event) -> Text {
+  match event {
+    :trial(plan, until) => "Trial of {priced(plan)} until {full_date(until)}"
+    :failed => "Payment failed"
+    :paid(plan, until) => "Paid for {priced(plan)} until {full_date(until)}"
+    :changed(plan) => "Changed to {priced(plan)}"
+    :resumed => "Asked to resume"
+    :canceled => "Canceled"
+  }
+}
+
+fn priced(plan: Plan) -> Text {
+  "{plan.name} {dollars(plan.cents)}/{plan.interval.name}".trim()
+}
