@@ -2,7 +2,7 @@
 // caller says what time it is.
 import ./book { Book, Person }
 import ./cursor
-import ./notice { NoticeFile }
+import ./notice { NoticeFile, SkippedLine }
 import ./report { Figure, Report, Row }
 
 pub data Listing { rows: Frozen<List<Row>>, selected: Size = 0 }
@@ -10,13 +10,22 @@ pub data Listing { rows: Frozen<List<Row>>, selected: Size = 0 }
 // The whole App is copied for each key, so whatever grows with the file is Frozen.
 pub type App {
   pub readonly report: Frozen<Report>,
+  pub readonly skipped: Frozen<List<SkippedLine>>,
+  pub notices_problem: Text? = none,  // Why the file couldn't be read just now.
+  pub shows_skipped: Bool = false,
   pub readonly figure: Figure = :current,  // The number that's selected on the dashboard.
   pub readonly listing: Listing? = none,   // The people behind it, while they're open.
   opened_customer: Text? = none,           // Whose history is open, on top of the listing.
 }
 
 pub fn App.new(take file: NoticeFile, grace: Duration, now: Moment) -> App {
-  App { report: Frozen.of(Report.new(Frozen.of(Book.new(take file.notices, grace)), now)) }
+  book = Frozen.of(Book.new(take file.notices, grace))
+  App { report: Frozen.of(Report.new(book, now)), skipped: Frozen.of(take file.skipped) }
+}
+
+pub fn App.set_notices(edit self, take file: NoticeFile, now: Moment) {
+  @set_report(Report.new(Frozen.of(Book.new(take file.notices, @report.book.grace)), now))
+  @skipped = Frozen.of(take file.skipped)
 }
 
 pub fn App.set_time(edit self, now: Moment) { @set_report(Report.new(@report.book, now)) }
@@ -68,5 +77,11 @@ pub fn App.open_selected_person(edit self) {
 pub fn App.opened_person(self) -> read Person? { @report.book.find(try @opened_customer) }
 
 pub fn App.go_back(edit self) {
-  if @opened_customer is none { @listing = none } else { @opened_customer = none }
+  if @shows_skipped {
+    @shows_skipped = false
+  } else if @opened_customer is not none {
+    @opened_customer = none
+  } else {
+    @listing = none
+  }
 }

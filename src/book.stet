@@ -5,12 +5,12 @@ import ./notice { Notice }
 pub data Person { customer: Text, name: Text, email: Text, notices: List<Notice>, history: History }
 
 // `people` is in order of customer id.
-pub data Book { people: List<Person>, grace: Duration, notice_count: Size }
+pub data Book { people: List<Person>, grace: Duration }
 
 pub fn Book.new(take notices: List<Notice>, grace: Duration) -> Book {
   ordered = notice.in_order(notices)
   people = ordered.chunks_by(each => each.customer[..]).map(own => Person.new(own, grace))
-  Book { people, grace, notice_count: ordered.size }
+  Book { people, grace }
 }
 
 fn Person.new(notices: [Notice], grace: Duration) -> Person {

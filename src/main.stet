@@ -7,7 +7,7 @@ import screen_io { ScreenIo }
 import terminal
 import extra/term_ui as ui
 import ./app { App }
-import ./notice
+import ./feed { Feed }
 import ./view
 
 // Explains every change in monthly revenue, from a file of billing notices.
@@ -23,12 +23,28 @@ const tick = 1s
 // How long the program has to finish after a signal such as SIGTERM.
 const time_to_stop = 5s
 
+type State { app: App, feed: Feed }
+
+// If the file can't be read, the notices from before carry on with the clock.
+fn refresh(edit state: State, notices: Path) {
+  state.app.notices_problem = none
+  changed = state.feed.poll(notices) catch e {
+    state.app.notices_problem = "{e}"
+    none
+  }
+
+  match take changed {
+    some(file) => state.app.set_notices(file, Clock.now())
+    none => state.app.set_time(Clock.now())
+  }
+}
+
 // Takes over the terminal, runs the view until it ends, and then puts the terminal back.
-fn run_on_screen(edit state: App) -> ui.Ending {
+fn run_on_screen(edit state: State, notices: Path) -> ui.Ending {
   (ending, received) = terminal.full_screen(time_to_stop, screen => with ScreenIo = screen.io() {
     ui.run(edit state, (edit draft, edit provider) => with ui.View = edit provider {
-      if ui.every("clock", tick) { draft.set_time(Clock.now()) }
-      view.show(edit draft)
+      if ui.every("clock", tick) { refresh(edit draft, notices) }
+      view.show(edit draft.app)
     })
   })
 
@@ -39,9 +55,11 @@ fn run_on_screen(edit state: App) -> ui.Ending {
 
 fn main() -> u8 {
   options = cli.read<Options>("ticker") catch e { return cli.report(e) }
-  contents = io.read(options.notices.path()) catch e { return io.report(1, "ticker: {e}") }
-  var state = App.new(notice.parse_file(contents), options.grace_days * 24h, Clock.now())
-  ending = run_on_screen(edit state) catch e {
+  var feed = Feed.new()
+  polled = feed.poll(options.notices.path()) catch e { return io.report(1, "ticker: {e}") }
+  file = polled else panic("a new feed always reads its file")
+  var state = State { app: App.new(file, options.grace_days * 24h, Clock.now()), feed }
+  ending = run_on_screen(edit state, options.notices.path()) catch e {
     return io.report(1, "ticker: can't use the terminal: {e}")
   }
 

@@ -10,7 +10,7 @@ fn disk_with_notices() -> FakeDisk {
 }
 
 with Env = FakeEnv { vars: Map(), arguments: ["notices.jsonl"] },
-  Fs, Disk = disk_with_notices(),
+  Fs, Disk, FileInfo, FileControl = disk_with_notices(),
   Log = FakeLog.new(),
   Signals = FakeSignals.new(),
   Stdin = FakeStdin { input: [], stays_open: true },

@@ -1,0 +1,95 @@
+// These tests run the real main on a simulated machine, and read its screen as the file and the
+// clock change under it.
+import time
+import extra/tui
+import server/scenarios {
+  HostProcess, becomes_true, move_clock, remove_file, run_command, start_command, write_file,
+}
+import ./helpers { words }
+import ./main as program
+
+fn line(customer: Str, kind: Str, after: Duration = 0s, lasts: Duration = 30 * 24h) -> Text {
+  at = Clock.now() + after
+  "\{\"customer\":\"{customer}\",\"type\":\"{kind}\",\"at\":\"{time.format(at)}\","
+    + "\"cents\":900,\"per\":\"month\",\"until\":\"{time.format(at + lasts)}\"}\n"
+}
+
+fn screen(ticker: HostProcess) -> Text {
+  var pane = tui.Pane.new(80, 24, 0)
+  _ = pane.push(ticker.terminal_output().bytes)
+  words(pane.frame(0).text())
+}
+
+fn wait_for(ticker: HostProcess, expected: Str) {
+  _ = becomes_true(3s, () => screen(ticker).contains(expected))
+  expect screen(ticker).contains(expected)
+}
+
+fn start_ticker(notices: Str, options: Str = "") -> HostProcess {
+  write_file("notices.jsonl", notices)
+  ticker = start_command("notices.jsonl {options}", has_terminal: true)
+  wait_for(ticker, "Opening")
+  ticker
+}
+
+fn quit(ticker: HostProcess) {
+  ticker.type_text("q")
+  expect ticker.wait_for_exit(3s) == 0
+}
+
+fn on_a_machine(scene: fn()) { scenarios.run(program.main, autostart: false, scene) }
+
+test "a notice counts once its line has been written in full" with scenarios {
+  on_a_machine(() => {
+    (ann, bob) = (line("ann", "paid"), line("bob", "paid"))
+    ticker = start_ticker(ann + bob[..30])
+    wait_for(ticker, "Now 1 $9.00")
+    wait_for(ticker, "leave out 1 line that")
+    ticker.type_text("s")
+    wait_for(ticker, "Skipped lines line 2")
+
+    write_file("notices.jsonl", ann + bob + ann)
+    wait_for(ticker, "Every line has been read.")
+    ticker.type_text("h")
+    wait_for(ticker, "Now 2 $18.00")
+    quit(ticker)
+  })
+}
+
+test "the grace period runs out with no notice and no key" with scenarios {
+  on_a_machine(() => {
+    ticker = start_ticker(line("ann", "paid", lasts: 1h), "--grace-days 2")
+    move_clock(48h)
+    wait_for(ticker, "In grace period 1 $9.00")
+    move_clock(2h)
+    wait_for(ticker, "ann departure -$9.00")
+    quit(ticker)
+  })
+}
+
+test "the totals are kept, with a warning, while the file is missing" with scenarios {
+  on_a_machine(() => {
+    ticker = start_ticker(line("ann", "paid"))
+    ticker.type_text("\r\r")
+    remove_file("notices.jsonl")
+    wait_for(ticker, "may be out of date")
+    wait_for(ticker, "$9.00 a month, paid until")
+
+    // Ann isn't in the new file, so her history closes.
+    write_file("notices.jsonl", line("bob", "paid"))
+    wait_for(ticker, "1 in all: $9.00")
+    expect screen(ticker).contains("bob") and not screen(ticker).contains("out of date")
+    quit(ticker)
+  })
+}
+
+test "it doesn't start without a file to follow" with scenarios {
+  on_a_machine(() => {
+    write_file("folder/notices.jsonl", "")
+    (name, problem) = each(("typo.jsonl", "no such file"), ("folder", "a folder"))
+    result = run_command(name, has_terminal: false)
+    expect result.exit_code == 1
+      and result.stderr.contains(name)
+      and result.stderr.contains(problem)
+  })
+}
