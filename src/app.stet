@@ -2,6 +2,7 @@
 // caller says what time it is.
 import ./book { Book, Person }
 import ./cursor
+import ./follow_ups { FailedPayment, FollowUps }
 import ./notice { NoticeFile, SkippedLine }
 import ./report { Figure, Report, Row }
 
@@ -12,6 +13,9 @@ pub type App {
   pub readonly report: Frozen<Report>,
   pub readonly skipped: Frozen<List<SkippedLine>>,
   pub notices_problem: Text? = none,  // Why the file couldn't be read just now.
+  pub follow_ups: Frozen<FollowUps> = Frozen.of(FollowUps.new()),  // As they are on the disk.
+  pub follow_ups_problem: Text? = none,  // Why those couldn't be read just now.
+  pub save_problem: Text? = none,  // Why the last mark wasn't saved.
   pub shows_skipped: Bool = false,
   pub readonly figure: Figure = :current,  // The number that's selected on the dashboard.
   pub readonly listing: Listing? = none,   // The people behind it, while they're open.
@@ -75,6 +79,32 @@ pub fn App.open_selected_person(edit self) {
 }
 
 pub fn App.opened_person(self) -> read Person? { @report.book.find(try @opened_customer) }
+
+// Their latest failed payment, unless they've paid since.
+pub fn App.failed_payment(self, person: Person) -> FailedPayment? {
+  step = try person.history.step_at(@report.now)
+  FailedPayment { customer: person.customer, at: try step.account.failed_at }
+}
+
+pub fn App.is_followed_up(self, payment: FailedPayment) -> Bool { @follow_ups.done.has(payment) }
+
+pub fn App.follow_ups_to_do(self) -> Size {
+  @report.people_behind(:watch(:failures)).count(row => {
+    payment = @failed_payment(@report.book.people[row.person]) else panic("that's why it's listed")
+    not @is_followed_up(payment)
+  })
+}
+
+// Only the lists about unpaid bills have a column for follow-ups.
+pub fn App.lists_failures(self) -> Bool { @figure is :watch(:failures | :overdue) }
+
+// The failed payment of whoever is open or selected, if its mark is on the screen.
+pub fn App.payment_in_view(self) -> FailedPayment? {
+  if @shows_skipped { return none }
+  if @opened_person() is some(person) { return @failed_payment(person) }
+  if not @lists_failures() { return none }
+  @failed_payment(@report.book.people[(try @selected_row()).person])
+}
 
 pub fn App.go_back(edit self) {
   if @shows_skipped {

@@ -66,7 +66,11 @@ fn watch_panel(state: App) {
     "To watch",
     height: :fit,
     () => for line in lines {
-      show_line(line, state.figure, amount_width(lines), () => ui.spacer())
+      show_line(line, state.figure, amount_width(lines), () => {
+        to_do = if line.figure is :watch(:failures) { state.follow_ups_to_do() } else { 0 }
+        if to_do > 0 { ui.label("{to_do} to do", style: Style { color: :yellow }) }
+        ui.spacer()
+      })
     },
   )
 }

@@ -3,7 +3,8 @@
 import time
 import extra/tui
 import server/scenarios {
-  HostProcess, becomes_true, move_clock, remove_file, run_command, start_command, write_file,
+  HostProcess, becomes_true, move_clock, remove_file, run_command, set_disk_fault, start_command,
+  write_file,
 }
 import ./helpers { words }
 import ./main as program
@@ -37,7 +38,9 @@ fn quit(ticker: HostProcess) {
   expect ticker.wait_for_exit(3s) == 0
 }
 
-fn on_a_machine(scene: fn()) { scenarios.run(program.main, autostart: false, scene) }
+fn on_a_machine(scene: fn()) {
+  scenarios.run(program.main, autostart: false, settings: ["HOME=home"], scene)
+}
 
 test "a notice counts once its line has been written in full" with scenarios {
   on_a_machine(() => {
@@ -91,5 +94,50 @@ test "it doesn't start without a file to follow" with scenarios {
     expect result.exit_code == 1
       and result.stderr.contains(name)
       and result.stderr.contains(problem)
+  })
+}
+
+test "two copies mark payments at once, and both marks outlast a power cut" with scenarios {
+  on_a_machine(() => {
+    notices = line("ann", "failed") + line("bob", "failed")
+    (first, second) = (start_ticker(notices), start_ticker(notices))
+    first.type_text("pf")
+    second.type_text("pjf")
+    for ticker in [first, second] {
+      expect becomes_true(3s, () => screen(ticker).count(" done") == 2)
+      quit(ticker)
+    }
+
+    scenarios.power_loss()
+    expect scenarios.read_file("notices.jsonl") == notices
+    later = start_ticker(notices)
+    wait_for(later, "Failed payments 2 $0.00")
+    quit(later)
+  })
+}
+
+test "a mark that can't be saved isn't shown as done" with scenarios {
+  on_a_machine(() => {
+    ticker = start_ticker(line("ann", "failed"))
+    set_disk_fault(:full)
+    ticker.type_text("pf")
+    wait_for(ticker, "Couldn't save the last mark")
+    expect screen(ticker).contains(" to do")
+
+    set_disk_fault(:ok)
+    ticker.type_text("f")
+    wait_for(ticker, " done")
+    expect not screen(ticker).contains("Couldn't")
+    quit(ticker)
+  })
+}
+
+test "damaged follow-ups are reported, and the totals still show" with scenarios {
+  on_a_machine(() => {
+    write_file("home/.local/state/ticker/follow-ups.json", "oops")
+    ticker = start_ticker(line("ann", "paid"))
+    wait_for(ticker, "follow-ups.json is damaged")
+    wait_for(ticker, "Now 1 $9.00")
+    quit(ticker)
   })
 }

@@ -4,10 +4,12 @@
 import cli
 import io
 import screen_io { ScreenIo }
+import settings
 import terminal
 import extra/term_ui as ui
 import ./app { App }
 import ./feed { Feed }
+import ./follow_ups
 import ./view
 
 // Explains every change in monthly revenue, from a file of billing notices.
@@ -25,8 +27,24 @@ const time_to_stop = 5s
 
 type State { app: App, feed: Feed }
 
+fn state_folder() -> Path {
+  settings.path("XDG_STATE_HOME/ticker")
+    else settings.path("HOME/.local/state/ticker")
+    else fail settings.invalid("HOME", "it isn't set, so there's nowhere to keep follow-ups")
+}
+
+// Another copy of the program may have changed them.
+fn refresh_follow_ups(edit state: App, folder: Path) {
+  marks = follow_ups.load(folder) catch e {
+    state.follow_ups_problem = e.reason
+    return
+  }
+
+  (state.follow_ups, state.follow_ups_problem) = (Frozen.of(marks), none)
+}
+
 // If the file can't be read, the notices from before carry on with the clock.
-fn refresh(edit state: State, notices: Path) {
+fn refresh_notices(edit state: State, notices: Path) {
   state.app.notices_problem = none
   changed = state.feed.poll(notices) catch e {
     state.app.notices_problem = "{e}"
@@ -40,11 +58,18 @@ fn refresh(edit state: State, notices: Path) {
 }
 
 // Takes over the terminal, runs the view until it ends, and then puts the terminal back.
-fn run_on_screen(edit state: State, notices: Path) -> ui.Ending {
+fn run_on_screen(edit state: State, notices: Path, folder: Path) -> ui.Ending {
   (ending, received) = terminal.full_screen(time_to_stop, screen => with ScreenIo = screen.io() {
     ui.run(edit state, (edit draft, edit provider) => with ui.View = edit provider {
-      if ui.every("clock", tick) { refresh(edit draft, notices) }
-      view.show(edit draft.app)
+      if ui.every("clock", tick) {
+        refresh_notices(edit draft, notices)
+        refresh_follow_ups(edit draft.app, folder)
+      }
+
+      view.show(
+        edit draft.app,
+        (payment, is_done) => follow_ups.save_mark(folder, payment, is_done),
+      )
     })
   })
 
@@ -55,11 +80,13 @@ fn run_on_screen(edit state: State, notices: Path) -> ui.Ending {
 
 fn main() -> u8 {
   options = cli.read<Options>("ticker") catch e { return cli.report(e) }
+  folder = state_folder()
   var feed = Feed.new()
   polled = feed.poll(options.notices.path()) catch e { return io.report(1, "ticker: {e}") }
   file = polled else panic("a new feed always reads its file")
   var state = State { app: App.new(file, options.grace_days * 24h, Clock.now()), feed }
-  ending = run_on_screen(edit state, options.notices.path()) catch e {
+  refresh_follow_ups(edit state.app, folder)
+  ending = run_on_screen(edit state, options.notices.path(), folder) catch e {
     return io.report(1, "ticker: can't use the terminal: {e}")
   }
 

@@ -9,7 +9,7 @@ fn disk_with_notices() -> FakeDisk {
   disk
 }
 
-with Env = FakeEnv { vars: Map(), arguments: ["notices.jsonl"] },
+with Env = FakeEnv { vars: Map.of_pairs([("HOME", "home")]), arguments: ["notices.jsonl"] },
   Fs, Disk, FileInfo, FileControl = disk_with_notices(),
   Log = FakeLog.new(),
   Signals = FakeSignals.new(),

@@ -3,13 +3,14 @@ import extra/term_ui as ui
 import extra/tui { Style }
 import ./app { App, Listing }
 import ./dashboard { change_style }
+import ./follow_ups { FailedPayment }
 import ./history { History }
 import ./report { Figure, Report, Row }
 import ./wording { day_and_month, dollars, month_and_year, signed_dollars }
 
 pub fn show(edit state: App, listing: Listing) {
   (report, figure, rows) = (state.report, state.figure, listing.rows.value)
-  columns = [
+  var columns: List<ui.TableColumn> = [
     ui.TableColumn { title: "Name", width: :weighted(3) },
     ui.TableColumn { title: "Plan", width: :at_most(12) },
     ui.TableColumn {
@@ -18,10 +19,13 @@ pub fn show(edit state: App, listing: Listing) {
     },
     ui.TableColumn { title: "Monthly", width: :fit, align: :right },
   ]
+  if state.lists_failures() {
+    columns.push(ui.TableColumn { title: "Failed Follow-up", width: :fit })
+  }
 
   ui.panel(title(report.value, figure), height: :fill, () => {
     selected = ui.table_list("people", columns, rows.size, listing.selected, (row, column) => {
-      cell(report.value, rows[row], column)
+      cell(state, rows[row], column)
     })
 
     state.select_row(selected)
@@ -52,7 +56,8 @@ fn title(report: Report, figure: Figure) -> Text {
   }
 }
 
-fn cell(report: Report, row: Row, column: Size) {
+fn cell(state: App, row: Row, column: Size) {
+  report = state.report.value
   person = report.book.people[row.person]
   index = person.history.steps_by(row.changed_at else report.now) - 1
   step = person.history.steps[index]
@@ -61,9 +66,21 @@ fn cell(report: Report, row: Row, column: Size) {
     (1, _) => ui.label(step.account.term?.plan.name else "")
     (2, none) => ui.label(wording.standing(step, report.book.grace))
     (2, some(at)) => ui.label("{day_and_month(at).pad_start(6)} {cause(person.history, index)}")
-    (_, none) => ui.label(dollars(row.cents), align: :right)
-    (_, some(_)) =>
+    (3, none) => ui.label(dollars(row.cents), align: :right)
+    (3, some(_)) =>
       ui.label(signed_dollars(row.cents), style: change_style(row.cents), align: :right)
+    else => if state.failed_payment(person) is some(payment) {
+      (mark, style) = follow_up_mark(state, payment)
+      ui.label("{day_and_month(payment.at).pad_start(6)} {mark}", style: style)
+    }
+  }
+}
+
+pub fn follow_up_mark(state: App, payment: FailedPayment) -> (Text, Style) {
+  if state.is_followed_up(payment) {
+    ("done", Style { color: :green })
+  } else {
+    ("to do", Style { color: :yellow })
   }
 }
 

@@ -1,22 +1,29 @@
 // The screen with one person's history: each notice, each deadline, and what they did to revenue.
 import extra/term_ui as ui
 import extra/tui { Style }
+import ./app { App }
 import ./book { Person }
 import ./dashboard { change_style }
 import ./history { Step }
 import ./notice { Event, Notice }
+import ./people
 import ./plan { Plan }
-import ./report { Report }
 import ./wording { dollars, full_date, signed_dollars }
 
 const muted = Style { dim: true }
 
-pub fn show(report: Report, person: Person) {
+pub fn show(state: App, person: Person) {
+  report = state.report.value
   ui.panel(person.name, height: :fill, () => {
     ui.label(wording.contact(person), style: muted)
     if person.history.step_at(report.now) is some(step) {
       standing = wording.standing(step, report.book.grace)
       ui.label("{dollars(step.revenue)} a month, {standing}", style: Style { bold: true })
+    }
+
+    if state.failed_payment(person) is some(payment) {
+      (mark, style) = people.follow_up_mark(state, payment)
+      ui.label("A payment failed on {full_date(payment.at)}. Follow-up: {mark}", style: style)
     }
 
     ui.separator()

@@ -3,19 +3,21 @@ import extra/term_ui as ui
 import extra/tui { Run, Style }
 import ./app { App }
 import ./dashboard { change_style }
+import ./follow_ups { FailedPayment, FollowUps, Unavailable }
 import ./people
 import ./report { Report }
 import ./skipped
 import ./timeline
 import ./wording { clock_time, dollars, full_date, signed_dollars }
 
-pub fn show(edit state: App) {
+// `save_mark` stores one mark, and returns all that are stored.
+pub fn show(edit state: App, save_mark: fn(FailedPayment, Bool) -> FollowUps fails Unavailable) {
   headline(state.report.value)
   if state.shows_skipped {
     skipped.show(state.skipped.value)
     back_keys(edit state)
   } else if state.opened_person() is some(person) {
-    timeline.show(state.report.value, person)
+    timeline.show(state, person)
     back_keys(edit state)
   } else if state.listing is some(listing) {
     people.show(edit state, listing)
@@ -24,6 +26,7 @@ pub fn show(edit state: App) {
     dashboard.show(edit state)
   }
 
+  follow_up_key(edit state, save_mark)
   warnings(edit state)
   if ui.is_pressed(:char('q'), help: "quit") { ui.quit() }
   ui.key_help()
@@ -35,9 +38,30 @@ fn back_keys(edit state: App) {
   }
 }
 
-// Whatever could make the numbers wrong stays in sight on every screen.
+// The screen only ever shows marks that came back from the disk.
+fn follow_up_key(
+  edit state: App,
+  save_mark: fn(FailedPayment, Bool) -> FollowUps fails Unavailable,
+) {
+  payment = state.payment_in_view() else return
+  was_done = state.is_followed_up(payment)
+  if not ui.is_pressed(:char('f'), help: if was_done { "unmark" } else { "mark as followed up" }) {
+    return
+  }
+
+  saved = save_mark(payment, not was_done) catch e {
+    state.save_problem = e.reason
+    return
+  }
+
+  (state.follow_ups, state.save_problem) = (Frozen.of(saved), none)
+}
+
+// Whatever could make the screen wrong stays in sight on every screen.
 fn warnings(edit state: App) {
   if state.notices_problem is some(problem) { warn("These totals may be out of date: {problem}") }
+  if state.follow_ups_problem is some(problem) { warn("Can't read the follow-ups: {problem}") }
+  if state.save_problem is some(problem) { warn("Couldn't save the last mark: {problem}") }
   if not state.skipped.is_empty() and not state.shows_skipped {
     warn(
       "The totals leave out {state.skipped.size.with_noun("line", "lines")} that couldn't be read."

@@ -22,10 +22,16 @@ const left = "\x1b[D"
 
 fn screen(edit state: App, keys: Str = "") -> Text { frame(edit state, keys).text() }
 
+fn only_this_mark(payment: FailedPayment, is_done: Bool) -> FollowUps {
+  FollowUps { done: if is_done { Set.of([payment]) } else { Set() } }
+}
+
 fn frame(edit state: App, keys: Str) -> tui.Frame {
   var session = ui.Session.new((80, 24))
   session.send_keys(keys, uses_alt: false)
-  session.render((edit provider) => with ui.View = edit provider { show(edit state) })
+  session.render((edit provider) => with ui.View = edit provider {
+    show(edit state, only_this_mark)
+  })
 }
 
 test "the dashboard explains the month" {
@@ -153,4 +159,31 @@ test "a history shows a notice from the future, but doesn't count it" {
   shown = words(screen(edit state, "\r\r"))
   expect shown.contains("$9.00 a month, paid until 1 Feb 1970 21 Jan 1970 00:00 Changed to")
   expect shown.contains("still to come") and not shown.contains("departure")
+}
+
+test "f marks a failed payment as followed up, and takes the mark back" {
+  var state = example()
+  expect words(screen(edit state)).contains("Failed payments 1 1 to do $9.00")
+  expect words(screen(edit state, "p")).contains("$9.00 8 Mar to do")
+  expect words(screen(edit state, "f")).contains("$9.00 8 Mar done")
+  expect words(screen(edit state, "h")).contains("Failed payments 1 $9.00")
+  expect state.report == example().report
+  expect screen(edit state, "p\r").contains("A payment failed on 8 Mar 1970. Follow-up: done")
+  expect screen(edit state, "f").contains("Follow-up: to do")
+}
+
+test "f does nothing where no mark is in sight" {
+  var state = example()
+  _ = screen(edit state, each("f", "jjjjf", "\rjjf", "\r\rf", "jj\rf"))
+  expect state.follow_ups.done.is_empty()
+}
+
+test "a mark survives a duplicate notice, but a new failure needs its own" {
+  notices = notices_of("ann", [(0, paid(900, 30)), (30, :failed), (33, :failed)])
+  var state = App.new(NoticeFile { notices }, week, day(31))
+  _ = screen(edit state, "pf")
+  state.set_notices(NoticeFile { notices: notices.reversed() + notices }, day(32))
+  expect words(screen(edit state)).contains("31 Jan done")
+  state.set_time(day(33))
+  expect words(screen(edit state)).contains("3 Feb to do")
 }
