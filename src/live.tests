@@ -141,3 +141,13 @@ test "damaged follow-ups are reported, and the totals still show" with scenarios
     quit(ticker)
   })
 }
+
+test "the sample is a file that the ticker can read in full" with scenarios {
+  on_a_machine(() => {
+    expect run_command(each("", "notices.jsonl --sample 20")).exit_code == 2
+
+    ticker = start_ticker(run_command("--sample 20").stdout)
+    expect screen(ticker).contains("remain in all") and not screen(ticker).contains("leave out")
+    quit(ticker)
+  })
+}

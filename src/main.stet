@@ -10,12 +10,14 @@ import extra/term_ui as ui
 import ./app { App }
 import ./feed { Feed }
 import ./follow_ups
+import ./sample
 import ./view
 
 // Explains every change in monthly revenue, from a file of billing notices.
 data Options {
-  notices: cli.File,
+  notices: cli.File?,
   grace_days: u16 = 7,  // how long an unpaid subscriber still counts
+  sample: u32?,         // print made-up notices for N customers, and exit
 }
 
 Options is cli.Cli { notices as "NOTICES" }
@@ -78,20 +80,37 @@ fn run_on_screen(edit state: State, notices: Path, folder: Path) -> ui.Ending {
   ending
 }
 
-fn main() -> u8 {
-  options = cli.read<Options>("ticker") catch e { return cli.report(e) }
+fn watch(notices: Path, grace: Duration) -> u8 {
   folder = state_folder()
   var feed = Feed.new()
-  polled = feed.poll(options.notices.path()) catch e { return io.report(1, "ticker: {e}") }
+  polled = feed.poll(notices) catch e { return io.report(1, "ticker: {e}") }
   file = polled else panic("a new feed always reads its file")
-  var state = State { app: App.new(file, options.grace_days * 24h, Clock.now()), feed }
+  var state = State { app: App.new(file, grace, Clock.now()), feed }
   refresh_follow_ups(edit state.app, folder)
-  ending = run_on_screen(edit state, options.notices.path(), folder) catch e {
+  ending = run_on_screen(edit state, notices, folder) catch e {
     return io.report(1, "ticker: can't use the terminal: {e}")
   }
 
   match ending {
     :quit => 0
     :interrupted => 130  // as a shell reports Ctrl-C
+  }
+}
+
+fn print_sample(count: Size) -> u8 {
+  now = Clock.now().round_down(1s)
+  for number in 0..count {
+    for each in sample.customer_notices(number, count, now) { Console.print(each.to_line()) }
+  }
+
+  0
+}
+
+fn main() -> u8 {
+  options = cli.read<Options>("ticker") catch e { return cli.report(e) }
+  match (options.notices, options.sample) {
+    (some(file), none) => watch(file.path(), options.grace_days * 24h)
+    (none, some(count)) => print_sample(count)
+    else => cli.report(cli.invalid("ticker", "give either a file of notices or --sample"))
   }
 }

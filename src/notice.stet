@@ -55,7 +55,7 @@ data Line {
   customer: Text,
   at: Text,
   kind: Kind,
-  plan: Text = "",
+  plan: Text?,
   cents: Cents?,
   interval: Interval?,
   until: Text?,
@@ -104,9 +104,33 @@ fn parse_line(bytes: [u8]) -> Notice {
   Notice { customer: line.customer, at, event, name: line.name else "", email: line.email else "" }
 }
 
+// The notice as a line of the file, without its line break.
+pub fn Notice.to_line(self) -> Text {
+  (kind, plan, until): (Kind, Plan?, Moment?) = match @event {
+    :trial(plan, until) => (:trial, plan, until)
+    :failed => (:failed, none, none)
+    :paid(plan, until) => (:paid, plan, until)
+    :changed(plan) => (:changed, plan, none)
+    :resumed => (:resumed, none, none)
+    :canceled => (:canceled, none, none)
+  }
+
+  json.encode(Line {
+    customer: @customer,
+    at: time.format(@at),
+    kind,
+    plan: plan?.name,
+    cents: plan?.cents,
+    interval: plan?.interval,
+    until: until.map(end => time.format(end)),
+    name: @name,
+    email: @email,
+  })
+}
+
 fn Line.whole_plan(self) -> Plan {
   Plan {
-    name: @plan,
+    name: @plan else "",
     cents: @cents else fail invalid("cents", "is needed"),
     interval: @interval else fail invalid("per", "is needed"),
   }

@@ -1,3 +1,5 @@
+import ./helpers { Draft, notices_from }
+
 const start = `"customer":"ann","at":"1970-01-01T00:01:00Z"`
 const pro = `"plan":"Pro","cents":9900,"per":"year"`
 const until = `"until":"1970-01-01T02:02:00+02:00"`
@@ -51,4 +53,9 @@ test "every line that isn't blank is either read or set aside" (contents: List<u
   file = parse_file(contents)
   lines = contents.split('\n').filter(line => not line.trim().is_empty())
   expect file.notices.size + file.skipped.size == lines.size
+}
+
+test "notices read back as they were written" (drafts: List<Draft>) {
+  notices = notices_from(drafts)
+  expect parse_file(notices.map(notice => notice.to_line()).join("\n")) == NoticeFile { notices }
 }
