@@ -63,7 +63,10 @@ fn cell(state: App, row: Row, column: Size) {
   step = person.history.steps[index]
   match (column, row.changed_at) {
     (0, _) => ui.label(person.name)
-    (1, _) => ui.label(step.account.term?.plan.name else "")
+    (1, _) => {
+      then = person.history.step_at(report.time_of(state.figure, row))
+      ui.label(then?.account.term?.plan.name else "")
+    }
     (2, none) => ui.label(wording.standing(step, report.book.grace))
     (2, some(at)) => ui.label("{day_and_month(at).pad_start(6)} {cause(person.history, index)}")
     (3, none) => ui.label(dollars(row.cents), align: :right)

@@ -80,6 +80,16 @@ pub fn Report.cohort(self, signup: YearMonth) -> read Cohort? {
   @cohorts.first_where(cohort => cohort.month == signup)
 }
 
+// The moment that a row's amount is from, which may be in an earlier month.
+pub fn Report.time_of(self, figure: Figure, row: Row) -> Moment {
+  match figure {
+    :opening => @opened
+    :changes(_) => row.changed_at else panic("a change has a time")
+    :remaining(_, month) => census_time(month, @now)
+    :current | :watch(_) | :joined(_) => @now
+  }
+}
+
 pub fn Report.people_behind(self, figure: Figure) -> List<Row> {
   match figure {
     :opening => paying_rows(@book.value, @opened)

@@ -29,7 +29,10 @@ pub fn show(edit state: App, save_mark: fn(FailedPayment, Bool) -> FollowUps fai
   follow_up_key(edit state, save_mark)
   warnings(edit state)
   if ui.is_pressed(:char('q'), help: "quit") { ui.quit() }
-  ui.key_help()
+  ui.row(height: :fixed(1), gap: 2, () => {
+    ui.label(if state.listing is none and not state.shows_skipped { "↑↓←→" } else { "↑↓" })
+    ui.key_help()
+  })
 }
 
 fn back_keys(edit state: App) {

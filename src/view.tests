@@ -1,6 +1,8 @@
 // A Session runs the view with no terminal.
 import extra/tui
-import ./helpers { changed, day, notices_of, paid, trial, week, words, yearly }
+import ./helpers {
+  Day, Draft, notices_from, changed, day, notices_of, paid, trial, week, words, yearly,
+}
 import ./notice { NoticeFile }
 
 // A small business on 10 March 1970.
@@ -186,4 +188,41 @@ test "a mark survives a duplicate notice, but a new failure needs its own" {
   expect words(screen(edit state)).contains("31 Jan done")
   state.set_time(day(33))
   expect words(screen(edit state)).contains("3 Feb to do")
+}
+
+test "a list from the past shows the plan that its amount came from" {
+  notices = notices_of("ann", [(0, paid(900, 31)), (31, :paid(yearly(12_000), day(396)))])
+  var state = App.new(NoticeFile { notices }, week, day(40))
+  expect words(screen(edit state, each("kkkkkk\r", "ll\r")))
+    .contains("ann Monthly paid until 1 Feb 1971 $9.00")
+}
+
+type Move = press(u8) | set_day(Day) | keep_notices(u8) | resize(columns: u8, rows: u8)
+
+test "any keys, times, edits and sizes leave a real row selected" (
+  drafts: List<Draft>,
+  moves: List<Move>,
+) {
+  set_time_limit(120s)
+  notices = notices_from(drafts)
+  var state = App.new(NoticeFile { notices }, week, day(40)), session = ui.Session.new((80, 24))
+  for move in [Move.set_day(40)] + moves.first_items(40) {
+    match move {
+      :press(choice) =>
+        session.send_keys(["\r", "\t", "h", "j", "k", "l", "p", "f", down][choice % 9])
+      :set_day(number) => state.set_time(day(number))
+      :keep_notices(count) =>
+        state.set_notices(NoticeFile { notices: copy notices.first_items(count) }, state.report.now)
+      :resize(columns, rows) => session.resize((columns, rows / 4))
+    }
+
+    _ = session.render((edit provider) => with ui.View = edit provider {
+      show(edit state, only_this_mark)
+    })
+
+    if state.listing is some(listing) {
+      expect listing.rows.value == state.report.people_behind(state.figure)
+      expect listing.selected < max(listing.rows.size, 1)
+    }
+  }
 }
