@@ -1,39 +1,56 @@
 // Types into the built program, PROGRAM, on a terminal of its own, and checks what it draws.
 //
-// Keep this to starting, a key or two and quitting. Test whole screens with a ui.Session.
+// Its file has 20,000 customers, which is more than a solo developer is likely to have.
 import exec
 import io
 import net
 import settings
 import tasks
+import time
 import extra/tui
 
 // Plays the program's output on `screen`, which is a terminal emulator, until that shows `text`.
 fn wait_for(terminal: net.Conn, edit screen: tui.Pane, text: Str) {
+  // The clock keeps the output coming, so a limit on each read isn't enough.
+  deadline = Clock.monotonic() + 60s
   while not screen.frame(0).text().contains(text) {
-    output = tasks.limit_waits(10s, () => terminal.next()) catch _ { none }
-    _ = screen.push(output else panic("it didn't show {text}, but {screen.frame(0).text()}"))
+    if Clock.monotonic() > deadline { panic("it didn't show {text}, but {screen.frame(0).text()}") }
+    output = tasks.limit_waits(60s, () => terminal.next()) catch _ { none }
+    _ = screen.push(output else panic("its output stopped before it showed {text}"))
   }
 }
 
 fn main() {
-  program = settings.program("PROGRAM") else panic("PROGRAM isn't set")
+  program = settings.text("PROGRAM") else panic("PROGRAM isn't set")
   options = exec.Start {
     input: :terminal,
     output: :terminal,
     rows: 24,
     columns: 80,
     input_permit: exec.any_input(),
+    settings: [exec.EnvVar { name: "XDG_STATE_HOME", value: "state" }],
   }
 
-  io.save("notices.jsonl", "nonsense\n")
+  io.save("notices.jsonl", exec.output("{program} --sample 20000"))
   :started(child) = exec.start("{program} notices.jsonl", options) else panic("it didn't start")
   terminal = Exec.stream(child, :input) else panic("it has no terminal")
   var screen = tui.Pane.new(80, 24, 0)
   wait_for(terminal, edit screen, "Opening")
+
+  // The sample comes to well under a million a month, so the total then starts with this price.
+  io.append_lines(
+    "notices.jsonl",
+    `{"customer":"whale","type":"paid","cents":90000000000,"per":"month",`
+      + "\"at\":\"{time.format(Clock.now())}\",\"until\":\"9999-01-01T00:00:00Z\"}\n",
+  )
+  wait_for(terminal, edit screen, " $900,")
+
+  terminal.add("pf".bytes)
+  wait_for(terminal, edit screen, " done")
+  if not io.read_text("state/ticker/follow-ups.json").contains("cus_") { panic("it didn't save") }
   terminal.add("q".bytes)
 
   // Read to the end, since it can't end while the terminal's buffer is full.
-  while tasks.limit_waits(10s, () => terminal.next()) is not none {}
+  while tasks.limit_waits(60s, () => terminal.next()) is not none {}
   if not exec.wait_for_end(child) is :exited(0) { panic("it didn't end cleanly") }
 }
