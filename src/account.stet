@@ -79,6 +79,15 @@ table status_of(is_paid: Bool, phase: Phase, is_canceled: Bool) -> Status {
 
 // What this customer adds to monthly revenue.
 pub fn Account.revenue(self, now: Moment, grace: Duration) -> Cents {
+  claim result
+    == if @term is some(known)
+        and known.is_paid
+        and (now < known.until or (not known.is_canceled and now < known.until + grace)) {
+          known.plan.monthly_cents()
+        } else {
+          0
+        }
+
   term = @term else return 0
   if @status(now, grace).is_paying { term.plan.monthly_cents() } else { 0 }
 }

@@ -8,12 +8,53 @@ pub data Person { customer: Text, name: Text, email: Text, notices: List<Notice>
 pub data Book { people: List<Person>, grace: Duration }
 
 pub fn Book.new(take notices: List<Notice>, grace: Duration) -> Book {
-  ordered = notice.in_order(notices)
-  people = ordered.chunks_by(each => each.customer[..]).map(own => Person.new(own, grace))
-  Book { people, grace }
+  Book { people: people_in(notice.in_order(notices), grace), grace }
+}
+
+fn people_in(ordered: [Notice], grace: Duration) -> List<Person> {
+  proved require every later in 0..ordered.size {
+    every earlier in 0..later {
+      if ordered[earlier].customer == ordered[later].customer {
+        ordered[earlier].at <= ordered[later].at
+      }
+    }
+  }
+
+  var people = List<Person>(), first = 0
+  for index, each in ordered {
+    invariant 0 <= first <= index and every earlier in first..index {
+      index < ordered.size and ordered[earlier].customer == ordered[index].customer
+    }
+
+    if index + 1 == ordered.size or ordered[index + 1].customer != each.customer {
+      people.push(Person.new(ordered[first..index + 1], grace))
+      first = index + 1
+    }
+  }
+
+  people
+}
+
+pub proof fn order_and_repeats_are_ignored(
+  some_order: List<Notice>,
+  another: List<Notice>,
+  grace: Duration,
+) {
+  require every each in some_order { another.has(each) },
+    every each in another { some_order.has(each) }
+
+  claim if Book.new(some_order, grace) returns one {
+    if Book.new(another, grace) returns other { identical(one, other) }
+  }
+
+  notice.order_and_repeats_are_ignored(some_order, another)
 }
 
 fn Person.new(notices: [Notice], grace: Duration) -> Person {
+  proved require every later in 0..notices.size {
+    every earlier in 0..later { notices[earlier].at <= notices[later].at }
+  }
+
   customer = notices[0].customer
   Person {
     customer,

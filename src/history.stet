@@ -18,11 +18,25 @@ pub table ChangeKind | label: Str  | plural: Str {
 }
 
 pub type History { pub readonly steps: List<Step> }
+  claim is_in_time_order(@steps)
 
-// The notices have to be one customer's, in order of time.
+spec fn is_in_time_order(steps: [Step]) -> Bool {
+  every later in 0..steps.size {
+    every earlier in 0..later { steps[earlier].at < steps[later].at }
+  }
+}
+
+// The notices have to be one customer's.
 pub fn History.new(notices: [Notice], grace: Duration) -> History {
+  proved require every later in 0..notices.size {
+    every earlier in 0..later { notices[earlier].at <= notices[later].at }
+  }
+
   var steps = List<Step>(), account = Account {}
   for index, notice in notices {
+    invariant is_in_time_order(steps)
+    invariant index == notices.size or every step in steps { step.at < notices[index].at }
+
     account.apply(notice.event, notice.at)
 
     // Notices of one instant make one step, so that nobody leaves and returns in no time.
@@ -36,6 +50,13 @@ pub fn History.new(notices: [Notice], grace: Duration) -> History {
 // Adds a step for the notice at `from`, and one for each deadline that comes before the next
 // notice.
 fn add_steps(edit steps: List<Step>, account: Account, from: Moment, to: Moment?, grace: Duration) {
+  proved require is_in_time_order(steps) and every step in steps { step.at < from }
+  proved require if to is some(next) { from < next }
+  claim is_in_time_order(steps)
+  claim if to is some(next) {
+    every step in steps { step.at < next }
+  }
+
   steps.push(step_at(account, from, grace))
   term = account.term else return
   var latest = from
@@ -54,6 +75,9 @@ fn step_at(account: Account, at: Moment, grace: Duration) -> Step {
 
 // How many of the steps have happened by `now`.
 pub fn History.steps_by(self, now: Moment) -> Size {
+  claim result <= @steps.size
+  claim every index, step in @steps { (index < result) == (step.at <= now) }
+
   @steps.partition_point(step => step.at <= now)
 }
 
@@ -69,6 +93,17 @@ pub fn History.revenue_before(self, index: Size) -> Cents {
 
 // What the step at this index did to revenue, or none if it did nothing.
 pub fn History.change_kind(self, index: Size) -> ChangeKind? {
+  require index < @steps.size
+  spec was = @revenue_before(index)
+  spec becomes = @steps[index].revenue
+  spec is_new = every earlier in 0..index { @steps[earlier].revenue == 0 }
+  claim (result is none) == (becomes == was)
+  claim (result == :signup) == (is_new and becomes > 0)
+  claim (result == :comeback) == (not is_new and was == 0 and becomes > 0)
+  claim (result == :upgrade) == (0 < was < becomes)
+  claim (result == :downgrade) == (0 < becomes < was)
+  claim (result == :departure) == (was > 0 and becomes == 0)
+
   (before, after) = (@revenue_before(index), @steps[index].revenue)
   if after == before { return none }
   if after == 0 { return :departure }
@@ -81,3 +116,9 @@ pub fn History.change_kind(self, index: Size) -> ChangeKind? {
 
 // When they first count as revenue.
 pub fn History.signup_time(self) -> Moment? { @steps.first_where(step => step.revenue > 0)?.at }
+
+pub proof fn nobody_signs_up_twice(history: History, first: Size, second: Size) {
+  require first < second < history.steps.size
+
+  claim not (history.change_kind(first) == :signup and history.change_kind(second) == :signup)
+}

@@ -17,15 +17,51 @@ pub data Notice { customer: Text, at: Moment, event: Event, name: Text = "", ema
 // Returns each distinct notice once, by customer and then by time. Everything else is worked out
 // from this list, which is why duplicates and the order of the file can't matter.
 pub fn in_order(take notices: List<Notice>) -> List<Notice> {
+  claim every each in notices { result.has(each) }
+  claim every each in result { notices.has(each) }
+  claim result.strictly_sorted((a, b) => a.sort_key() < b.sort_key())
+
   var ordered = notices
   ordered.sort_with((a, b) => a.sort_key() < b.sort_key())
+  prove ordered.sorted((a, b) => a.sort_key() < b.sort_key())
+  spec sorted = ordered
+  prove every a in ordered {
+    every b in ordered {
+      if a.sort_key() == b.sort_key() { a == b }
+    }
+  } by {
+    keys_never_tie(a, b)
+  }
+
   ordered.dedup()
+  prove ordered.sorted((a, b) => a.sort_key() < b.sort_key())
+  prove every i in 1..ordered.size { ordered[i - 1].sort_key() < ordered[i].sort_key() } by {
+    keys_never_tie(ordered[i - 1], ordered[i])
+  }
+
   ordered
 }
 
 // This has to take in every field, so that no tie is left for the order of the file to settle.
 fn Notice.sort_key(self) -> (Str, Moment, EventKey, Str, Str) {
   (@customer, @at, @event.sort_key(), @name, @email)
+}
+
+proof fn keys_never_tie(a: Notice, b: Notice) {
+  claim if a.sort_key() == b.sort_key() { a == b }
+}
+
+pub proof fn order_and_repeats_are_ignored(some_order: List<Notice>, another: List<Notice>) {
+  require every each in some_order { another.has(each) },
+    every each in another { some_order.has(each) }
+
+  claim identical(in_order(some_order), in_order(another))
+
+  same_members_sorted(
+    in_order(some_order),
+    in_order(another),
+    (a, b) => a.sort_key() < b.sort_key(),
+  )
 }
 
 type EventKey = (Int, Moment, (Int, Int, Int, Str))

@@ -3,7 +3,7 @@ import time { YearMonth }
 import ./book { Book }
 import ./cohorts { Cohort, census_time, cohorts_at, remains }
 import ./history { ChangeKind, Step }
-import ./statement { Statement, month_of, opening_time }
+import ./statement { Statement, month_of, net, opening_time }
 
 // How long a failed payment is still worth chasing when the person isn't a subscriber.
 const chasing_time = 30 * 24h
@@ -40,6 +40,9 @@ pub type Report {
   pub readonly watch_lines: List<Line>,
   pub readonly cohorts: List<Cohort>,
 }
+  // The first line and the five below it add up to the last one.
+  claim @statement_lines.size == 7
+  claim @statement_lines[..6].sum(line => line.cents) == @statement_lines[6].cents
 
 pub fn Report.new(book: Frozen<Book>, now: Moment) -> Report {
   opened = opening_time(month_of(now))
@@ -56,6 +59,11 @@ pub fn Report.new(book: Frozen<Book>, now: Moment) -> Report {
 }
 
 fn statement_lines(book: Book, statement: Statement, opened: Moment, now: Moment) -> List<Line> {
+  claim result.size == 7
+  claim result[0].figure is :opening and result[0].cents == statement.opening
+  claim result[6].figure is :current and result[6].cents == statement.current
+  claim result[1..6].sum(line => line.cents) == net(statement.changes)
+
   var lines = List<Line>()
   lines.push(Line { figure: :opening, count: paying_count(book, opened), cents: statement.opening })
   for kind in ChangeKind.all {
@@ -103,6 +111,9 @@ pub fn Report.people_behind(self, figure: Figure) -> List<Row> {
 }
 
 fn paying_rows(book: Book, at: Moment) -> List<Row> {
+  claim result.sum(row => row.cents) == book.revenue_at(at)
+    and result.size == paying_count(book, at)
+
   var rows = List<Row>()
   for index, person in book.people {
     if remains(person, at) {
@@ -114,6 +125,9 @@ fn paying_rows(book: Book, at: Moment) -> List<Row> {
 }
 
 fn change_rows(statement: Statement, kind: ChangeKind) -> List<Row> {
+  claim result.sum(row => row.cents) == statement.total(kind)
+  claim result.size == statement.changes.count(change => change.kind == kind)
+
   var rows = List<Row>()
   for change in statement.changes {
     if change.kind == kind {

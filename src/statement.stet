@@ -9,6 +9,8 @@ pub data Change { person: Size, at: Moment, kind: ChangeKind, before: Cents, aft
 
 pub fn Change.cents(self) -> Int { @after - @before }
 
+pub spec fn net(changes: [Change]) -> Int { changes.sum(change => change.after - change.before) }
+
 // `changes` has the newest first.
 pub data Statement { opening: Int, changes: List<Change>, current: Int }
 
@@ -20,9 +22,15 @@ pub fn opening_time(month: YearMonth) -> Moment { month.first_day().start_of_day
 // Covers what happened after `opened`, up to and including `now`.
 pub fn Statement.new(book: Book, opened: Moment, now: Moment) -> Statement {
   require opened <= now
+  claim result.opening == book.revenue_at(opened) and result.current == book.revenue_at(now)
+  claim result.opening + net(result.changes) == result.current
 
   var changes = List<Change>()
   for index, person in book.people {
+    invariant net(changes)
+      == book.people[..index].sum(each => each.history.revenue_at(now))
+        - book.people[..index].sum(each => each.history.revenue_at(opened))
+
     add_changes(edit changes, index, person.history, opened, now)
   }
 
@@ -39,7 +47,13 @@ fn add_changes(
   opened: Moment,
   now: Moment,
 ) {
+  require opened <= now
+  claim net(changes) == net(old changes) + history.revenue_at(now) - history.revenue_at(opened)
+
   for index in history.steps_by(opened)..history.steps_by(now) {
+    invariant net(changes)
+      == net(old changes) + history.revenue_before(index) - history.revenue_at(opened)
+
     kind = history.change_kind(index) else continue
     step = history.steps[index]
     before = history.revenue_before(index)
