@@ -51,9 +51,7 @@ pub proof fn order_and_repeats_are_ignored(
 }
 
 fn Person.new(notices: [Notice], grace: Duration) -> Person {
-  proved require every later in 0..notices.size {
-    every earlier in 0..later { notices[earlier].at <= notices[later].at }
-  }
+  proved require history.is_sorted_by_time(notices)
 
   customer = notices[0].customer
   Person {

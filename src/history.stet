@@ -2,6 +2,8 @@
 //
 // It doesn't depend on today's date. It runs on into the future, to the end that would come if no
 // more notices did, and the clock only decides how much of it has happened.
+part promises
+
 import ./account { Account, Status }
 import ./notice { Notice }
 import ./plan { Cents }
@@ -28,14 +30,26 @@ spec fn is_in_time_order(steps: [Step]) -> Bool {
 
 // The notices have to be one customer's.
 pub fn History.new(notices: [Notice], grace: Duration) -> History {
-  proved require every later in 0..notices.size {
-    every earlier in 0..later { notices[earlier].at <= notices[later].at }
+  proved require is_sorted_by_time(notices)
+
+  // No deadline is missed: at any moment, the step in force agrees with replaying the notices.
+  claim every now: Moment {
+    is_current(in_force(result.steps, now), replayed(notices, now), now, grace)
   }
 
   var steps = List<Step>(), account = Account {}
   for index, notice in notices {
     invariant is_in_time_order(steps)
     invariant index == notices.size or every step in steps { step.at < notices[index].at }
+    invariant every now: Moment {
+      if index == 0 or notices[index - 1].at <= now { account == replayed(notices[..index], now) }
+    }
+
+    invariant every now: Moment {
+      if index == notices.size or now < notices[index].at {
+        is_current(in_force(steps, now), replayed(notices[..index], now), now, grace)
+      }
+    }
 
     account.apply(notice.event, notice.at)
 
@@ -55,6 +69,16 @@ fn add_steps(edit steps: List<Step>, account: Account, from: Moment, to: Moment?
   claim is_in_time_order(steps)
   claim if to is some(next) {
     every step in steps { step.at < next }
+  }
+
+  claim every now: Moment {
+    if now < from { in_force(steps, now) == in_force(old steps, now) }
+  }
+
+  claim every now: Moment {
+    if from <= now and (to is none or (to is some(next) and now < next)) {
+      is_current(in_force(steps, now), account, now, grace)
+    }
   }
 
   steps.push(step_at(account, from, grace))
@@ -77,6 +101,7 @@ fn step_at(account: Account, at: Moment, grace: Duration) -> Step {
 pub fn History.steps_by(self, now: Moment) -> Size {
   claim result <= @steps.size
   claim every index, step in @steps { (index < result) == (step.at <= now) }
+  claim @steps.get(result - 1) == in_force(@steps, now) by { in_force_is_at(@steps, now, result) }
 
   @steps.partition_point(step => step.at <= now)
 }
