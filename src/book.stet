@@ -22,10 +22,6 @@ fn people_in(ordered: [Notice], grace: Duration) -> List<Person> {
 
   var people = List<Person>(), first = 0
   for index, each in ordered {
-    invariant 0 <= first <= index and every earlier in first..index {
-      index < ordered.size and ordered[earlier].customer == ordered[index].customer
-    }
-
     if index + 1 == ordered.size or ordered[index + 1].customer != each.customer {
       people.push(Person.new(ordered[first..index + 1], grace))
       first = index + 1

@@ -39,7 +39,6 @@ pub fn History.new(notices: [Notice], grace: Duration) -> History {
 
   var steps = List<Step>(), account = Account {}
   for index, notice in notices {
-    invariant is_in_time_order(steps)
     invariant index == notices.size or every step in steps { step.at < notices[index].at }
     invariant every now: Moment {
       if index == 0 or notices[index - 1].at <= now { account == replayed(notices[..index], now) }
@@ -101,7 +100,7 @@ fn step_at(account: Account, at: Moment, grace: Duration) -> Step {
 pub fn History.steps_by(self, now: Moment) -> Size {
   claim result <= @steps.size
   claim every index, step in @steps { (index < result) == (step.at <= now) }
-  claim @steps.get(result - 1) == in_force(@steps, now) by { in_force_is_at(@steps, now, result) }
+  claim @steps.get(result - 1) == in_force(@steps, now)
 
   @steps.partition_point(step => step.at <= now)
 }

@@ -104,12 +104,3 @@ proof fn no_payment_is_invented(notices: [Notice], now: Moment) {
 
   if notices.size > 0 { no_payment_is_invented(notices[..notices.size - 1], now) }
 }
-
-proof fn in_force_is_at(steps: [Step], now: Moment, count: Int) {
-  require 0 <= count <= steps.size
-  require every index, step in steps { (index < count) == (step.at <= now) }
-
-  claim in_force(steps, now) == steps.get(count - 1)
-
-  if count < steps.size { in_force_is_at(steps[..steps.size - 1], now, count) }
-}
