@@ -17,3 +17,19 @@ SPEC.md is a short brief. These were decided without the owner, and each changes
 5. Every change has the right name. In particular, nobody signs up twice: coming back is a return.
 6. The people behind a number add up to that number.
 7. A follow-up that's shown as marked has been saved, and marking one changes no total and no notice.
+
+## Other rules
+- A notice is known by what it says, and not by an id. Two that differ in their time or their price are both applied.
+- Notices of one customer at one instant are applied in the order trial, failed, paid, changed, resumed, canceled, and make at most one change. Of two payments the longer period goes last, and then the dearer plan does, as it does of two changes.
+- A notice that's dated in the future takes effect when its time comes.
+- A payment that extends the paid period undoes a cancellation. One that doesn't, such as the charge for an upgrade, sets the plan and leaves the period and the cancellation alone.
+- A trial notice is ignored during a paid period. At any other time it starts a trial, and so ends a grace period.
+- A trial that has ended stays under "On trial" for a grace period, while its first payment may still arrive.
+- Changes are named by monthly revenue. So moving to a discounted yearly plan is a downgrade, moving to a free plan is a departure, and a payment after the grace period is a return.
+- A change at midnight on the 1st belongs to the new month.
+- A person's signup month is the month when they first became revenue, even if they've left and returned. A cell of the grid counts those who were paying at that month's end, or now.
+- The amounts under "To watch" are monthly prices at stake. They aren't part of the month's sum, and someone can be in more than one group.
+- A failed payment is listed while its customer is a subscriber, or else for 30 days. A later failure, even a retry, needs its own follow-up.
+- A line that can't be read is left out of the totals, with a warning on every screen. That includes an unknown type, a price over a billion dollars, an `until` that isn't after `at`, and a last line that's only half written.
+- The file has to be there at the start. If it goes missing later, the notices from before carry on with the clock, under a warning.
+- All files of notices share one file of follow-ups. If that's damaged it's left alone, and nothing can be marked until it's mended or removed.
