@@ -24,7 +24,6 @@ pub fn in_order(take notices: List<Notice>) -> List<Notice> {
   var ordered = notices
   ordered.sort_with((a, b) => a.sort_key() < b.sort_key())
   prove ordered.sorted((a, b) => a.sort_key() < b.sort_key())
-  spec sorted = ordered
   prove every a in ordered {
     every b in ordered {
       if a.sort_key() == b.sort_key() { a == b }
