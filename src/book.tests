@@ -1,16 +1,16 @@
 import random
-import ./helpers { Draft, changed, day, notices_from, notices_of, paid, week }
+import ./helpers { Story, changed, day, notices_of, paid, week }
 import ./notice { Event }
 
-test "duplicate or shuffled notices make the same book" (drafts: List<Draft>, seed: u32) {
-  notices = notices_from(drafts)
+test "duplicate or shuffled notices make the same book" (story: Story, seed: u32) {
+  notices = story.notices()
   var rng = random.new(seed), jumbled = notices
   for each in notices {
     if rng.chance(0.5) { jumbled.push(each) }
   }
 
   rng.shuffle(edit jumbled)
-  expect Book.new(jumbled, week) == Book.new(notices, week)
+  expect Book.new(jumbled, story.grace()) == Book.new(notices, story.grace())
 }
 
 test "notices of one instant are settled the same way in either order" {

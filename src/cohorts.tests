@@ -1,4 +1,4 @@
-import ./helpers { Day, Draft, day, notices_from, notices_of, paid, trial, week }
+import ./helpers { Story, When, day, notices_of, paid, trial, week }
 import ./notice { Notice }
 
 fn grid(notices: List<Notice>, now: Moment) -> List<Text> {
@@ -24,9 +24,8 @@ test "someone who leaves as a month begins remained in the one before" {
   expect grid(notices, day(31)) == ["1970-01 1 [1, 0]"]
 }
 
-test "each paying subscriber is in this month's column once" (drafts: List<Draft>, today: Day) {
-  book = Book.new(notices_from(drafts), week)
-  counts =
-    cohorts_at(book, day(today)).filter_map(cohort => cohort.remaining_in(month_of(day(today))))
-  expect counts.sum() == book.people.count(person => person.history.revenue_at(day(today)) > 0)
+test "each paying subscriber is in this month's column once" (story: Story, when: When) {
+  (book, now) = (Book.new(story.notices(), story.grace()), story.moment(when.tick()))
+  counts = cohorts_at(book, now).filter_map(cohort => cohort.remaining_in(month_of(now)))
+  expect counts.sum() == book.people.count(person => person.history.revenue_at(now) > 0)
 }

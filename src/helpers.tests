@@ -1,4 +1,5 @@
 // Short ways to write notices in tests. Days count from 1 January 1970, which is day 0.
+import time
 import ./notice { Event, Notice }
 import ./plan { Cents, Plan }
 
@@ -15,11 +16,31 @@ pub fn changed(cents: Cents) -> Event { :changed(monthly(cents)) }
 
 // The inputs for generated tests. They're few and close together, so that notices often tie, and
 // fall on each other's deadlines.
+pub data Story { season: Season, grace_days: GraceDays, drafts: List<Draft> }
+pub data Draft { customer: Customer, when: When, action: Action, contact: Contact }
+
+// A story's days count from this date. Most soon come to an awkward turn of the calendar.
+pub table Season | year: Int | month: Int | day: Int {
+  epoch          | 1970      | 1          | 1
+  before_epoch   | 1969      | 12         | 29
+  new_year       | 2027      | 12         | 25  // Day 66 is a leap day.
+  leap_day       | 2028      | 2          | 27
+  no_leap_day    | 2100      | 2          | 27
+}
+
+pub data When { day: Day, hour: Hour }
+
+pub table Hour | offset: Duration {
+  midnight     | 0s
+  afternoon    | 13h + 47m + 21.5s
+  last_instant | 24h - 1us
+}
+
 pub type Customer = ann | bob | cy
 pub type Day = Int where 0 <= it <= 70
 pub type Days = Int where 1 <= it <= 35
 pub type GraceDays = Int where 0 <= it <= 8
-pub type Price = free | basic | pro | annual
+pub type Price = free | basic | pro | annual | vast
 
 pub type Action =
   | trial(Price, Days)
@@ -29,27 +50,51 @@ pub type Action =
   | resumed
   | canceled
 
-pub data Draft { customer: Customer, day: Day, action: Action }
+pub table Contact | full_name: Str   | email: Str {
+  absent          | ""               | ""
+  blank           | " "              | " "
+  plain           | "Ann Lee"        | "ann@example.com"
+  name_only       | "Zoë \"Z\" 山田" | ""
+  email_only      | ""               | "billing@example.com"
+  unruly          | "A name\nthat is far too long to fit in any column at all" | "\x1b[2J@example.com"
+}
 
 pub table plan_at(price: Price) -> Plan {
   :free   => monthly(0)
   :basic  => monthly(900)
   :pro    => monthly(2900)
   :annual => yearly(10_000)
+  :vast   => yearly(99_999_999_990)
 }
 
-pub fn notices_from(drafts: [Draft]) -> List<Notice> {
-  drafts.map(draft => {
+// Ticks number a story's hours in order. Periods and grace are whole days, so everything that
+// happens in a story happens on a tick.
+pub const ticks_per_day = Hour.all.size
+
+pub fn When.tick(self) -> Int { @day * ticks_per_day + Int(@hour) }
+
+pub fn Story.moment(self, tick: Int) -> Moment {
+  start = time.Date.of(@season.year, @season.month, @season.day) else panic("it's a real date")
+  hour = Hour.all[tick.floor_mod(ticks_per_day)]
+  start.start_of_day() + tick.floor_div(ticks_per_day) * 24h + hour.offset
+}
+
+pub fn Story.grace(self) -> Duration { @grace_days * 24h }
+
+pub fn Story.notices(self) -> List<Notice> {
+  @drafts.map(draft => {
+    at = @moment(draft.when.tick())
     event: Event = match draft.action {
-      :trial(price, days) => :trial(plan_at(price), day(draft.day + days))
+      :trial(price, days) => :trial(plan_at(price), at + days * 24h)
       :failed => :failed
-      :paid(price, days) => :paid(plan_at(price), day(draft.day + days))
+      :paid(price, days) => :paid(plan_at(price), at + days * 24h)
       :changed(price) => :changed(plan_at(price))
       :resumed => :resumed
       :canceled => :canceled
     }
 
-    Notice { customer: draft.customer.name, at: day(draft.day), event }
+    (name, email) = (draft.contact.full_name, draft.contact.email)
+    Notice { customer: draft.customer.name, at, event, name, email }
   })
 }
 

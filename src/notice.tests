@@ -1,4 +1,4 @@
-import ./helpers { Draft, notices_from }
+import ./helpers { Story }
 
 const start = `"customer":"ann","at":"1970-01-01T00:01:00Z"`
 const pro = `"plan":"Pro","cents":9900,"per":"year"`
@@ -55,7 +55,7 @@ test "every line that isn't blank is either read or set aside" (contents: List<u
   expect file.notices.size + file.skipped.size == lines.size
 }
 
-test "notices read back as they were written" (drafts: List<Draft>) {
-  notices = notices_from(drafts)
+test "notices read back as they were written" (story: Story) {
+  notices = story.notices()
   expect parse_file(notices.map(notice => notice.to_line()).join("\n")) == NoticeFile { notices }
 }

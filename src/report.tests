@@ -1,9 +1,11 @@
-import ./helpers { Day, Draft, day, notices_from, notices_of, paid, trial, week }
+import ./helpers { Story, When, day, notices_of, paid, trial, week }
 import ./notice { Notice }
 
 fn report_on(today: Int, notices: List<Notice>) -> Report {
   Report.new(Frozen.of(Book.new(notices, week)), day(today))
 }
+
+fn book_of(story: Story) -> Frozen<Book> { Frozen.of(Book.new(story.notices(), story.grace())) }
 
 fn Report.names(self, figure: Figure) -> Text {
   @people_behind(figure).map(row => "{@book.people[row.person].name} {row.cents}").join(", ")
@@ -33,8 +35,8 @@ test "a failed payment is listed while they're a subscriber, or else for 30 days
   expect report_on(each(30, 300), notices).names(:watch(:failures)) == "bob 900"
 }
 
-test "the people behind every number add up to it" (drafts: List<Draft>, today: Day) {
-  report = report_on(today, notices_from(drafts))
+test "the people behind every number add up to it" (story: Story, when: When) {
+  report = Report.new(book_of(story), story.moment(when.tick()))
   for line in report.statement_lines + report.watch_lines {
     rows = report.people_behind(line.figure)
     expect rows.size == line.count and rows.sum(row => row.cents) == line.cents
@@ -49,10 +51,10 @@ test "the people behind every number add up to it" (drafts: List<Draft>, today: 
   }
 }
 
-test "a month opens with what the last one closed with" (drafts: List<Draft>) {
-  book = Frozen.of(Book.new(notices_from(drafts), week))
-  expect Report.new(book, day(45)).statement.opening
-    == Report.new(book, day(31) - 1us).statement.current
+test "a month opens with what the last one closed with" (story: Story, when: When) {
+  (book, now) = (book_of(story), story.moment(when.tick()))
+  first = time.date(now).with_day(1).start_of_day()
+  expect Report.new(book, now).statement.opening == Report.new(book, first - 1us).statement.current
 }
 
 test "notices from the distant past and future are no trouble" {

@@ -1,4 +1,4 @@
-import ./helpers { Day, Draft, GraceDays, changed, day, notices_from, notices_of, paid, week }
+import ./helpers { Story, When, changed, day, notices_of, paid, ticks_per_day, week }
 import ./notice { Event, Notice }
 
 fn february(notices: List<Notice>, now: Moment) -> Statement {
@@ -27,7 +27,7 @@ test "with no notices, everything is zero" {
   expect february([], day(40)) == Statement { opening: 0, changes: [], current: 0 }
 }
 
-// A slow model of one customer, written from the rules in README.md. It lives through each day in
+// A slow model of one customer, written from the rules in README.md. It lives through each tick in
 // turn, and so has no deadlines to schedule.
 type Model {
   price: Int = 0,
@@ -43,6 +43,7 @@ fn model_price(price: helpers.Price) -> Int {
     :basic => 900
     :pro => 2900
     :annual => 833
+    :vast => 8_333_333_333
   }
 }
 
@@ -56,17 +57,17 @@ fn model_order(action: helpers.Action) -> (Int, Int, Int) {
   }
 }
 
-// Returns the name and the size of the day's change, if there is one.
-fn Model.live(edit self, today: Int, actions: [helpers.Action], grace: Int) -> (Text, Int)? {
+// Returns the name and the size of the tick's change, if there is one.
+fn Model.live(edit self, tick: Int, actions: [helpers.Action], grace: Int) -> (Text, Int)? {
   for action in actions.sorted_by(model_order) {
-    is_paid_up = @paid_until is some(until) and today < until
+    is_paid_up = @paid_until is some(until) and tick < until
     match action {
       :trial(_, _) => if not is_paid_up { @paid_until = none }
       :failed => {}
       :paid(price, days) => {
         @price = model_price(price)
-        if today + days > (@paid_until else 0) {
-          (@paid_until, @is_canceled) = (today + days, false)
+        if tick + days * ticks_per_day > (@paid_until else 0) {
+          (@paid_until, @is_canceled) = (tick + days * ticks_per_day, false)
         }
       }
       :changed(price) => @price = model_price(price)
@@ -76,7 +77,7 @@ fn Model.live(edit self, today: Int, actions: [helpers.Action], grace: Int) -> (
   }
 
   counts =
-    @paid_until is some(until) and (today < until or (not @is_canceled and today < until + grace))
+    @paid_until is some(until) and (tick < until or (not @is_canceled and tick < until + grace))
   before = replace(edit @revenue, if counts { @price } else { 0 })
   if @revenue == before { return none }
 
@@ -94,34 +95,29 @@ fn Model.live(edit self, today: Int, actions: [helpers.Action], grace: Int) -> (
   (name, @revenue - before)
 }
 
-test "a statement agrees with the model" (
-  drafts: List<Draft>,
-  grace: GraceDays,
-  first: Day,
-  days: Day,
-) {
-  (opened, last) = (Int(first) - 1, first + days)
-  var opening = 0, current = 0, changes = List<(Text, Int, Text, Int)>()
+test "a statement agrees with the model" (story: Story, first: When, length: When) {
+  (opened, last) = (first.tick() - 1, first.tick() + length.tick())
+  var opening = 0, current = 0, changes = List<(Text, Moment, Text, Int)>()
   for customer in helpers.Customer.all {
     var model = Model {}
-    for today in 0..=last {
-      todays = drafts.filter(draft => draft.customer == customer and draft.day == today)
-      change = model.live(today, todays.map(draft => draft.action), grace)
-      if today == opened { opening += model.revenue }
-      if today > opened and change is some((name, cents)) {
-        changes.push((customer.name, today, name, cents))
+    for tick in 0..=last {
+      due = story.drafts.filter(draft => draft.customer == customer and draft.when.tick() == tick)
+      change = model.live(tick, due.map(draft => draft.action), story.grace_days * ticks_per_day)
+      if tick == opened { opening += model.revenue }
+      if tick > opened and change is some((name, cents)) {
+        changes.push((customer.name, story.moment(tick), name, cents))
       }
     }
 
     current += model.revenue
   }
 
-  book = Book.new(notices_from(drafts), grace * 24h)
-  statement = Statement.new(book, day(opened), day(last))
-  listed: List<(Text, Int, Text, Int)> = statement.changes.map(
+  book = Book.new(story.notices(), story.grace())
+  statement = Statement.new(book, story.moment(opened), story.moment(last))
+  listed: List<(Text, Moment, Text, Int)> = statement.changes.map(
     change => (
       book.people[change.person].customer,
-      (change.at - day(0)) / 24h,
+      change.at,
       "{change.kind.label}",
       change.cents(),
     )

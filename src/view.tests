@@ -1,8 +1,6 @@
 // A Session runs the view with no terminal.
 import extra/tui
-import ./helpers {
-  Day, Draft, notices_from, changed, day, notices_of, paid, trial, week, words, yearly,
-}
+import ./helpers { Story, When, changed, day, notices_of, paid, trial, week, words, yearly }
 import ./notice { NoticeFile }
 
 // A small business on 10 March 1970.
@@ -197,20 +195,22 @@ test "a list from the past shows the plan that its amount came from" {
     .contains("ann Monthly paid until 1 Feb 1971 $9.00")
 }
 
-type Move = press(u8) | set_day(Day) | keep_notices(u8) | resize(columns: u8, rows: u8)
+type Move = press(u8) | set_time(When) | keep_notices(u8) | resize(columns: u8, rows: u8)
 
 test "any keys, times, edits and sizes leave a real row selected" (
-  drafts: List<Draft>,
+  story: Story,
   moves: List<Move>,
 ) {
   set_time_limit(120s)
-  notices = notices_from(drafts)
-  var state = App.new(NoticeFile { notices }, week, day(40)), session = ui.Session.new((80, 24))
-  for move in [Move.set_day(40)] + moves.first_items(40) {
+  notices = story.notices()
+  start = When { day: 40, hour: :midnight }
+  var state = App.new(NoticeFile { notices }, story.grace(), story.moment(start.tick()))
+  var session = ui.Session.new((80, 24))
+  for move in [Move.set_time(start)] + moves.first_items(40) {
     match move {
       :press(choice) =>
         session.send_keys(["\r", "\t", "h", "j", "k", "l", "p", "f", down][choice % 9])
-      :set_day(number) => state.set_time(day(number))
+      :set_time(when) => state.set_time(story.moment(when.tick()))
       :keep_notices(count) =>
         state.set_notices(NoticeFile { notices: copy notices.first_items(count) }, state.report.now)
       :resize(columns, rows) => session.resize((columns, rows / 4))
