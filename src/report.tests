@@ -1,4 +1,5 @@
 import ./helpers { Story, When, day, notices_of, paid, trial, week }
+import ./model { Model, Share }
 import ./notice { Notice }
 
 fn report_on(today: Int, notices: List<Notice>) -> Report {
@@ -47,6 +48,52 @@ test "the people behind every number add up to it" (story: Story, when: When) {
     for month in cohort.month.through(report.month()) {
       expect report.people_behind(:remaining(cohort.month, month)).size
         == cohort.remaining_in(month)
+    }
+  }
+}
+
+// Each number in the grid, in the order of the model's cells.
+fn Report.cells(self) -> List<(Figure, Int)> {
+  var cells = List<(Figure, Int)>()
+  for cohort in @cohorts {
+    cells.push((:joined(cohort.month), cohort.members.size))
+    for later, count in cohort.remaining {
+      month = cohort.month.plus_months(later) else panic("it's before the year 9999")
+      cells.push((:remaining(cohort.month, month), count))
+    }
+  }
+
+  cells
+}
+
+fn Report.shares(self, figure: Figure) -> List<Share> {
+  @people_behind(figure).map(row => {
+    Share {
+      customer: @book.people[row.person].customer,
+      cents: row.cents,
+      changed_at: row.changed_at,
+    }
+  })
+}
+
+fn by_person(shares: [Share]) -> List<Share> {
+  shares.sorted_by(share => (share.customer[..], share.changed_at else day(0)))
+}
+
+test "at every tick, each number and its people agree with the model" (story: Story) {
+  set_time_limit(120s)
+  book = book_of(story)
+  var business = Model.new(story)
+  for tick in 0..=model.last_tick {
+    business.advance_to(tick)
+    (report, lines, cells) = (Report.new(book, business.now()), business.lines(), business.cells())
+    expect report.statement_lines + report.watch_lines == lines.map(((figure, shares)) => {
+      Line { figure, count: shares.size, cents: shares.sum(share => share.cents) }
+    })
+
+    expect report.cells() == cells.map(((figure, shares)) => (figure, shares.size))
+    for (figure, shares) in lines + cells {
+      expect by_person(report.shares(figure)) == by_person(shares)
     }
   }
 }

@@ -1,5 +1,6 @@
-import ./helpers { Story, When, changed, day, notices_of, paid, ticks_per_day, week }
-import ./notice { Event, Notice }
+import ./helpers { Story, When, changed, day, notices_of, paid, week }
+import ./model { Model }
+import ./notice { Notice }
 
 fn february(notices: List<Notice>, now: Moment) -> Statement {
   Statement.new(Book.new(notices, week), opening_time(month_of(day(31))), now)
@@ -27,102 +28,24 @@ test "with no notices, everything is zero" {
   expect february([], day(40)) == Statement { opening: 0, changes: [], current: 0 }
 }
 
-// A slow model of one customer, written from the rules in README.md. It lives through each tick in
-// turn, and so has no deadlines to schedule.
-type Model {
-  price: Int = 0,
-  paid_until: Int? = none,
-  is_canceled: Bool = false,
-  revenue: Int = 0,
-  has_counted: Bool = false,
-}
-
-fn model_price(price: helpers.Price) -> Int {
-  match price {
-    :free => 0
-    :basic => 900
-    :pro => 2900
-    :annual => 833
-    :vast => 8_333_333_333
-  }
-}
-
-fn model_order(action: helpers.Action) -> (Int, Int, Int) {
-  match action {
-    :trial(_, _) | :failed => (0, 0, 0)
-    :paid(price, days) => (1, days, model_price(price))
-    :changed(price) => (2, 0, model_price(price))
-    :resumed => (3, 0, 0)
-    :canceled => (4, 0, 0)
-  }
-}
-
-// Returns the name and the size of the tick's change, if there is one.
-fn Model.live(edit self, tick: Int, actions: [helpers.Action], grace: Int) -> (Text, Int)? {
-  for action in actions.sorted_by(model_order) {
-    is_paid_up = @paid_until is some(until) and tick < until
-    match action {
-      :trial(_, _) => if not is_paid_up { @paid_until = none }
-      :failed => {}
-      :paid(price, days) => {
-        @price = model_price(price)
-        if tick + days * ticks_per_day > (@paid_until else 0) {
-          (@paid_until, @is_canceled) = (tick + days * ticks_per_day, false)
-        }
-      }
-      :changed(price) => @price = model_price(price)
-      :resumed => if is_paid_up { @is_canceled = false }
-      :canceled => @is_canceled = true
-    }
-  }
-
-  counts =
-    @paid_until is some(until) and (tick < until or (not @is_canceled and tick < until + grace))
-  before = replace(edit @revenue, if counts { @price } else { 0 })
-  if @revenue == before { return none }
-
-  name = if before == 0 {
-    if @has_counted { "return" } else { "signup" }
-  } else if @revenue == 0 {
-    "departure"
-  } else if @revenue > before {
-    "upgrade"
-  } else {
-    "downgrade"
-  }
-
-  @has_counted = true
-  (name, @revenue - before)
-}
-
 test "a statement agrees with the model" (story: Story, first: When, length: When) {
-  (opened, last) = (first.tick() - 1, first.tick() + length.tick())
-  var opening = 0, current = 0, changes = List<(Text, Moment, Text, Int)>()
-  for customer in helpers.Customer.all {
-    var model = Model {}
-    for tick in 0..=last {
-      due = story.drafts.filter(draft => draft.customer == customer and draft.when.tick() == tick)
-      change = model.live(tick, due.map(draft => draft.action), story.grace_days * ticks_per_day)
-      if tick == opened { opening += model.revenue }
-      if tick > opened and change is some((name, cents)) {
-        changes.push((customer.name, story.moment(tick), name, cents))
-      }
-    }
-
-    current += model.revenue
-  }
+  var business = Model.new(story)
+  business.advance_to(first.tick() - 1)
+  (opened, opening) = (business.now(), business.this_month().paying.sum(share => share.cents))
+  business.advance_to(first.tick() + length.tick())
+  current = business.this_month().paying.sum(share => share.cents)
+  changes = business.months.flat_map(month => month.changes).filter(change => change.at > opened)
 
   book = Book.new(story.notices(), story.grace())
-  statement = Statement.new(book, story.moment(opened), story.moment(last))
-  listed: List<(Text, Moment, Text, Int)> = statement.changes.map(
-    change => (
-      book.people[change.person].customer,
-      change.at,
-      "{change.kind.label}",
-      change.cents(),
-    )
-  )
+  statement = Statement.new(book, opened, business.now())
+  listed = statement.changes.map(change => model.Change {
+    customer: book.people[change.person].customer,
+    at: change.at,
+    kind: change.kind,
+    cents: change.cents(),
+  })
+
   expect (statement.opening, statement.current) == (opening, current)
-  expect listed.sorted() == changes.sorted()
+  expect listed == changes.sorted_by(change => business.now() - change.at)
   expect opening + ChangeKind.all.sum(kind => statement.total(kind)) == current
 }

@@ -1,0 +1,207 @@
+// A slow model of the whole business, written from the rules in README.md and NOTES.md. It lives
+// through each tick of a story in turn, so it has no deadlines to schedule and nothing to look up.
+// It keeps its own calendar, and takes only the names of things from the program.
+import time { YearMonth }
+import ./helpers { Action, Customer, Price, Story, ticks_per_day }
+import ./history { ChangeKind }
+import ./report { Figure, Watch }
+
+// By then every period, grace and follow-up in a story is over.
+pub const last_tick = 115 * ticks_per_day
+
+// One person's part in a number.
+pub data Share { customer: Text, cents: Int, changed_at: Moment? = none }
+
+pub data Change { customer: Text, at: Moment, kind: ChangeKind, cents: Int }
+
+// `paying` is as of the latest tick that the month has had.
+pub data Month { month: YearMonth, changes: List<Change> = [], paying: List<Share> = [] }
+
+pub type Model {
+  story: Story,
+  subscribers: List<Subscriber>,
+  day_of_month: Int,
+  pub readonly tick: Int = -1,
+  pub readonly months: List<Month>,
+}
+
+// It starts just before the story does.
+pub fn Model.new(story: Story) -> Model {
+  Model {
+    story,
+    subscribers: Customer.all.map(customer => Subscriber { customer }),
+    day_of_month: story.season.day,
+    months: [Month { month: YearMonth { year: story.season.year, month: story.season.month } }],
+  }
+}
+
+pub fn Model.now(self) -> Moment { @story.moment(@tick) }
+
+pub fn Model.this_month(self) -> read Month { @months[@months.size - 1] }
+
+pub fn Model.advance_to(edit self, tick: Int) {
+  while @tick < tick { @advance() }
+}
+
+fn Model.advance(edit self) {
+  @tick += 1
+  if @tick > 0 and @tick % ticks_per_day == 0 { @start_day() }
+
+  (tick, now, grace) = (@tick, @now(), @grace())
+  edit month = @months[@months.size - 1]
+  month.paying.clear()
+  for edit each in @subscribers {
+    due = @story.drafts.filter(
+      draft => draft.customer == each.customer and draft.when.tick() == tick
+    )
+    for action in due.map(draft => draft.action).sorted_by(turn_of) { each.act(action, tick) }
+
+    (customer, before) = (each.customer.name, each.revenue)
+    each.revenue = if each.is_subscriber(tick, grace) { each.price } else { 0 }
+    if each.revenue > 0 { month.paying.push(Share { customer, cents: each.revenue }) }
+    if each.revenue != before {
+      kind = kind_of(before, each.revenue, is_new: each.signup is none)
+      month.changes.push(Change { customer, at: now, kind, cents: each.revenue - before })
+      if kind is :signup { each.signup = month.month }
+    }
+  }
+}
+
+fn Model.grace(self) -> Int { @story.grace_days * ticks_per_day }
+
+fn Model.start_day(edit self) {
+  YearMonth { year, month } = @this_month().month
+  is_leap = year % 4 == 0 and (year % 100 != 0 or year % 400 == 0)
+  lengths = [31, if is_leap { 29 } else { 28 }, 31, 30, 31, 30, 31, 31, 30, 31, 30, 31]
+  @day_of_month += 1
+  if @day_of_month > lengths[month - 1] {
+    @day_of_month = 1
+    @months.push(Month { month: YearMonth { year: year + month / 12, month: month % 12 + 1 } })
+  }
+}
+
+// The opening, the five kinds of change, the current revenue and the groups to watch.
+pub fn Model.lines(self) -> List<(Figure, List<Share>)> {
+  var lines = List<(Figure, List<Share>)>()
+  lines.push((:opening, @months.get(@months.size - 2)?.paying else []))
+  for kind in ChangeKind.all {
+    shares = @this_month().changes.filter(change => change.kind == kind).map(change => Share {
+      customer: change.customer,
+      cents: change.cents,
+      changed_at: change.at,
+    })
+
+    lines.push((:changes(kind), shares))
+  }
+
+  lines.push((:current, @this_month().paying))
+  for watch in Watch.all {
+    shares = @subscribers
+      .filter(each => each.is_watched(watch, @tick, @grace()))
+      .map(each => Share { customer: each.customer.name, cents: each.price })
+    lines.push((:watch(watch), shares))
+  }
+
+  lines
+}
+
+// The grid's cells as they're read: from the newest row down, and along each from its signups.
+pub fn Model.cells(self) -> List<(Figure, List<Share>)> {
+  var cells = List<(Figure, List<Share>)>()
+  for index, first in reverse @months {
+    members = @subscribers
+      .filter(each => each.signup == first.month)
+      .map(each => Share { customer: each.customer.name, cents: each.revenue })
+    if members.is_empty() { continue }
+
+    cells.push((:joined(first.month), members))
+    for later in @months[index..] {
+      shares =
+        later.paying.filter(share => members.any(member => member.customer == share.customer))
+      cells.push((:remaining(first.month, later.month), shares))
+    }
+  }
+
+  cells
+}
+
+// Its times are ticks, and its amounts are monthly.
+type Subscriber {
+  customer: Customer,
+  stage: Stage = :stranger,
+  until: Int = 0,
+  price: Int = 0,
+  is_canceled: Bool = false,
+  failed_on: Int? = none,
+  revenue: Int = 0,
+  signup: YearMonth? = none,
+}
+
+type Stage = stranger | trying | paying
+
+fn Subscriber.act(edit self, action: Action, tick: Int) {
+  is_paid_up = @stage is :paying and tick < @until
+  match action {
+    :trial(price, days) => if not is_paid_up {
+      (@stage, @until, @is_canceled) = (:trying, tick + days * ticks_per_day, false)
+      @price = monthly_price(price)
+    }
+    :failed => @failed_on = tick
+    :paid(price, days) => {
+      (@price, @failed_on) = (monthly_price(price), none)
+      until = tick + days * ticks_per_day
+      if not is_paid_up or until > @until {
+        (@stage, @until, @is_canceled) = (:paying, until, false)
+      }
+    }
+    :changed(price) => if @stage is not :stranger { @price = monthly_price(price) }
+    :resumed => if tick < @until { @is_canceled = false }
+    :canceled => @is_canceled = true
+  }
+}
+
+fn Subscriber.has_time_left(self, tick: Int, grace: Int) -> Bool {
+  tick < @until or (not @is_canceled and tick < @until + grace)
+}
+
+fn Subscriber.is_subscriber(self, tick: Int, grace: Int) -> Bool {
+  @stage is :paying and @has_time_left(tick, grace)
+}
+
+fn Subscriber.is_watched(self, watch: Watch, tick: Int, grace: Int) -> Bool {
+  match watch {
+    :trials => @stage is :trying and @has_time_left(tick, grace)
+    :leaving => @is_subscriber(tick, grace) and @is_canceled
+    :overdue => @is_subscriber(tick, grace) and tick >= @until
+    :failures => @failed_on is some(failure)
+      and (@is_subscriber(tick, grace) or tick - failure < 30 * ticks_per_day)
+  }
+}
+
+table monthly_price(price: Price) -> Int {
+  :free   => 0
+  :basic  => 900
+  :pro    => 2900
+  :annual => 833
+  :vast   => 8_333_333_333
+}
+
+// The order of one customer's actions within a tick.
+fn turn_of(action: Action) -> (Int, Int, Int) {
+  match action {
+    :trial(price, days) => (0, days, monthly_price(price))
+    :failed => (1, 0, 0)
+    :paid(price, days) => (2, days, monthly_price(price))
+    :changed(price) => (3, 0, monthly_price(price))
+    :resumed => (4, 0, 0)
+    :canceled => (5, 0, 0)
+  }
+}
+
+fn kind_of(before: Int, after: Int, is_new: Bool) -> ChangeKind {
+  if before == 0 {
+    return if is_new { :signup } else { :comeback }
+  }
+
+  if after == 0 { :departure } else if after > before { :upgrade } else { :downgrade }
+}
