@@ -68,8 +68,10 @@ fn watch_panel(state: App) {
     () => for line in lines {
       show_line(line, state.figure, amount_width(lines), () => {
         to_do = if line.figure is :watch(:failures) { state.follow_ups_to_do() } else { 0 }
-        if to_do > 0 { ui.label("{to_do} to do", style: Style { color: :yellow }) }
-        ui.spacer()
+
+        // It takes only the room that's left, so that it can't cut the amount short.
+        note = if to_do > 0 { "{to_do} to do" } else { "" }
+        ui.label(note, style: Style { color: :yellow }, width: :fill)
       })
     },
   )
