@@ -1,5 +1,6 @@
 // These tests read the numbers back off the screen, as a user would. They have to add up, and to
 // be the model's.
+import time
 import extra/term_ui as ui
 import ./app { App }
 import ./helpers { Story, When, day, notices_of, paid, week, words }
@@ -42,13 +43,16 @@ fn last_amount(line: [Text]) -> Int? { cents_in(try line.last_where(word => word
 
 fn total(shares: [Share]) -> Int { shares.sum(share => share.cents) }
 
-fn app_and_model(story: Story, when: When) -> (App, Model) {
+// The notices come by way of their lines, so these tests go all the way from a file to the screen.
+fn app_at(story: Story, when: When) -> App {
+  file = notice.parse_file(story.notices().map(each => each.to_line()).join("\n"))
+  App.new(file, story.grace(), story.moment(when.tick()))
+}
+
+fn model_at(story: Story, when: When) -> Model {
   var business = Model.new(story)
   business.advance_to(when.tick())
-
-  // The notices come by way of their lines, so this covers all the way from a file to the screen.
-  file = notice.parse_file(story.notices().map(each => each.to_line()).join("\n"))
-  (App.new(file, story.grace(), business.now()), business)
+  business
 }
 
 const titles = [
@@ -62,8 +66,8 @@ test "the dashboard's amounts add up, and are the model's" (
   size: (Columns, Rows),
 ) {
   set_time_limit(120s)
-  (app, business) = app_and_model(story, when)
-  var state = app
+  business = model_at(story, when)
+  var state = app_at(story, when)
   shown = screen(edit state, (size.0, size.1))
   lines = panel_lines(shown, 1)
   for index, (_, shares) in business.lines() {
@@ -82,4 +86,91 @@ test "the note of follow-ups to do leaves room for the amount" {
   notices = List.filled_by(count, id => notices_of("c{id}", [(0, paid(cents, 30)), (30, :failed)]))
   var state = App.new(NoticeFile { notices: notices.flat_map(own => own) }, week, day(31))
   expect last_amount(panel_lines(screen(edit state, (80, 24)), 1)[10]) == count * cents
+}
+
+test "the latest changes are the model's, as far as they fit" (story: Story, when: When) {
+  set_time_limit(120s)
+  business = model_at(story, when)
+  var state = app_at(story, when)
+  lines = panel_lines(screen(edit state, (80, 24)), 1)[titles.size..]
+  changes = business.this_month().changes.sorted_by(change => business.now() - change.at)
+  if changes.is_empty() { return }
+
+  expect lines.size == min(changes.size, 4)  // The other panels leave four of the 24 rows.
+  for index, line in lines {
+    change = changes[index]
+    expect line[0].to_int() == time.date(change.at).day
+    expect line[line.size - 2] == change.kind.label and last_amount(line) == change.cents
+  }
+}
+
+test "the grid's numbers are the model's" (story: Story, when: When) {
+  set_time_limit(120s)
+  business = model_at(story, when)
+  var state = app_at(story, when), expected = ""
+  for (figure, shares) in business.cells() {
+    if figure is :joined(signup) {
+      expected.add("\n{time.month_names[signup.month - 1][..3]} {signup.year}")
+    }
+
+    expected.add(" {shares.size}")
+  }
+
+  // The panel's first line is its heading, and a later one has its caption.
+  rows = panel_lines(screen(edit state, (80, 24)), 3)[1..].filter(line => not line.has("remain"))
+  expect rows.map(row => "\n" + row.join(" ")).join("") == expected
+}
+
+test "each list's amounts are the model's, and add up to its total" (story: Story, when: When) {
+  set_time_limit(120s)
+  business = model_at(story, when)
+  var state = app_at(story, when)
+  for (figure, shares) in business.lines() + business.cells() {
+    state.open_figure(figure)
+    lines = panel_lines(screen(edit state, (80, 6 + max(shares.size, 18))), 1)
+    (rows, footer) = (lines[1..lines.size - 1], lines[lines.size - 1])
+    expect rows.size == shares.size
+    expect rows.filter_map(row => last_amount(row)).sorted()
+      == shares.map(share => share.cents).sorted()
+    expect footer[footer.size - 4] == "{shares.size}" and last_amount(footer) == total(shares)
+  }
+}
+
+test "the changes in a person's history are the model's, and add up to what they pay" (
+  story: Story,
+  when: When,
+) {
+  set_time_limit(120s)
+  business = model_at(story, when)
+  for (figure, members) in business.cells().filter(((figure, _)) => figure is :joined(_)) {
+    for index, member in members {
+      var state = app_at(story, when)
+      state.open_figure(figure)
+      lines = panel_lines(
+        screen(edit state, (80, 20 + 6 * story.drafts.size), "j".repeat(index) + "\r"),
+        1,
+      )
+      shown = lines.filter_map(line => named_change(line))
+      changes = business.months
+        .flat_map(month => month.changes)
+        .filter(change => change.customer == member.customer)
+      expect shown.reversed() == changes.map(change => ("{change.kind.label}", change.cents))
+      expect cents_in(lines[1][0]) == member.cents
+        and shown.sum(((_, cents)) => cents) == member.cents
+    }
+  }
+}
+
+// The end of a line such as "… upgrade +$20.00".
+fn named_change(line: [Text]) -> (Text, Int)? {
+  (name, amount) = (try line.get(line.size - 2), try line.last())
+  if amount.starts_with("$") { none } else { (name, try cents_in(amount)) }
+}
+
+test "a list that scrolls to a wider amount shows all of it, and totals the rows out of sight" {
+  notices = List.filled_by(30, id => notices_of("c{id}", [(0, paid(900, 30))])).flat_map(own => own)
+    + notices_of("whale", [(0, paid(123_456_789, 30))])
+  var state = App.new(NoticeFile { notices }, week, day(1))
+  lines = panel_lines(screen(edit state, (80, 24), "\r" + "j".repeat(30)), 1)
+  expect lines.last_items(2).map(line => last_amount(line) else 0) == [123_456_789, 123_483_789]
 }
