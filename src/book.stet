@@ -4,24 +4,63 @@ import ./notice { Notice }
 
 pub data Person { customer: Text, name: Text, email: Text, notices: List<Notice>, history: History }
 
-// `people` is in order of customer id.
-pub data Book { people: List<Person>, grace: Duration }
+pub type Book { pub readonly people: List<Person>, pub readonly grace: Duration }
+  // So nobody is in it twice.
+  claim is_in_customer_order(@people)
+
+spec fn is_in_customer_order(people: [Person]) -> Bool {
+  every later in 0..people.size {
+    every earlier in 0..later { people[earlier].customer < people[later].customer }
+  }
+}
+
+// Each notice is with its own customer, and nobody has one that isn't among these.
+pub spec fn are_dealt_out(notices: [Notice], people: [Person]) -> Bool {
+  (every each in notices {
+    any person in people {
+      person.customer == each.customer and person.notices.has(each)
+    }
+  })
+    and every person in people {
+      person.notices.size > 0
+        and every each in person.notices { each.customer == person.customer and notices.has(each) }
+    }
+}
+
+pub spec fn Person.has_true_history(self, grace: Duration) -> Bool {
+  history.is_history_of(@history, @notices, grace)
+}
 
 pub fn Book.new(take notices: List<Notice>, grace: Duration) -> Book {
+  claim result.grace == grace and are_dealt_out(notices, result.people)
+  claim every person in result.people { person.has_true_history(grace) }
+
   Book { people: people_in(notice.in_order(notices), grace), grace }
 }
 
 fn people_in(ordered: [Notice], grace: Duration) -> List<Person> {
   proved require every later in 0..ordered.size {
     every earlier in 0..later {
-      if ordered[earlier].customer == ordered[later].customer {
-        ordered[earlier].at <= ordered[later].at
-      }
+      ordered[earlier].customer < ordered[later].customer
+        or (ordered[earlier].customer == ordered[later].customer
+          and ordered[earlier].at <= ordered[later].at)
     }
   }
 
+  claim is_in_customer_order(result) and are_dealt_out(ordered, result)
+  claim every person in result { person.has_true_history(grace) }
+
   var people = List<Person>(), first = 0
   for index, each in ordered {
+    invariant 0 <= first <= index and (index < ordered.size or first == index)
+    invariant index == ordered.size
+      or every at in first..index { ordered[at].customer == ordered[index].customer }
+    invariant index == ordered.size
+      or every person in people { person.customer < ordered[index].customer }
+    invariant is_in_customer_order(people)
+    invariant are_dealt_out(ordered[..first], people)
+    invariant every person in people { person.has_true_history(grace) }
+
     if index + 1 == ordered.size or ordered[index + 1].customer != each.customer {
       people.push(Person.new(ordered[first..index + 1], grace))
       first = index + 1
@@ -48,6 +87,8 @@ pub proof fn order_and_repeats_are_ignored(
 
 fn Person.new(notices: [Notice], grace: Duration) -> Person {
   proved require history.is_sorted_by_time(notices)
+  claim notices.size > 0 and result.customer == notices[0].customer and result.notices == notices
+  claim result.has_true_history(grace)
 
   customer = notices[0].customer
   Person {
@@ -64,6 +105,9 @@ pub fn Book.revenue_at(self, now: Moment) -> Int {
 }
 
 pub fn Book.find(self, customer: Str) -> read Person? {
+  claim if result is some(found) { found.customer == customer and @people.has(found) }
+  claim every each in @people { each.customer != customer or result == each }
+
   person = try @people.get(@people.partition_point(each => each.customer < customer))
   if person.customer == customer { person } else { none }
 }

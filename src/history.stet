@@ -31,11 +31,7 @@ spec fn is_in_time_order(steps: [Step]) -> Bool {
 // The notices have to be one customer's.
 pub fn History.new(notices: [Notice], grace: Duration) -> History {
   proved require is_sorted_by_time(notices)
-
-  // No deadline is missed: at any moment, the step in force agrees with replaying the notices.
-  claim every now: Moment {
-    is_current(in_force(result.steps, now), replayed(notices, now), now, grace)
-  }
+  claim is_history_of(result, notices, grace)
 
   var steps = List<Step>(), account = Account {}
   for index, notice in notices {

@@ -7,6 +7,13 @@ pub spec fn is_sorted_by_time(notices: [Notice]) -> Bool {
   }
 }
 
+// No deadline is missed: at any moment, the step in force agrees with replaying the notices.
+pub spec fn is_history_of(history: History, notices: [Notice], grace: Duration) -> Bool {
+  is_sorted_by_time(notices) and every now: Moment {
+    is_current(in_force(history.steps, now), replayed(notices, now), now, grace)
+  }
+}
+
 // Whatever else arrives, such as a cancellation, someone stays active for all that they've paid
 // for.
 pub proof fn a_paid_period_is_honored(
