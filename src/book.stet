@@ -1,5 +1,7 @@
 // Every customer that the notices mention, with their history.
-import ./history { History }
+part book_promises
+
+import ./history { History, is_active, is_gone, pays_for }
 import ./notice { Notice }
 
 pub data Person { customer: Text, name: Text, email: Text, notices: List<Notice>, history: History }

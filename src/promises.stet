@@ -14,36 +14,51 @@ pub spec fn is_history_of(history: History, notices: [Notice], grace: Duration) 
   }
 }
 
+// True of a payment from when it's made until the end of its period, and for `extra` after that.
+pub spec fn pays_for(payment: Notice, now: Moment, extra: Duration) -> Bool {
+  payment.event is :paid(_, until) and payment.at <= now < until + extra
+}
+
+// They're shown as a subscriber, and count for their plan's whole monthly price.
+pub spec fn is_active(history: History, now: Moment) -> Bool {
+  history.step_at(now) is some(step)
+    and step.status.is_paying
+    and step.account.term is some(term)
+    and history.revenue_at(now) == term.plan.monthly_cents()
+}
+
+// They aren't shown as a subscriber, and count for nothing.
+pub spec fn is_gone(history: History, now: Moment) -> Bool {
+  history.revenue_at(now) == 0
+    and not (history.step_at(now) is some(step) and step.status.is_paying)
+}
+
 // Whatever else arrives, such as a cancellation, someone stays active for all that they've paid
 // for.
 pub proof fn a_paid_period_is_honored(
+  history: History,
   notices: [Notice],
   grace: Duration,
   payment: Notice,
   now: Moment,
 ) {
-  require is_sorted_by_time(notices), notices.has(payment)
-  require payment.event is :paid(_, until) and payment.at <= now < until
+  require is_history_of(history, notices, grace), notices.has(payment), pays_for(payment, now, 0s)
 
-  claim if History.new(notices, grace) returns history {
-    history.step_at(now) is some(step)
-      and step.status.is_paying
-      and step.account.term is some(term)
-      and history.revenue_at(now) == term.plan.monthly_cents()
-  }
+  claim is_active(history, now)
 
   no_payment_is_forgotten(notices, now)
 }
 
 // Nobody is revenue before they've paid, or after the grace that follows their paid period.
-pub proof fn revenue_needs_a_payment(notices: [Notice], grace: Duration, now: Moment) {
-  require is_sorted_by_time(notices), grace >= 0s
+pub proof fn revenue_needs_a_payment(
+  history: History,
+  notices: [Notice],
+  grace: Duration,
+  now: Moment,
+) {
+  require is_history_of(history, notices, grace), grace >= 0s
 
-  claim if History.new(notices, grace) returns history {
-    history.revenue_at(now) == 0 or any payment in notices {
-      payment.event is :paid(_, until) and payment.at <= now < until + grace
-    }
-  }
+  claim is_gone(history, now) or any payment in notices { pays_for(payment, now, grace) }
 
   no_payment_is_invented(notices, now)
 }

@@ -1,0 +1,49 @@
+// What the book promises, in terms of all the notices in a file, in any order. Nothing here runs.
+part of book
+
+// Whatever else is in the file, someone stays active for all that they've paid for, and the total
+// counts them.
+pub proof fn a_paid_period_is_honored(
+  notices: List<Notice>,
+  grace: Duration,
+  payment: Notice,
+  now: Moment,
+) {
+  require notices.has(payment), pays_for(payment, now, 0s)
+
+  claim if Book.new(notices, grace) returns book {
+    book.find(payment.customer) is some(person)
+      and is_active(person.history, now)
+      and person.history.revenue_at(now) <= book.revenue_at(now)
+  }
+
+  if Book.new(notices, grace) returns book {
+    prove every person in book.people {
+      if person.notices.has(payment) { is_active(person.history, now) }
+    } by {
+      history.a_paid_period_is_honored(person.history, person.notices, grace, payment, now)
+    }
+  }
+}
+
+// Nobody counts without a payment of their own, or after the grace that follows its period.
+pub proof fn revenue_needs_a_payment(notices: List<Notice>, grace: Duration, now: Moment) {
+  require grace >= 0s
+
+  claim if Book.new(notices, grace) returns book {
+    every person in book.people {
+      is_gone(person.history, now) or any payment in notices {
+        payment.customer == person.customer and pays_for(payment, now, grace)
+      }
+    }
+  }
+
+  if Book.new(notices, grace) returns book {
+    prove every person in book.people {
+      is_gone(person.history, now)
+        or any payment in person.notices { pays_for(payment, now, grace) }
+    } by {
+      history.revenue_needs_a_payment(person.history, person.notices, grace, now)
+    }
+  }
+}
