@@ -1,7 +1,7 @@
 // Every customer that the notices mention, with their history.
 part book_promises
 
-import ./history { History, is_active, is_gone, pays_for }
+import ./history { History, cancellations_come_last, is_active, is_gone, pays_for, stands }
 import ./notice { Notice }
 
 pub data Person { customer: Text, name: Text, email: Text, notices: List<Notice>, history: History }
@@ -30,7 +30,7 @@ pub spec fn are_dealt_out(notices: [Notice], people: [Person]) -> Bool {
 }
 
 pub spec fn Person.has_true_history(self, grace: Duration) -> Bool {
-  history.is_history_of(@history, @notices, grace)
+  history.is_history_of(@history, @notices, grace) and cancellations_come_last(@notices)
 }
 
 pub fn Book.new(take notices: List<Notice>, grace: Duration) -> Book {
@@ -49,6 +49,7 @@ fn people_in(ordered: [Notice], grace: Duration) -> List<Person> {
     }
   }
 
+  proved require cancellations_come_last(ordered)
   claim is_in_customer_order(result) and are_dealt_out(ordered, result)
   claim every person in result { person.has_true_history(grace) }
 
@@ -88,7 +89,7 @@ pub proof fn order_and_repeats_are_ignored(
 }
 
 fn Person.new(notices: [Notice], grace: Duration) -> Person {
-  proved require history.is_sorted_by_time(notices)
+  proved require history.is_sorted_by_time(notices), cancellations_come_last(notices)
   claim notices.size > 0 and result.customer == notices[0].customer and result.notices == notices
   claim result.has_true_history(grace)
 

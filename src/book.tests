@@ -1,5 +1,5 @@
 import random
-import ./helpers { Story, changed, day, notices_of, paid, week }
+import ./helpers { Story, changed, day, notices_of, paid, trial, week }
 import ./notice { Event }
 
 test "duplicate or shuffled notices make the same book" (story: Story, seed: u32) {
@@ -27,6 +27,22 @@ test "notices of one instant are settled the same way in either order" {
   step = book.people[0].history.step_at(day(9)) else panic("she has paid")
   expect step.status.name == status and step.revenue == revenue
   expect (step.account.failed_at is not none) == has_failure
+}
+
+test "a cancellation ends with the paid period, whatever else follows it" {
+  (number, event) = each(
+    (10, Event.failed),
+    (30, Event.failed),
+    (10, changed(900)),
+    (10, paid(900, 30)),
+    (10, trial(900, 60)),
+    (30, Event.resumed),
+    (31, paid(900, 60)),
+  )
+  notices = notices_of("ann", [(0, paid(900, 30)), (5, :canceled), (number, event)])
+    + notices_of("bob", [(6, :resumed)])
+  book = Book.new(notices, week)
+  expect book.revenue_at(day(30) - 1us) == 900 and book.revenue_at(day(30)) == 0
 }
 
 test "a person goes by their latest name and address, or else by their id" {

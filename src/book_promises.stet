@@ -47,3 +47,33 @@ pub proof fn revenue_needs_a_payment(notices: List<Notice>, grace: Duration, now
     }
   }
 }
+
+// Someone who cancels stays no longer than they had paid for, unless they take it back. A failed
+// payment, a change of plan, a trial or a notice that's still to come makes no difference.
+pub proof fn canceling_ends_with_the_paid_period(
+  notices: List<Notice>,
+  grace: Duration,
+  cancellation: Notice,
+  now: Moment,
+) {
+  require stands(cancellation, notices, now)
+
+  claim if Book.new(notices, grace) returns book {
+    book.find(cancellation.customer) is some(person)
+      and (is_gone(person.history, now) or any payment in notices {
+        payment.customer == cancellation.customer
+          and payment.at <= cancellation.at
+          and pays_for(payment, now, 0s)
+      })
+  }
+
+  if Book.new(notices, grace) returns book {
+    if book.find(cancellation.customer) is some(person) {
+      prove every each in notices { each.customer != person.customer or person.notices.has(each) }
+      history.only_their_own_notices_matter(cancellation, notices, person.notices, now)
+      history.canceling_ends_with_the_paid_period(
+        person.history, person.notices, grace, cancellation, now,
+      )
+    }
+  }
+}

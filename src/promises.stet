@@ -7,6 +7,18 @@ pub spec fn is_sorted_by_time(notices: [Notice]) -> Bool {
   }
 }
 
+// Nothing that happens at the same instant as a cancellation comes after it.
+pub spec fn cancellations_come_last(notices: [Notice]) -> Bool {
+  every later in 0..notices.size {
+    every earlier in 0..later {
+      if notices[earlier].event is :canceled and notices[later].event is not :canceled {
+        notices[earlier].customer != notices[later].customer
+          or notices[earlier].at < notices[later].at
+      }
+    }
+  }
+}
+
 // No deadline is missed: at any moment, the step in force agrees with replaying the notices.
 pub spec fn is_history_of(history: History, notices: [Notice], grace: Duration) -> Bool {
   is_sorted_by_time(notices) and every now: Moment {
@@ -63,18 +75,71 @@ pub proof fn revenue_needs_a_payment(
   no_payment_is_invented(notices, now)
 }
 
-// Someone whose last word was to cancel gets no grace.
-pub proof fn canceling_ends_with_the_paid_period(notices: [Notice], grace: Duration, now: Moment) {
-  require is_sorted_by_time(notices)
-  require notices.last() is some(last) and last.event is :canceled and last.at <= now
+// Once someone has canceled, they get what they had paid for by then, and no grace.
+pub proof fn canceling_ends_with_the_paid_period(
+  history: History,
+  notices: [Notice],
+  grace: Duration,
+  cancellation: Notice,
+  now: Moment,
+) {
+  require is_history_of(history, notices, grace), cancellations_come_last(notices)
+  require every each in notices { each.customer == cancellation.customer }
+  require stands(cancellation, notices, now)
 
-  claim if History.new(notices, grace) returns history {
-    history.revenue_at(now) == 0 or any payment in notices {
-      payment.event is :paid(_, until) and payment.at <= now < until
-    }
-  }
+  claim is_gone(history, now)
+    or any payment in notices { payment.at <= cancellation.at and pays_for(payment, now, 0s) }
 
+  no_cancellation_is_forgotten(notices, notices.size, cancellation, now)
   no_payment_is_invented(notices, now)
+}
+
+// True if this is a cancellation that has been made by `now`, and not taken back since.
+pub spec fn stands(cancellation: Notice, notices: [Notice], now: Moment) -> Bool {
+  notices.has(cancellation)
+    and cancellation.event is :canceled
+    and cancellation.at <= now
+    and every later in notices {
+      if later.customer == cancellation.customer and cancellation.at < later.at <= now {
+        not takes_back(later, cancellation, notices)
+      }
+    }
+}
+
+// There are just two ways: to resume during a paid period, and to pay for anything but the rest of
+// one that was paid for before the cancellation.
+spec fn takes_back(later: Notice, cancellation: Notice, notices: [Notice]) -> Bool {
+  match later.event {
+    :resumed => any payment in notices {
+      payment.customer == later.customer and pays_for(payment, later.at, 0s)
+    }
+    :paid(_, until) => not any payment in notices {
+      payment.customer == later.customer
+        and payment.at <= cancellation.at
+        and payment.event is :paid(_, paid_until)
+        and later.at < until <= paid_until
+    }
+    :trial(_, _) | :failed | :changed(_) | :canceled => false
+  }
+}
+
+pub proof fn only_their_own_notices_matter(
+  cancellation: Notice,
+  notices: [Notice],
+  own: [Notice],
+  now: Moment,
+) {
+  require every each in own { notices.has(each) and each.customer == cancellation.customer }
+  require every each in notices { each.customer != cancellation.customer or own.has(each) }
+  require stands(cancellation, notices, now)
+
+  claim stands(cancellation, own, now)
+
+  prove every later in own {
+    if takes_back(later, cancellation, own) { takes_back(later, cancellation, notices) }
+  } by {
+    cases later.event
+  }
 }
 
 // The account that results from applying each notice up to `now`.
@@ -125,4 +190,46 @@ proof fn no_payment_is_invented(notices: [Notice], now: Moment) {
   }
 
   if notices.size > 0 { no_payment_is_invented(notices[..notices.size - 1], now) }
+}
+
+// This is about the account after the first `count` notices.
+proof fn no_cancellation_is_forgotten(
+  notices: [Notice],
+  count: Int,
+  cancellation: Notice,
+  now: Moment,
+) {
+  require is_sorted_by_time(notices), cancellations_come_last(notices), 0 <= count <= notices.size
+  require every each in notices { each.customer == cancellation.customer }
+  require stands(cancellation, notices, now)
+
+  claim if notices[..count].has(cancellation)
+      and replayed(notices[..count], now).term is some(term) {
+    not term.is_paid or term.is_canceled
+  }
+
+  if count > 0 {
+    (before, last) = (notices[..count - 1], notices[count - 1])
+    no_cancellation_is_forgotten(notices, count - 1, cancellation, now)
+    prove notices[..count][..count - 1] == before
+    if last.at <= now and last.event is not :canceled and before.has(cancellation) {
+      prove cancellation.at < last.at
+      prove not takes_back(last, cancellation, notices)
+      prove every each in before { each.at <= last.at }
+      prove every each in notices { each.at > cancellation.at or before.has(each) }
+      waiting_changes_no_account(before, last.at, now)
+      no_payment_is_invented(before, last.at)
+      no_payment_is_forgotten(before, last.at)
+    }
+  }
+}
+
+proof fn waiting_changes_no_account(notices: [Notice], then: Moment, now: Moment) {
+  require then <= now, every each in notices { each.at <= then }
+
+  claim replayed(notices, now) == replayed(notices, then)
+
+  if notices.size > 0 {
+    waiting_changes_no_account(notices[..notices.size - 1], then, now)
+  }
 }
