@@ -134,6 +134,24 @@ pub fn History.change_kind(self, index: Size) -> ChangeKind? {
   if @steps[..index].any(step => step.revenue > 0) { :comeback } else { :signup }
 }
 
+// True if revenue changed at this instant in the way that `kind` says. It goes only by the revenue
+// over time, and not by the steps.
+pub spec fn History.has_change(self, at: Moment, kind: ChangeKind) -> Bool {
+  (before, after) = (@revenue_at(at - 1us), @revenue_at(at))
+  match kind {
+    :signup => after > 0 and @is_new_at(at)
+    :comeback => before == 0 and after > 0 and not @is_new_at(at)
+    :upgrade => 0 < before < after
+    :downgrade => 0 < after < before
+    :departure => before > 0 and after == 0
+  }
+}
+
+// They've never been revenue before this instant.
+pub spec fn History.is_new_at(self, at: Moment) -> Bool {
+  every earlier: Moment { earlier >= at or @revenue_at(earlier) == 0 }
+}
+
 // When they first count as revenue.
 pub fn History.signup_time(self) -> Moment? { @steps.first_where(step => step.revenue > 0)?.at }
 
@@ -141,4 +159,29 @@ pub proof fn nobody_signs_up_twice(history: History, first: Size, second: Size) 
   require first < second < history.steps.size
 
   claim not (history.change_kind(first) == :signup and history.change_kind(second) == :signup)
+}
+
+pub proof fn a_step_is_what_revenue_did(history: History, index: Size) {
+  require index < history.steps.size
+
+  spec at = history.steps[index].at
+
+  claim history.revenue_at(at) == history.steps[index].revenue
+  claim history.is_new_at(at) == every earlier in 0..index { history.steps[earlier].revenue == 0 }
+  claim if at - 1us < at {
+    history.revenue_at(at - 1us) == history.revenue_before(index)
+      and if history.change_kind(index) is some(kind) { history.has_change(at, kind) }
+  }
+
+  prove every earlier in 0..=index {
+    history.revenue_at(history.steps[earlier].at) == history.steps[earlier].revenue
+  }
+}
+
+pub proof fn revenue_changes_only_at_a_step(history: History, at: Moment) {
+  require history.revenue_at(at - 1us) != history.revenue_at(at)
+
+  spec index = history.steps_by(at) - 1
+
+  claim index >= 0 and history.steps[index].at == at and history.change_kind(index) is not none
 }

@@ -1,7 +1,7 @@
 // The month so far: the revenue that it opened with, each change since, and the revenue now.
 import time { YearMonth }
-import ./book { Book }
-import ./history { ChangeKind, History }
+import ./book { Book, Person }
+import ./history { ChangeKind, History, a_step_is_what_revenue_did, revenue_changes_only_at_a_step }
 import ./plan { Cents }
 
 // `person` is a position in the book.
@@ -19,17 +19,76 @@ pub fn month_of(moment: Moment) -> YearMonth { time.date(moment).year_month() }
 // The last instant before the month, so a change on the stroke of midnight belongs to the new one.
 pub fn opening_time(month: YearMonth) -> Moment { month.first_day().start_of_day() - 1us }
 
+// This person's revenue really did that, at that instant.
+pub spec fn Change.is_true_of(self, history: History) -> Bool {
+  @before == history.revenue_at(@at - 1us)
+    and @after == history.revenue_at(@at)
+    and history.has_change(@at, @kind)
+}
+
+pub spec fn lists_only_true_changes(
+  changes: [Change],
+  people: [Person],
+  opened: Moment,
+  now: Moment,
+) -> Bool {
+  every change in changes {
+    opened < change.at <= now
+      and change.person < people.size
+      and change.is_true_of(people[change.person].history)
+  }
+}
+
+// Even two changes that cancel out are both there.
+pub spec fn lists_every_change_of(
+  changes: [Change],
+  person: Int,
+  history: History,
+  opened: Moment,
+  now: Moment,
+) -> Bool {
+  every at: Moment {
+    if opened < at <= now and history.revenue_at(at - 1us) != history.revenue_at(at) {
+      any change in changes { change.person == person and change.at == at }
+    }
+  }
+}
+
+pub spec fn lists_none_twice(changes: [Change]) -> Bool {
+  every one in 0..changes.size {
+    every other in 0..changes.size {
+      one == other
+        or changes[one].person != changes[other].person
+        or changes[one].at != changes[other].at
+    }
+  }
+}
+
 // Covers what happened after `opened`, up to and including `now`.
 pub fn Statement.new(book: Book, opened: Moment, now: Moment) -> Statement {
   require opened <= now
   claim result.opening == book.revenue_at(opened) and result.current == book.revenue_at(now)
   claim result.opening + net(result.changes) == result.current
+  claim lists_only_true_changes(result.changes, book.people, opened, now)
+  claim every index, person in book.people {
+    lists_every_change_of(result.changes, index, person.history, opened, now)
+  }
+
+  claim lists_none_twice(result.changes)
 
   var changes = List<Change>()
   for index, person in book.people {
     invariant net(changes)
       == book.people[..index].sum(each => each.history.revenue_at(now))
         - book.people[..index].sum(each => each.history.revenue_at(opened))
+
+    invariant lists_only_true_changes(changes, book.people, opened, now)
+    invariant every change in changes { change.person < index }
+    invariant every done in 0..index {
+      lists_every_change_of(changes, done, book.people[done].history, opened, now)
+    }
+
+    invariant lists_none_twice(changes)
 
     add_changes(edit changes, index, person.history, opened, now)
   }
@@ -48,16 +107,46 @@ fn add_changes(
   now: Moment,
 ) {
   require opened <= now
+  proved require lists_none_twice(changes), every change in changes { change.person != person }
   claim net(changes) == net(old changes) + history.revenue_at(now) - history.revenue_at(opened)
+  claim (old changes).is_prefix_of(changes) and lists_none_twice(changes)
+  claim every change in changes[(old changes).size..] {
+    change.person == person and opened < change.at <= now and change.is_true_of(history)
+  }
+
+  claim lists_every_change_of(changes, person, history, opened, now)
 
   for index in history.steps_by(opened)..history.steps_by(now) {
     invariant net(changes)
       == net(old changes) + history.revenue_before(index) - history.revenue_at(opened)
 
+    invariant (old changes).is_prefix_of(changes) and lists_none_twice(changes)
+    invariant every change in changes[(old changes).size..] {
+      change.person == person
+        and opened < change.at <= now
+        and change.is_true_of(history)
+        and history.steps_by(change.at) <= index
+    }
+
+    invariant every done in history.steps_by(opened)..index {
+      history.change_kind(done) is none or any change in changes {
+        change.person == person and change.at == history.steps[done].at
+      }
+    }
+
+    proof a_step_is_what_revenue_did(history, index)
     kind = history.change_kind(index) else continue
     step = history.steps[index]
     before = history.revenue_before(index)
     changes.push(Change { person, at: step.at, kind, before, after: step.revenue })
+  }
+
+  prove every at: Moment {
+    if opened < at <= now and history.revenue_at(at - 1us) != history.revenue_at(at) {
+      any change in changes { change.person == person and change.at == at }
+    }
+  } by {
+    revenue_changes_only_at_a_step(history, at)
   }
 }
 
