@@ -1,7 +1,7 @@
 // For each signup month, how many people were still paying in each month since.
 import time { YearMonth }
 import ./book { Book, Person }
-import ./statement { month_of }
+import ./statement { is_in_calendar, month_of }
 
 // `members` are positions in the book. `remaining` has a count for each month from the signup month
 // to this one.
@@ -38,6 +38,16 @@ pub fn Cohort.remaining_in(self, month: YearMonth) -> Size? {
 // A month's count is taken at its last instant, or now if it isn't over.
 pub fn census_time(month: YearMonth, now: Moment) -> Moment {
   min(now, month.last_day().start_of_day() + 24h - 1us)
+}
+
+pub proof fn a_census_is_at_the_end_of_its_month(month: YearMonth, now: Moment, moment: Moment) {
+  require is_in_calendar(moment)
+
+  claim (moment <= census_time(month, now))
+    == (moment <= now and month.months_until(month_of(moment)) <= 0)
+
+  time.date_round_trip_from_day(moment.micros().floor_div(86_400_000_000))
+  time.epoch_day_is_monotonic(month.last_day(), time.date(moment))
 }
 
 pub fn remains(person: Person, at: Moment) -> Bool { person.history.revenue_at(at) > 0 }

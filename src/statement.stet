@@ -19,6 +19,20 @@ pub fn month_of(moment: Moment) -> YearMonth { time.date(moment).year_month() }
 // The last instant before the month, so a change on the stroke of midnight belongs to the new one.
 pub fn opening_time(month: YearMonth) -> Moment { month.first_day().start_of_day() - 1us }
 
+// From the year 0 to 9999. That's any time that a notice can give.
+pub spec fn is_in_calendar(moment: Moment) -> Bool {
+  time.min_millis * 1000 <= moment.micros() < (time.max_millis + 1) * 1000
+}
+
+pub proof fn a_month_opens_after_all_earlier_ones(month: YearMonth, moment: Moment) {
+  require is_in_calendar(moment)
+
+  claim (moment > opening_time(month)) == (month.months_until(month_of(moment)) >= 0)
+
+  time.date_round_trip_from_day(moment.micros().floor_div(86_400_000_000))
+  time.epoch_day_is_monotonic(time.date(moment), month.first_day())
+}
+
 // This person's revenue really did that, at that instant.
 pub spec fn Change.is_true_of(self, history: History) -> Bool {
   @before == history.revenue_at(@at - 1us)
