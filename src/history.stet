@@ -153,7 +153,15 @@ pub spec fn History.is_new_at(self, at: Moment) -> Bool {
 }
 
 // When they first count as revenue.
-pub fn History.signup_time(self) -> Moment? { @steps.first_where(step => step.revenue > 0)?.at }
+pub fn History.signup_time(self) -> Moment? {
+  claim if result is some(at) {
+    @revenue_at(at) > 0 and @is_new_at(at)
+  } else {
+    every at: Moment { @revenue_at(at) == 0 }
+  }
+
+  @steps.first_where(step => step.revenue > 0)?.at
+}
 
 pub proof fn nobody_signs_up_twice(history: History, first: Size, second: Size) {
   require first < second < history.steps.size
