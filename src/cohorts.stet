@@ -16,6 +16,27 @@ pub spec fn signup_month(person: Person, now: Moment) -> YearMonth? {
   }
 }
 
+// Everyone who has signed up is in the one row for their month, and every count is right.
+pub spec fn is_true_grid(cohorts: [Cohort], book: Book, now: Moment) -> Bool {
+  has_no_month_twice(cohorts)
+    and (every cohort in cohorts {
+      cohort.members.size > 0
+        and are_signups(cohort.members, cohort.month, book.people, now)
+        and cohort.has_true_counts(book, now)
+    })
+    and every person in book.people {
+      if signup_month(person, now) is some(month) {
+        any cohort in cohorts { cohort.month == month }
+      }
+    }
+}
+
+spec fn has_no_month_twice(cohorts: [Cohort]) -> Bool {
+  every one in 0..cohorts.size {
+    every other in 0..cohorts.size { one == other or cohorts[one].month != cohorts[other].month }
+  }
+}
+
 // It has just those who signed up in its month, each of them once.
 pub spec fn are_signups(members: [Size], month: YearMonth, people: [Person], now: Moment) -> Bool {
   members.strictly_sorted((a, b) => a < b)
@@ -44,21 +65,7 @@ pub spec fn Cohort.has_true_counts(self, book: Book, now: Moment) -> Bool {
 
 // Has the newest first, and leaves out any month in which nobody signed up.
 pub fn cohorts_at(book: Book, now: Moment) -> List<Cohort> {
-  claim every cohort in result {
-    cohort.members.size > 0
-      and are_signups(cohort.members, cohort.month, book.people, now)
-      and cohort.has_true_counts(book, now)
-  }
-
-  claim every person in book.people {
-    if signup_month(person, now) is some(month) {
-      any cohort in result { cohort.month == month }
-    }
-  }
-
-  claim every one in 0..result.size {
-    every other in 0..result.size { one == other or result[one].month != result[other].month }
-  }
+  claim is_true_grid(result, book, now)
 
   var members_by_month = Map<YearMonth, List<Size>>()
   for index, person in book.people {

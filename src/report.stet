@@ -1,9 +1,11 @@
 // Every number on the dashboard at one moment, and the people behind each.
 import time { YearMonth }
 import ./book { Book }
-import ./cohorts { Cohort, census_time, cohorts_at, remains }
+import ./cohorts { Cohort, census_time, cohorts_at, is_true_grid, remains }
 import ./history { ChangeKind, Step }
-import ./statement { Statement, month_of, net, opening_time }
+import ./statement {
+  Statement, month_of, net, net_of, opening_time, the_five_kinds_are_all_the_changes,
+}
 
 // How long a failed payment is still worth chasing when the person isn't a subscriber.
 const chasing_time = 30 * 24h
@@ -31,6 +33,10 @@ pub data Line { figure: Figure, count: Size, cents: Int }
 // in a list of changes, and there `changed_at` tells them apart.
 pub data Row { person: Size, cents: Int, changed_at: Moment? = none }
 
+spec fn add_up_to(rows: [Row], line: Line) -> Bool {
+  rows.size == line.count and rows.sum(row => row.cents) == line.cents
+}
+
 pub type Report {
   pub readonly book: Frozen<Book>,
   pub readonly now: Moment,
@@ -45,6 +51,16 @@ pub type Report {
   claim @statement_lines[..6].sum(line => line.cents) == @statement_lines[6].cents
 
 pub fn Report.new(book: Frozen<Book>, now: Moment) -> Report {
+  claim result.book == book and result.now == now and result.opened == opening_time(month_of(now))
+  claim result.statement.is_true_of(book.value, result.opened, now)
+  claim are_lines_of(result.statement_lines, result.statement, book.value, result.opened, now)
+  claim every line in result.watch_lines {
+    line.figure is :watch(watch)
+      and if watched_rows(book.value, watch, now) returns rows { add_up_to(rows, line) }
+  }
+
+  claim is_true_grid(result.cohorts, book.value, now)
+
   opened = opening_time(month_of(now))
   statement = Statement.new(book.value, opened, now)
   Report {
@@ -58,10 +74,33 @@ pub fn Report.new(book: Frozen<Book>, now: Moment) -> Report {
   }
 }
 
+// Each line has its own part of the statement.
+spec fn are_lines_of(
+  lines: [Line],
+  statement: Statement,
+  book: Book,
+  opened: Moment,
+  now: Moment,
+) -> Bool {
+  lines.size == 7
+    and lines[0].figure is :opening
+    and lines[6].figure is :current
+    and (every index, kind in ChangeKind.all { lines[index + 1].figure == :changes(kind) })
+    and every line in lines {
+      match line.figure {
+        :opening => line.cents == statement.opening
+          and line.count == book.people.count(person => person.history.revenue_at(opened) > 0)
+        :changes(kind) => line.cents == net_of(statement.changes, kind)
+          and line.count == statement.changes.count(change => change.kind == kind)
+        :current => line.cents == statement.current
+          and line.count == book.people.count(person => person.history.revenue_at(now) > 0)
+        :watch(_) | :joined(_) | :remaining(_, _) => false
+      }
+    }
+}
+
 fn statement_lines(book: Book, statement: Statement, opened: Moment, now: Moment) -> List<Line> {
-  claim result.size == 7
-  claim result[0].figure is :opening and result[0].cents == statement.opening
-  claim result[6].figure is :current and result[6].cents == statement.current
+  claim are_lines_of(result, statement, book, opened, now)
   claim result[1..6].sum(line => line.cents) == net(statement.changes)
 
   var lines = List<Line>()
@@ -72,12 +111,18 @@ fn statement_lines(book: Book, statement: Statement, opened: Moment, now: Moment
   }
 
   lines.push(Line { figure: :current, count: paying_count(book, now), cents: statement.current })
+  proof the_five_kinds_are_all_the_changes(statement.changes)
+  prove lines[1..6].sum(line => line.cents)
+    == lines[1].cents + lines[2].cents + lines[3].cents + lines[4].cents + lines[5].cents
   lines
 }
 
 fn paying_count(book: Book, at: Moment) -> Size { book.people.count(person => remains(person, at)) }
 
 fn watch_line(book: Book, watch: Watch, now: Moment) -> Line {
+  claim result.figure == :watch(watch)
+  claim if watched_rows(book, watch, now) returns rows { add_up_to(rows, result) }
+
   rows = watched_rows(book, watch, now)
   Line { figure: :watch(watch), count: rows.size, cents: rows.sum(row => row.cents) }
 }
@@ -99,6 +144,21 @@ pub fn Report.time_of(self, figure: Figure, row: Row) -> Moment {
 }
 
 pub fn Report.people_behind(self, figure: Figure) -> List<Row> {
+  claim if are_lines_of(@statement_lines, @statement, @book.value, @opened, @now)
+      and @statement.is_true_of(@book.value, @opened, @now) {
+    every line in @statement_lines { line.figure != figure or add_up_to(result, line) }
+  }
+
+  claim if figure is :watch(watch) {
+    if watched_rows(@book.value, watch, @now) returns rows { result == rows }
+  }
+
+  claim if figure is :remaining(signup, month)
+      and @cohort(signup) is some(cohort)
+      and cohort.has_true_counts(@book.value, @now) {
+    if cohort.remaining_in(month) is some(count) { result.size == count }
+  }
+
   match figure {
     :opening => paying_rows(@book.value, @opened)
     :changes(kind) => change_rows(@statement, kind)
@@ -111,8 +171,8 @@ pub fn Report.people_behind(self, figure: Figure) -> List<Row> {
 }
 
 fn paying_rows(book: Book, at: Moment) -> List<Row> {
-  claim result.sum(row => row.cents) == book.revenue_at(at)
-    and result.size == paying_count(book, at)
+  claim result.sum(row => row.cents) == book.people.sum(person => person.history.revenue_at(at))
+  claim result.size == book.people.count(person => person.history.revenue_at(at) > 0)
 
   var rows = List<Row>()
   for index, person in book.people {
@@ -125,7 +185,7 @@ fn paying_rows(book: Book, at: Moment) -> List<Row> {
 }
 
 fn change_rows(statement: Statement, kind: ChangeKind) -> List<Row> {
-  claim result.sum(row => row.cents) == statement.total(kind)
+  claim result.sum(row => row.cents) == net_of(statement.changes, kind)
   claim result.size == statement.changes.count(change => change.kind == kind)
 
   var rows = List<Row>()
@@ -139,6 +199,13 @@ fn change_rows(statement: Statement, kind: ChangeKind) -> List<Row> {
 }
 
 fn Report.cohort_rows(self, signup: YearMonth, at: Moment) -> List<Row> {
+  claim if @cohort(signup) is some(found) {
+    result.size == found.members.size
+      and result.count(row => row.cents > 0) == found.members.count(member => {
+        @book.people.get(member) is some(person) and person.history.revenue_at(at) > 0
+      })
+  }
+
   cohort = @cohort(signup) else return []
   cohort.members.map(person => Row { person, cents: @book.people[person].history.revenue_at(at) })
 }
@@ -167,5 +234,34 @@ fn Watch.includes(self, step: Step, now: Moment) -> Bool {
     :overdue => step.status is :overdue
     :failures => step.account.failed_at is some(failed_at)
       and (step.status.is_paying or now < failed_at + chasing_time)
+  }
+}
+
+pub proof fn the_people_behind_a_line_add_up_to_it(book: Frozen<Book>, now: Moment, line: Line) {
+  claim if Report.new(book, now) returns report {
+    if report.statement_lines.has(line) or report.watch_lines.has(line) {
+      if report.people_behind(line.figure) returns rows { add_up_to(rows, line) }
+    }
+  }
+}
+
+pub proof fn the_people_behind_a_cell_add_up_to_it(
+  book: Frozen<Book>,
+  now: Moment,
+  cohort: Cohort,
+  month: YearMonth,
+) {
+  claim if Report.new(book, now) returns report {
+    if report.cohorts.has(cohort) {
+      if report.people_behind(:joined(cohort.month)) returns rows {
+        rows.size == cohort.members.size
+      }
+    }
+  }
+
+  claim if Report.new(book, now) returns report {
+    if report.cohorts.has(cohort) and cohort.remaining_in(month) is some(count) {
+      if report.people_behind(:remaining(cohort.month, month)) returns rows { rows.size == count }
+    }
   }
 }

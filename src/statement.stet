@@ -11,6 +11,10 @@ pub fn Change.cents(self) -> Int { @after - @before }
 
 pub spec fn net(changes: [Change]) -> Int { changes.sum(change => change.after - change.before) }
 
+pub spec fn net_of(changes: [Change], kind: ChangeKind) -> Int {
+  changes.sum(change => if change.kind == kind { change.after - change.before } else { 0 })
+}
+
 // `changes` has the newest first.
 pub data Statement { opening: Int, changes: List<Change>, current: Int }
 
@@ -31,6 +35,17 @@ pub proof fn a_month_opens_after_all_earlier_ones(month: YearMonth, moment: Mome
 
   time.date_round_trip_from_day(moment.micros().floor_div(86_400_000_000))
   time.epoch_day_is_monotonic(time.date(moment), month.first_day())
+}
+
+pub spec fn Statement.is_true_of(self, book: Book, opened: Moment, now: Moment) -> Bool {
+  @opening == book.people.sum(person => person.history.revenue_at(opened))
+    and @current == book.people.sum(person => person.history.revenue_at(now))
+    and @opening + net(@changes) == @current
+    and lists_only_true_changes(@changes, book.people, opened, now)
+    and lists_none_twice(@changes)
+    and every index, person in book.people {
+      lists_every_change_of(@changes, index, person.history, opened, now)
+    }
 }
 
 // This person's revenue really did that, at that instant.
@@ -81,14 +96,7 @@ pub spec fn lists_none_twice(changes: [Change]) -> Bool {
 // Covers what happened after `opened`, up to and including `now`.
 pub fn Statement.new(book: Book, opened: Moment, now: Moment) -> Statement {
   require opened <= now
-  claim result.opening == book.revenue_at(opened) and result.current == book.revenue_at(now)
-  claim result.opening + net(result.changes) == result.current
-  claim lists_only_true_changes(result.changes, book.people, opened, now)
-  claim every index, person in book.people {
-    lists_every_change_of(result.changes, index, person.history, opened, now)
-  }
-
-  claim lists_none_twice(result.changes)
+  claim result.is_true_of(book, opened, now)
 
   var changes = List<Change>()
   for index, person in book.people {
@@ -165,5 +173,20 @@ fn add_changes(
 }
 
 pub fn Statement.total(self, kind: ChangeKind) -> Int {
+  claim result == net_of(@changes, kind)
+
   @changes.sum(change => if change.kind == kind { change.cents() } else { 0 })
+}
+
+pub proof fn the_five_kinds_are_all_the_changes(changes: [Change]) {
+  claim net(changes)
+    == net_of(changes, :signup)
+      + net_of(changes, :comeback)
+      + net_of(changes, :upgrade)
+      + net_of(changes, :downgrade)
+      + net_of(changes, :departure)
+
+  if changes.size > 0 {
+    the_five_kinds_are_all_the_changes(changes[..changes.size - 1])
+  }
 }
