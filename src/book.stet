@@ -1,7 +1,10 @@
 // Every customer that the notices mention, with their history.
 part book_promises
 
-import ./history { History, cancellations_come_last, is_active, is_gone, pays_for, stands }
+import ./history {
+  History, cancellations_come_last, cuts_grace_short, is_active, is_gone, is_latest_plan, pays_for,
+  plan_in, stands,
+}
 import ./notice { Notice }
 
 pub data Person { customer: Text, name: Text, email: Text, notices: List<Notice>, history: History }

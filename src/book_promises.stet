@@ -26,6 +26,50 @@ pub proof fn a_paid_period_is_honored(
   }
 }
 
+// They stay through the grace period too, however many payments fail, if they've never canceled and
+// haven't started a trial since.
+pub proof fn grace_is_given(notices: List<Notice>, grace: Duration, payment: Notice, now: Moment) {
+  require notices.has(payment), pays_for(payment, now, grace)
+  require every each in notices {
+    each.customer != payment.customer or not cuts_grace_short(each, payment, now)
+  }
+
+  claim if Book.new(notices, grace) returns book {
+    book.find(payment.customer) is some(person) and is_active(person.history, now)
+  }
+
+  if Book.new(notices, grace) returns book {
+    if book.find(payment.customer) is some(person) {
+      history.grace_is_given(person.history, person.notices, grace, payment, now)
+    }
+  }
+}
+
+// Whoever counts does so at the price in their own latest payment or change of plan.
+pub proof fn the_latest_plan_applies(
+  notices: List<Notice>,
+  grace: Duration,
+  customer: Text,
+  now: Moment,
+) {
+  claim if Book.new(notices, grace) returns book {
+    if book.find(customer) is some(person) {
+      is_gone(person.history, now) or any latest in notices {
+        latest.customer == customer
+          and is_latest_plan(latest, notices, now)
+          and person.history.revenue_at(now) == plan_in(latest)?.monthly_cents()
+      }
+    }
+  }
+
+  if Book.new(notices, grace) returns book {
+    if book.find(customer) is some(person) {
+      prove every each in notices { each.customer != customer or person.notices.has(each) }
+      history.the_latest_plan_applies(person.history, person.notices, grace, now)
+    }
+  }
+}
+
 // Nobody counts without a payment of their own, or after the grace that follows its period.
 pub proof fn revenue_needs_a_payment(notices: List<Notice>, grace: Duration, now: Moment) {
   require grace >= 0s

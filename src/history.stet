@@ -6,7 +6,7 @@ part promises
 
 import ./account { Account, Status }
 import ./notice { Notice }
-import ./plan { Cents }
+import ./plan { Cents, Plan }
 
 // How things stand from `at` until the next step.
 pub data Step { at: Moment, account: Account, status: Status, revenue: Cents }

@@ -61,6 +61,29 @@ pub proof fn a_paid_period_is_honored(
   no_payment_is_forgotten(notices, now)
 }
 
+// Only a cancellation or a new trial cuts a grace period short.
+pub proof fn grace_is_given(
+  history: History,
+  notices: [Notice],
+  grace: Duration,
+  payment: Notice,
+  now: Moment,
+) {
+  require is_history_of(history, notices, grace),
+    notices.has(payment),
+    pays_for(payment, now, grace)
+  require every each in notices { not cuts_grace_short(each, payment, now) }
+
+  claim is_active(history, now)
+
+  no_grace_is_forgotten(notices, payment, now)
+}
+
+pub spec fn cuts_grace_short(each: Notice, payment: Notice, now: Moment) -> Bool {
+  each.at <= now
+    and (each.event is :canceled or (each.event is :trial(_, _) and payment.at <= each.at))
+}
+
 // Nobody is revenue before they've paid, or after the grace that follows their paid period.
 pub proof fn revenue_needs_a_payment(
   history: History,
@@ -73,6 +96,34 @@ pub proof fn revenue_needs_a_payment(
   claim is_gone(history, now) or any payment in notices { pays_for(payment, now, grace) }
 
   no_payment_is_invented(notices, now)
+}
+
+// A subscriber's plan is the one in their latest payment or change of plan.
+pub proof fn the_latest_plan_applies(
+  history: History,
+  notices: [Notice],
+  grace: Duration,
+  now: Moment,
+) {
+  require is_history_of(history, notices, grace)
+
+  claim is_gone(history, now) or any latest in notices {
+    is_latest_plan(latest, notices, now)
+      and history.revenue_at(now) == plan_in(latest)?.monthly_cents()
+  }
+
+  no_plan_is_forgotten(notices, now)
+}
+
+// No later notice of this customer's has set a plan by `now`.
+pub spec fn is_latest_plan(latest: Notice, notices: [Notice], now: Moment) -> Bool {
+  latest.at <= now and every later in notices {
+    if later.customer == latest.customer and latest.at < later.at <= now { plan_in(later) is none }
+  }
+}
+
+pub spec fn plan_in(each: Notice) -> Plan? {
+  if each.event is :paid(plan, _) | :changed(plan) { plan } else { none }
 }
 
 // Once someone has canceled, they get what they had paid for by then, and no grace.
@@ -231,5 +282,31 @@ proof fn waiting_changes_no_account(notices: [Notice], then: Moment, now: Moment
 
   if notices.size > 0 {
     waiting_changes_no_account(notices[..notices.size - 1], then, now)
+  }
+}
+
+proof fn no_plan_is_forgotten(notices: [Notice], now: Moment) {
+  require is_sorted_by_time(notices)
+
+  claim if replayed(notices, now).term is some(term) and term.is_paid {
+    any latest in notices {
+      is_latest_plan(latest, notices, now) and plan_in(latest) == term.plan
+    }
+  }
+
+  if notices.size > 0 { no_plan_is_forgotten(notices[..notices.size - 1], now) }
+}
+
+proof fn no_grace_is_forgotten(notices: [Notice], payment: Notice, now: Moment) {
+  require is_sorted_by_time(notices),
+    every each in notices { not cuts_grace_short(each, payment, now) }
+
+  claim if replayed(notices, now).term is some(term) { not term.is_canceled }
+  claim if notices.has(payment) and payment.at <= now and payment.event is :paid(_, until) {
+    replayed(notices, now).term is some(term) and term.is_paid and term.until >= until
+  }
+
+  if notices.size > 0 {
+    no_grace_is_forgotten(notices[..notices.size - 1], payment, now)
   }
 }
