@@ -39,6 +39,9 @@ pub fn load(folder: Path) -> FollowUps {
 // Changes one mark in the file, keeping any that another copy of the program has made. Returns all
 // the marks once they're safely stored.
 pub fn save_mark(folder: Path, payment: FailedPayment, is_done: Bool) -> FollowUps {
+  claim if succeeds { io.update returned _ }
+  claim if succeeds { result.done.has(payment) == is_done }
+
   var marks = FollowUps.new()
   {
     io.make_private_folders(folder)

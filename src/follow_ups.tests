@@ -22,6 +22,12 @@ test "a damaged file is left alone" {
   expect Fs.files["state/follow-ups.json"] == damaged
 }
 
+test "a file that can't be read isn't taken for an empty one" {
+  io.make_folders("state/follow-ups.json")
+  expect load("state") fails Unavailable { .. }
+  expect save_mark("state", payment_of("ann"), true) fails Unavailable { .. }
+}
+
 test "a mark that was reported as saved survives a failing disk and a power cut" {
   _ = save_mark("state", payment_of("ann"), true)
   is_reported = simulate(() => sim.with_crashes(() => {

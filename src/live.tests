@@ -132,6 +132,54 @@ test "a mark that can't be saved isn't shown as done" with scenarios {
   })
 }
 
+type Errand = mark | down | up | fill_disk | free_disk | restart
+type Errands = List<Errand> where it.size <= 10
+
+test "the marks on the screen are those on the disk, whatever came before" (errands: Errands)
+    with scenarios {
+  set_time_limit(120s)
+  on_a_machine(() => {
+    (customers, notices) = (["ann", "bob"], line("ann", "failed") + line("bob", "failed"))
+    var ticker = start_ticker(notices), is_marked = [false, false], selected = 0, is_full = false
+    ticker.type_text("p")
+    for errand in errands {
+      match errand {
+        :mark => {
+          ticker.type_text("f")
+          if not is_full { is_marked[selected] = not is_marked[selected] }
+        }
+        :down | :up => {
+          ticker.type_text(if errand is :down { "j" } else { "k" })
+          selected = if errand is :down { 1 } else { 0 }
+        }
+        :fill_disk | :free_disk => {
+          is_full = errand is :fill_disk
+          set_disk_fault(if is_full { :full } else { :ok })
+        }
+        :restart => {
+          quit(ticker)
+          scenarios.power_loss()
+          (ticker, selected) = (start_command("notices.jsonl", has_terminal: true), 0)
+          wait_for(ticker, "Opening")
+          ticker.type_text("p")
+        }
+      }
+
+      // This is too soon for the next tick, which would put right a mark that wasn't saved.
+      scenarios.wait(50ms)
+      saved = scenarios.read_file("home/.local/state/ticker/follow-ups.json") else ""
+      for index, customer in customers {
+        mark = if is_marked[index] { "done" } else { "to do" }
+        expect screen(ticker).contains("{customer} never subscribed $0.00 1 Mar {mark}")
+        expect saved.contains(customer) == is_marked[index]
+      }
+    }
+
+    expect scenarios.read_file("notices.jsonl") == notices
+    quit(ticker)
+  })
+}
+
 test "damaged follow-ups are reported, and the totals still show" with scenarios {
   on_a_machine(() => {
     write_file("home/.local/state/ticker/follow-ups.json", "oops")

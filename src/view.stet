@@ -46,6 +46,9 @@ fn follow_up_key(
   edit state: App,
   save_mark: fn(FailedPayment, Bool) -> FollowUps fails Unavailable,
 ) {
+  // Marking a payment changes no total.
+  claim identical(state.report, old state.report)
+
   payment = state.payment_in_view() else return
   was_done = state.is_followed_up(payment)
   if not ui.is_pressed(:char('f'), help: if was_done { "unmark" } else { "mark as followed up" }) {

@@ -197,7 +197,7 @@ test "a list from the past shows the plan that its amount came from" {
 
 type Move = press(u8) | set_time(When) | keep_notices(u8) | resize(columns: u8, rows: u8)
 
-test "any keys, times, edits and sizes leave a real row selected" (
+test "any keys, times, edits and sizes leave fresh totals, and a real row selected" (
   story: Story,
   moves: List<Move>,
 ) {
@@ -205,14 +205,19 @@ test "any keys, times, edits and sizes leave a real row selected" (
   notices = story.notices()
   start = When { day: 40, hour: :midnight }
   var state = App.new(NoticeFile { notices }, story.grace(), story.moment(start.tick()))
-  var session = ui.Session.new((80, 24))
+  var session = ui.Session.new((80, 24)), kept = notices, now = story.moment(start.tick())
   for move in [Move.set_time(start)] + moves.first_items(40) {
     match move {
       :press(choice) =>
         session.send_keys(["\r", "\t", "h", "j", "k", "l", "p", "f", down][choice % 9])
-      :set_time(when) => state.set_time(story.moment(when.tick()))
-      :keep_notices(count) =>
-        state.set_notices(NoticeFile { notices: copy notices.first_items(count) }, state.report.now)
+      :set_time(when) => {
+        now = story.moment(when.tick())
+        state.set_time(now)
+      }
+      :keep_notices(count) => {
+        kept = copy notices.first_items(count)
+        state.set_notices(NoticeFile { notices: kept }, now)
+      }
       :resize(columns, rows) => session.resize((columns, rows / 4))
     }
 
@@ -220,6 +225,7 @@ test "any keys, times, edits and sizes leave a real row selected" (
       show(edit state, only_this_mark)
     })
 
+    expect state.report == App.new(NoticeFile { notices: kept }, story.grace(), now).report
     if state.listing is some(listing) {
       expect listing.rows.value == state.report.people_behind(state.figure)
       expect listing.selected < max(listing.rows.size, 1)
