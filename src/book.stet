@@ -63,9 +63,7 @@ fn people_in(ordered: [Notice], grace: Duration) -> List<Person> {
       or every at in first..index { ordered[at].customer == ordered[index].customer }
     invariant index == ordered.size
       or every person in people { person.customer < ordered[index].customer }
-    invariant is_in_customer_order(people)
     invariant are_dealt_out(ordered[..first], people)
-    invariant every person in people { person.has_true_history(grace) }
 
     if index + 1 == ordered.size or ordered[index + 1].customer != each.customer {
       people.push(Person.new(ordered[first..index + 1], grace))

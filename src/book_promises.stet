@@ -113,7 +113,6 @@ pub proof fn canceling_ends_with_the_paid_period(
 
   if Book.new(notices, grace) returns book {
     if book.find(cancellation.customer) is some(person) {
-      prove every each in notices { each.customer != person.customer or person.notices.has(each) }
       history.only_their_own_notices_matter(cancellation, notices, person.notices, now)
       history.canceling_ends_with_the_paid_period(
         person.history, person.notices, grace, cancellation, now,

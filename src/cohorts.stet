@@ -118,9 +118,6 @@ pub proof fn a_census_is_at_the_end_of_its_month(month: YearMonth, now: Moment, 
 
   claim (moment <= census_time(month, now))
     == (moment <= now and month.months_until(month_of(moment)) <= 0)
-
-  time.date_round_trip_from_day(moment.micros().floor_div(86_400_000_000))
-  time.epoch_day_is_monotonic(month.last_day(), time.date(moment))
 }
 
 pub fn remains(person: Person, at: Moment) -> Bool { person.history.revenue_at(at) > 0 }

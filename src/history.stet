@@ -180,10 +180,6 @@ pub proof fn a_step_is_what_revenue_did(history: History, index: Size) {
     history.revenue_at(at - 1us) == history.revenue_before(index)
       and if history.change_kind(index) is some(kind) { history.has_change(at, kind) }
   }
-
-  prove every earlier in 0..=index {
-    history.revenue_at(history.steps[earlier].at) == history.steps[earlier].revenue
-  }
 }
 
 pub proof fn revenue_changes_only_at_a_step(history: History, at: Moment) {

@@ -185,12 +185,6 @@ pub proof fn only_their_own_notices_matter(
   require stands(cancellation, notices, now)
 
   claim stands(cancellation, own, now)
-
-  prove every later in own {
-    if takes_back(later, cancellation, own) { takes_back(later, cancellation, notices) }
-  } by {
-    cases later.event
-  }
 }
 
 // The account that results from applying each notice up to `now`.
@@ -262,12 +256,9 @@ proof fn no_cancellation_is_forgotten(
   if count > 0 {
     (before, last) = (notices[..count - 1], notices[count - 1])
     no_cancellation_is_forgotten(notices, count - 1, cancellation, now)
-    prove notices[..count][..count - 1] == before
     if last.at <= now and last.event is not :canceled and before.has(cancellation) {
       prove cancellation.at < last.at
       prove not takes_back(last, cancellation, notices)
-      prove every each in before { each.at <= last.at }
-      prove every each in notices { each.at > cancellation.at or before.has(each) }
       waiting_changes_no_account(before, last.at, now)
       no_payment_is_invented(before, last.at)
       no_payment_is_forgotten(before, last.at)

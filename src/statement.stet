@@ -32,9 +32,6 @@ pub proof fn a_month_opens_after_all_earlier_ones(month: YearMonth, moment: Mome
   require is_in_calendar(moment)
 
   claim (moment > opening_time(month)) == (month.months_until(month_of(moment)) >= 0)
-
-  time.date_round_trip_from_day(moment.micros().floor_div(86_400_000_000))
-  time.epoch_day_is_monotonic(time.date(moment), month.first_day())
 }
 
 pub spec fn Statement.is_true_of(self, book: Book, opened: Moment, now: Moment) -> Bool {
@@ -142,7 +139,6 @@ fn add_changes(
     invariant net(changes)
       == net(old changes) + history.revenue_before(index) - history.revenue_at(opened)
 
-    invariant (old changes).is_prefix_of(changes) and lists_none_twice(changes)
     invariant every change in changes[(old changes).size..] {
       change.person == person
         and opened < change.at <= now
