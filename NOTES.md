@@ -20,7 +20,7 @@ SPEC.md is a short brief. These were decided without the owner, and each changes
 
 ## Other rules
 - A notice is known by what it says, and not by an id. Two that differ in their time or their price are both applied.
-- Notices of one customer at one instant are applied in the order trial, failed, paid, changed, resumed, canceled, and make at most one change. Of two payments the longer period goes last, and then the dearer plan does, as it does of two changes.
+- Notices of one customer at one instant are applied in the order trial, failed, paid, changed, resumed, canceled, and make at most one change. Of two payments or two trials the longer period goes last, and then the dearer plan does, as it does of two changes.
 - A notice that's dated in the future takes effect when its time comes.
 - A payment that extends the paid period undoes a cancellation. One that doesn't, such as the charge for an upgrade, sets the plan and leaves the period and the cancellation alone.
 - A trial notice is ignored during a paid period. At any other time it starts a trial, and so ends a grace period.

@@ -61,17 +61,39 @@ Every notice has a `customer` id, a `type`, and the time `at` which it happened,
 Someone whose paid period ends without a renewal or a cancellation still counts until the grace period is over. A yearly plan counts as a twelfth of its price, to the nearest cent. NOTES.md has the finer rules.
 
 ## What's proved
-- Opening revenue plus the five kinds of change equals current revenue, to the cent. The two totals are worked out separately from the changes.
+The proofs start from the notices that were read from the file, and stop at the numbers that the screens are given. They hold for any notices, in any order.
+
+**Who counts**
+- Each notice goes to its own customer. Nobody is lost, made up or in the book twice.
 - Any two lists that have the same notices, however they're shuffled or repeated, give exactly the same people and histories.
-- Given one customer's notices, they're active at every moment that they've paid for, even if they cancel. They're never revenue before a payment or after its grace period, and if their last notice is a cancellation, they get no grace.
+- A customer is active at every moment that they've paid for, even if they cancel. If they've never canceled and haven't started a trial since, they're active through the grace period too.
+- Nobody is revenue before a payment of their own, or after its grace period.
+- Someone who cancels is gone when the time that they had paid for ends, unless they've since resumed during a paid period or paid for more. A failed payment, a change of plan, a trial or a notice that's still to come can't keep them.
+- A subscriber counts at the price in their latest payment or change of plan. A yearly price is converted to the nearest cent.
+
+**The numbers**
+- Opening revenue plus the five kinds of change equals current revenue, to the cent. The two totals are worked out separately from the changes.
+- Every change in anyone's revenue this month is listed once, with its own person, time and amount, even if it cancels out another. Nothing else is listed, and each line totals its own kind.
 - A change is called a signup, return, upgrade, downgrade or departure exactly when the customer's revenue did that, and nobody signs up twice.
-- A yearly price is converted to the nearest cent.
+- Everyone who has signed up is in the grid once, in the month when they first became revenue. A cell counts those of them who were paying at that month's end, or now.
+- A month runs from its first instant to its last, by the standard library's calendar.
+- The list behind any number has as many rows as that number says. Where the number has an amount, the rows add up to it.
+
+**Follow-ups**
+- Saving a mark only succeeds once the file's update has, and the marks that it returns have that change. The key that marks a payment changes no total.
 
 ## What's only tested
-- Reading the file, splitting its notices by customer, and finding where a month starts.
-- Which plan someone is on, and the finer rules. The revenue and its changes are compared with a day-by-day model, on generated notices.
-- The grid and the groups to watch, and that the people behind each number add up to it.
-- The screens and keys, and following the file and the clock.
-- Saving follow-ups, including on a failing disk, through a power cut and from two copies at once.
+Most of this is compared with a slow model of the business, which lives through generated notices in order. Those fall at midnight, in the afternoon and at a day's last instant, around year ends and leap days, and have awkward names and addresses.
 
+- Reading the file's lines as notices, and which name and address a person goes by.
+- Who is in each group to watch and at what price, that a list's rows name the right people, and the order of the lists.
+- The finer rules, such as which of two plans at one instant wins, and that resuming or renewing brings back the grace period.
+- What's drawn. The amounts on the dashboard, in the lists and in the histories are read back off the screen, added up and compared with the model's, and so are the grid's counts.
+- The keys, and following the file and the clock.
+- That the marks on the screen are those on the disk, and what's written there, including on a failing disk, through a power cut and from two copies at once.
+
+## What's checked as it runs
+The program may only read its file of notices, and may only write in its own state folder. The proofs are about calls that return: an overflow or a bad index would be a panic, and not a wrong number.
+
+## Speed
 The whole file is read again whenever it changes, and the screen waits for that. It takes about 0.1 s and 55 MB for 5,000 customers (33,000 notices), and about 2 s and 1 GB for 100,000.
