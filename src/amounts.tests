@@ -127,7 +127,9 @@ test "each list's amounts are the model's, and add up to its total" (story: Stor
   var state = app_at(story, when)
   for (figure, shares) in business.lines() + business.cells() {
     state.open_figure(figure)
-    lines = panel_lines(screen(edit state, (80, 6 + max(shares.size, 18))), 1)
+
+    // The screen is tall enough for every row, and the seven lines around them.
+    lines = panel_lines(screen(edit state, (80, max(shares.size + 7, 24))), 1)
     (rows, footer) = (lines[1..lines.size - 1], lines[lines.size - 1])
     expect rows.size == shares.size
     expect rows.filter_map(row => last_amount(row)).sorted()
