@@ -56,3 +56,15 @@ test "a notice does nothing before its time" {
   expect history.revenue_at(day(10) - 1us) == 0 and history.step_at(day(9)) is none
   expect history.revenue_at(day(10)) == 900 and history.signup_time() == day(10)
 }
+
+test "someone from a free plan who pays for a month has just that month" {
+  expect story([(0, paid(0, 9000)), (10, paid(2900, 40)), (15, :canceled)])
+    == "10 signup 2900, 40 departure 0"
+  expect story([(0, paid(0, 9000)), (10, paid(2900, 40))]) == "10 signup 2900, 47 departure 0"
+}
+
+test "someone who leaves a free plan isn't revenue until they pay" {
+  expect story([(0, paid(0, 9000)), (10, changed(2900)), (11, :failed)]) == ""
+  expect story([(0, paid(900, 30)), (30, paid(0, 9000)), (50, changed(2900))])
+    == "0 signup 900, 30 departure 0"
+}
