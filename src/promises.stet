@@ -26,9 +26,14 @@ pub spec fn is_history_of(history: History, notices: [Notice], grace: Duration) 
   }
 }
 
+// The end of the period that this notice paid money for. It's none for a notice of $0.
+pub spec fn paid_until(each: Notice) -> Moment? {
+  if each.event is :paid(plan, until) and plan.cents > 0 { until } else { none }
+}
+
 // True of a payment from when it's made until the end of its period, and for `extra` after that.
 pub spec fn pays_for(payment: Notice, now: Moment, extra: Duration) -> Bool {
-  payment.event is :paid(_, until) and payment.at <= now < until + extra
+  paid_until(payment) is some(until) and payment.at <= now < until + extra
 }
 
 // They're shown as a subscriber, and count for their plan's whole monthly price.
@@ -164,11 +169,11 @@ spec fn takes_back(later: Notice, cancellation: Notice, notices: [Notice]) -> Bo
     :resumed => any payment in notices {
       payment.customer == later.customer and pays_for(payment, later.at, 0s)
     }
-    :paid(_, until) => not any payment in notices {
+    :paid(_, _) => paid_until(later) is some(until) and not any payment in notices {
       payment.customer == later.customer
         and payment.at <= cancellation.at
-        and payment.event is :paid(_, paid_until)
-        and later.at < until <= paid_until
+        and paid_until(payment) is some(already)
+        and later.at < until <= already
     }
     :trial(_, _) | :failed | :changed(_) | :canceled => false
   }
@@ -219,7 +224,7 @@ pub spec fn is_current(step: Step?, account: Account, now: Moment, grace: Durati
 
 proof fn no_payment_is_forgotten(notices: [Notice], now: Moment) {
   claim every payment in notices {
-    if payment.event is :paid(_, until) and payment.at <= now < until {
+    if paid_until(payment) is some(until) and payment.at <= now < until {
       replayed(notices, now).term is some(term) and term.is_paid and term.until >= until
     }
   }
@@ -230,7 +235,7 @@ proof fn no_payment_is_forgotten(notices: [Notice], now: Moment) {
 proof fn no_payment_is_invented(notices: [Notice], now: Moment) {
   claim if replayed(notices, now).term is some(term) and term.is_paid {
     any payment in notices {
-      payment.event is :paid(_, until) and payment.at <= now and until == term.until
+      paid_until(payment) is some(until) and payment.at <= now and until == term.until
     }
   }
 
@@ -293,7 +298,7 @@ proof fn no_grace_is_forgotten(notices: [Notice], payment: Notice, now: Moment) 
     every each in notices { not cuts_grace_short(each, payment, now) }
 
   claim if replayed(notices, now).term is some(term) { not term.is_canceled }
-  claim if notices.has(payment) and payment.at <= now and payment.event is :paid(_, until) {
+  claim if notices.has(payment) and payment.at <= now and paid_until(payment) is some(until) {
     replayed(notices, now).term is some(term) and term.is_paid and term.until >= until
   }
 
