@@ -23,6 +23,8 @@ SPEC.md is a short brief. These were decided without the owner, and each changes
 - Notices of one customer at one instant are applied in the order trial, failed, paid, changed, resumed, canceled, and make at most one change. Of two payments or two trials the longer period goes last, and then the dearer plan does, as it does of two changes.
 - A notice that's dated in the future takes effect when its time comes.
 - A payment that extends the paid period undoes a cancellation. One that doesn't, such as the charge for an upgrade, sets the plan and leaves the period and the cancellation alone.
+- A `paid` notice for $0 sets the plan and settles a failed payment, and its `until` is ignored. So someone who leaves a free plan is revenue only once they've paid, and only for the period that they paid for.
+- A free plan has no grace period, since no payment is due.
 - A trial notice is ignored during a paid period. At any other time it starts a trial, and so ends a grace period.
 - A trial that has ended stays under "On trial" for a grace period, while its first payment may still arrive.
 - Changes are named by monthly revenue. So moving to a discounted yearly plan is a downgrade, moving to a free plan is a departure, and a payment after the grace period is a return.

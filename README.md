@@ -52,7 +52,7 @@ Every notice has a `customer` id, a `type`, and the time `at` which it happened,
 | `type` | Also needs | What it means |
 |-|-|-|
 | `trial` | a price, `until` | They're on trial until then. A trial becomes revenue at its first payment. |
-| `paid` | a price, `until` | They've paid up to then, and that's their plan now. Every renewal needs one. |
+| `paid` | a price, `until` | They've paid up to then, and that's their plan now. Every renewal needs one. At a price of 0 it changes the plan, and buys no time. |
 | `changed` | a price | Their plan is this from now on. |
 | `failed` | | A payment failed. It stays open until one succeeds. |
 | `canceled` | | They leave when their paid period ends, or at once if it already has. |
@@ -66,10 +66,10 @@ The proofs start from the notices that were read from the file, and stop at the 
 **Who counts**
 - Each notice goes to its own customer. Nobody is lost, made up or in the book twice.
 - Any two lists that have the same notices, however they're shuffled or repeated, give exactly the same people and histories.
-- A customer is active at every moment that they've paid for, even if they cancel. If they've never canceled and haven't started a trial since, they're active through the grace period too.
-- Nobody is revenue before a payment of their own, or after its grace period.
+- A customer is active at every moment that they've paid for, even if they cancel. If they've never canceled and haven't started a trial or moved to a free plan since, they're active through the grace period too.
+- Nobody is revenue before a payment of their own, or after its grace period. Here and in the rest of this list, a notice of $0 isn't a payment.
 - Someone who cancels is gone when the time that they had paid for ends, unless they've since resumed during a paid period or paid for more. A failed payment, a change of plan, a trial or a notice that's still to come can't keep them.
-- A subscriber counts at the price in their latest payment or change of plan. A yearly price is converted to the nearest cent.
+- A subscriber counts at the price in their latest `paid` or `changed` notice. A yearly price is converted to the nearest cent.
 
 **The numbers**
 - Opening revenue plus the five kinds of change equals current revenue, to the cent. The two totals are worked out separately from the changes.

@@ -18,12 +18,13 @@ pub table Status | is_paying: Bool {
   overdue        | true  // Is in the grace period.
   canceled       | false
   lapsed         | false  // The grace period ran out.
+  free           | false  // Has moved to a free plan, and the paid period is over.
 }
 
-// When the customer is gone, unless another notice comes first. Someone who has canceled owes
-// nothing more, so there's no payment to wait for.
+// When the customer is gone, unless another notice comes first. Someone who has canceled, or is on
+// a free plan, owes nothing more, so there's no payment to wait for.
 pub fn Term.ends_at(self, grace: Duration) -> Moment {
-  if @is_canceled { @until } else { @until + grace }
+  if @is_canceled or @plan.is_free() { @until } else { @until + grace }
 }
 
 pub fn Account.apply(edit self, event: Event, at: Moment) {
@@ -36,19 +37,24 @@ pub fn Account.apply(edit self, event: Event, at: Moment) {
     :paid(plan, until) => {
       @failed_at = none
 
-      // A charge inside a period that's already paid for, as for an upgrade, isn't a renewal. So
-      // it neither shortens that period nor undoes a cancellation.
-      if edit @term is some(term) and term.is_paid and until <= term.until {
-        term.plan = plan
+      // A charge of nothing, or one inside a period that's already paid for, as for an upgrade,
+      // buys no time. So it neither moves the end of the period nor undoes a cancellation.
+      is_covered = @term is some(term) and term.is_paid and until <= term.until
+      if plan.is_free() or is_covered {
+        @change_plan(plan)
       } else {
         @term = Term { plan, until, is_paid: true }
       }
     }
-    :changed(plan) => if edit @term is some(term) { term.plan = plan }
+    :changed(plan) => @change_plan(plan)
     // Once the period is over, only a payment brings someone back.
     :resumed => if edit @term is some(term) and at < term.until { term.is_canceled = false }
     :canceled => if edit @term is some(term) { term.is_canceled = true }
   }
+}
+
+fn Account.change_plan(edit self, plan: Plan) {
+  if edit @term is some(term) { term.plan = plan }
 }
 
 pub fn Account.status(self, now: Moment, grace: Duration) -> Status {
@@ -61,20 +67,21 @@ pub fn Account.status(self, now: Moment, grace: Duration) -> Status {
     :over
   }
 
-  status_of(term.is_paid, phase, term.is_canceled)
+  status_of(term.is_paid, phase, term.is_canceled, term.plan.is_free())
 }
 
 type Phase = running | grace | over
 
-table status_of(is_paid: Bool, phase: Phase, is_canceled: Bool) -> Status {
-  false | :running | _     => :trialing
-  false | :grace   | _     => :trial_due
-  false | :over    | _     => :trial_expired
-  true  | :running | false => :active
-  true  | :running | true  => :leaving
-  true  | :grace   | _     => :overdue
-  true  | :over    | true  => :canceled
-  true  | :over    | false => :lapsed
+table status_of(is_paid: Bool, phase: Phase, is_canceled: Bool, is_free: Bool) -> Status {
+  false | :running | _     | _     => :trialing
+  false | :grace   | _     | _     => :trial_due
+  false | :over    | _     | _     => :trial_expired
+  true  | :running | false | _     => :active
+  true  | :running | true  | _     => :leaving
+  true  | :grace   | _     | _     => :overdue
+  true  | :over    | true  | _     => :canceled
+  true  | :over    | false | false => :lapsed
+  true  | :over    | false | true  => :free
 }
 
 // What this customer adds to monthly revenue.

@@ -63,6 +63,16 @@ test "a renewal undoes a cancellation, and a charge inside the period doesn't" {
   expect account.on(day(29)) == (expected, 2900)
 }
 
+test "someone who moves to a free plan owes nothing, so they're never overdue" {
+  (number, event) = each((10, changed(0)), (29, paid(0, 60)), (30, paid(0, 9000)))
+  account = account_after([(0, paid(900, 30)), (number, event)])
+  expect account.on(each(day(30), day(100))) == (:free, 0)
+}
+
+test "someone on a free plan can have a trial" {
+  expect account_after([(0, paid(0, 9000)), (1, trial(900, 15))]).on(day(2)) == (:trialing, 0)
+}
+
 test "only a payment makes a stranger or a former subscriber count" {
   event = each(changed(2900), Event.resumed, Event.canceled, Event.failed, trial(900, 60))
   expect account_after([(40, event)]).revenue(day(40), week) == 0

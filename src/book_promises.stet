@@ -27,7 +27,7 @@ pub proof fn a_paid_period_is_honored(
 }
 
 // They stay through the grace period too, however many payments fail, if they've never canceled and
-// haven't started a trial since.
+// haven't started a trial or moved to a free plan since.
 pub proof fn grace_is_given(notices: List<Notice>, grace: Duration, payment: Notice, now: Moment) {
   require notices.has(payment), pays_for(payment, now, grace)
   require every each in notices {

@@ -47,7 +47,7 @@ test "a trial that's never paid for changes nothing" {
 }
 
 test "a free plan isn't revenue" {
-  expect story([(0, paid(0, 30)), (5, changed(900)), (9, changed(0))])
+  expect story([(0, paid(0, 30)), (5, paid(900, 30)), (9, changed(0))])
     == "5 signup 900, 9 departure 0"
 }
 

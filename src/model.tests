@@ -147,6 +147,7 @@ fn Subscriber.act(edit self, action: Action, tick: Int) {
       @price = monthly_price(price)
     }
     :failed => @failed_on = tick
+    :paid(:free, _) => (@price, @failed_on) = (0, none)
     :paid(price, days) => {
       (@price, @failed_on) = (monthly_price(price), none)
       until = tick + days * ticks_per_day
@@ -161,7 +162,7 @@ fn Subscriber.act(edit self, action: Action, tick: Int) {
 }
 
 fn Subscriber.has_time_left(self, tick: Int, grace: Int) -> Bool {
-  tick < @until or (not @is_canceled and tick < @until + grace)
+  tick < @until or (not @is_canceled and @price > 0 and tick < @until + grace)
 }
 
 fn Subscriber.is_subscriber(self, tick: Int, grace: Int) -> Bool {

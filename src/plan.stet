@@ -11,6 +11,8 @@ pub table Interval | months: Int {
 // `cents` is the price of one whole interval.
 pub data Plan { name: Text, cents: Cents, interval: Interval }
 
+pub fn Plan.is_free(self) -> Bool { @cents == 0 }
+
 // Each plan is rounded by itself, so every total is a sum of whole cents that the screen can list.
 pub fn Plan.monthly_cents(self) -> Cents {
   claim if @interval is :month { result == @cents }

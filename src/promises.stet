@@ -66,7 +66,7 @@ pub proof fn a_paid_period_is_honored(
   no_payment_is_forgotten(notices, now)
 }
 
-// Only a cancellation or a new trial cuts a grace period short.
+// Only a cancellation, a new trial or a move to a free plan cuts a grace period short.
 pub proof fn grace_is_given(
   history: History,
   notices: [Notice],
@@ -85,8 +85,8 @@ pub proof fn grace_is_given(
 }
 
 pub spec fn cuts_grace_short(each: Notice, payment: Notice, now: Moment) -> Bool {
-  each.at <= now
-    and (each.event is :canceled or (each.event is :trial(_, _) and payment.at <= each.at))
+  costs_nothing = each.event is :trial(_, _) or plan_in(each)?.cents == 0
+  each.at <= now and (each.event is :canceled or (costs_nothing and payment.at <= each.at))
 }
 
 // Nobody is revenue before they've paid, or after the grace that follows their paid period.
@@ -299,7 +299,10 @@ proof fn no_grace_is_forgotten(notices: [Notice], payment: Notice, now: Moment) 
 
   claim if replayed(notices, now).term is some(term) { not term.is_canceled }
   claim if notices.has(payment) and payment.at <= now and paid_until(payment) is some(until) {
-    replayed(notices, now).term is some(term) and term.is_paid and term.until >= until
+    replayed(notices, now).term is some(term)
+      and term.is_paid
+      and term.until >= until
+      and term.plan.cents > 0
   }
 
   if notices.size > 0 {

@@ -75,7 +75,7 @@ fn what_happened(person: Person, step: Step) -> Text {
     :trial_due => "Trial ended"
     :trial_expired => "Trial expired without a payment"
     :overdue => "Renewal fell due"
-    :canceled => "Paid period ended"
+    :canceled | :free => "Paid period ended"
     :lapsed => "Time to pay ran out"
     :prospect | :trialing | :active | :leaving => panic("no deadline leads to this")
   }

@@ -50,6 +50,7 @@ pub fn standing(step: Step, grace: Duration) -> Text {
     :overdue => "grace ends {end}"
     :canceled => "canceled and left"
     :lapsed => "left without paying"
+    :free => "on a free plan"
   }
 }
 
