@@ -1,0 +1,24 @@
+import ./book { Book }
+import ./helpers { changed, day, notices_of, paid, week }
+
+// The line for the step in force at `at`, in the history of these notices' first customer.
+fn line_at(notices: List<Notice>, grace: Duration, at: Moment) -> Text {
+  person = Book.new(notices, grace).people[0]
+  what_happened(person, person.history.step_at(at) else panic("they have a notice by then"))
+}
+
+test "a retry that fails as the grace period ends doesn't hide why they left" {
+  notices = notices_of("ann", [(0, paid(900, 30)), (37, :failed)])
+  expect line_at(notices, week, day(37)) == "Payment failed. Time to pay ran out"
+}
+
+test "a change of plan as a canceled period ends doesn't hide why they left" {
+  notices = notices_of("ann", [(0, paid(900, 30)), (5, :canceled), (30, changed(2900))])
+  expect line_at(notices, week, day(30)) == "Changed to Monthly $29.00/month. Paid period ended"
+}
+
+test "a deadline that a payment meets on the dot isn't mentioned" {
+  number = each(30, 37)
+  notices = notices_of("ann", [(0, paid(900, 30)), (number, paid(900, 60))])
+  expect line_at(notices, week, day(number)) == "Paid for Monthly $9.00/month until 2 Mar 1970"
+}
