@@ -1,5 +1,5 @@
 import ./book { Book }
-import ./helpers { changed, day, notices_of, paid, week }
+import ./helpers { Story, When, changed, day, notices_of, paid, week }
 
 // The line for the step in force at `at`, in the history of these notices' first customer.
 fn line_at(notices: List<Notice>, grace: Duration, at: Moment) -> Text {
@@ -21,4 +21,19 @@ test "a deadline that a payment meets on the dot isn't mentioned" {
   number = each(30, 37)
   notices = notices_of("ann", [(0, paid(900, 30)), (number, paid(900, 60))])
   expect line_at(notices, week, day(number)) == "Paid for Monthly $9.00/month until 2 Mar 1970"
+}
+
+test "a notice that changes nothing adds its own words to a history, and no more" (
+  story: Story,
+  when: When,
+) {
+  for person in Book.new(story.notices(), story.grace()).people {
+    times = person.history.steps.map(step => step.at) + [story.moment(when.tick())]
+    for at in times.filter(time => notices_at(person, time).is_empty()) {
+      is_deadline = person.history.steps.any(step => step.at == at)
+      rest = if is_deadline { ". " + line_at(person.notices, story.grace(), at) } else { "" }
+      failure = Notice { customer: person.customer, at, event: :failed }
+      expect line_at(person.notices + [failure], story.grace(), at) == "Payment failed{rest}"
+    }
+  }
 }
