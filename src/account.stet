@@ -27,6 +27,9 @@ pub fn Term.ends_at(self, grace: Duration) -> Moment {
   if @is_canceled or @plan.is_free() { @until } else { @until + grace }
 }
 
+// The moments at which the clock alone can change things. They may be the same.
+pub fn Term.deadlines(self, grace: Duration) -> [Moment; 2] { [@until, @ends_at(grace)] }
+
 pub fn Account.apply(edit self, event: Event, at: Moment) {
   match event {
     :trial(plan, until) => {

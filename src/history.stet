@@ -79,7 +79,7 @@ fn add_steps(edit steps: List<Step>, account: Account, from: Moment, to: Moment?
   steps.push(step_at(account, from, grace))
   term = account.term else return
   var latest = from
-  for deadline in [term.until, term.ends_at(grace)] {
+  for deadline in term.deadlines(grace) {
     if to is some(next) and next <= deadline { return }
     if deadline > latest {
       steps.push(step_at(account, deadline, grace))

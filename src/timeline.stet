@@ -1,6 +1,7 @@
 // The screen with one person's history: each notice, each deadline, and what they did to revenue.
 import extra/term_ui as ui
 import extra/tui { Style }
+import ./account { Status }
 import ./app { App }
 import ./book { Person }
 import ./dashboard { change_style }
@@ -8,6 +9,7 @@ import ./history { Step }
 import ./notice { Event, Notice }
 import ./people
 import ./plan { Plan }
+import ./report { Report }
 import ./wording { dollars, full_date, signed_dollars }
 
 const muted = Style { dim: true }
@@ -28,7 +30,7 @@ pub fn show(state: App, person: Person) {
 
     ui.separator()
     shown = shown_steps(person, report.now)
-    ui.scroll_list("history", shown.size, row => show_step(person, shown[row], report.now))
+    ui.scroll_list("history", shown.size, row => show_step(person, shown[row], report))
   })
 
   if ui.is_pressed(:char('j')) { ui.scroll_by("history", 1) }
@@ -51,13 +53,13 @@ fn notices_at(person: Person, at: Moment) -> [Notice] {
   person.notices[first..person.notices.partition_point(each => each.at <= at)]
 }
 
-fn show_step(person: Person, index: Size, now: Moment) {
+fn show_step(person: Person, index: Size, report: Report) {
   step = person.history.steps[index]
   ui.row(gap: 2, () => {
     when = "{full_date(step.at)} {wording.clock_time(step.at)[..5]}"
     ui.label(when.pad_start(17), style: muted)
-    ui.text(what_happened(person, step), width: :fill)
-    if step.at > now {
+    ui.text(what_happened(person, step, report.book.grace), width: :fill)
+    if step.at > report.now {
       ui.label("still to come", style: muted)
     } else if person.history.change_kind(index) is some(kind) {
       cents = step.revenue - person.history.revenue_before(index)
@@ -66,12 +68,19 @@ fn show_step(person: Person, index: Size, now: Moment) {
   })
 }
 
-fn what_happened(person: Person, step: Step) -> Text {
+// A deadline comes after the notices of its instant, since they may have met it.
+fn what_happened(person: Person, step: Step, grace: Duration) -> Text {
   var events = notices_at(person, step.at).map(each => describe(each.event))
   events.dedup()  // Two notices may differ only in a name or an address.
-  if not events.is_empty() { return events.join(". ") }
+  if step.account.term is some(term) and term.deadlines(grace).has(step.at) {
+    events.push(describe_deadline(step.status))
+  }
 
-  match step.status {
+  events.join(". ")
+}
+
+fn describe_deadline(leads_to: Status) -> Text {
+  match leads_to {
     :trial_due => "Trial ended"
     :trial_expired => "Trial expired without a payment"
     :overdue => "Renewal fell due"

@@ -4,7 +4,8 @@ import ./helpers { Story, When, changed, day, notices_of, paid, week }
 // The line for the step in force at `at`, in the history of these notices' first customer.
 fn line_at(notices: List<Notice>, grace: Duration, at: Moment) -> Text {
   person = Book.new(notices, grace).people[0]
-  what_happened(person, person.history.step_at(at) else panic("they have a notice by then"))
+  step = person.history.step_at(at) else panic("they have a notice by then")
+  what_happened(person, step, grace)
 }
 
 test "a retry that fails as the grace period ends doesn't hide why they left" {
