@@ -86,6 +86,19 @@ test "the totals are kept, with a warning, while the file is missing" with scena
   })
 }
 
+// Keys that are pressed while a large file is being read all arrive together.
+test "Escape and the key after it both count, even if they arrive together" with scenarios {
+  on_a_machine(() => {
+    ticker = start_ticker(line("ann", "paid"))
+    ticker.type_text("\r")
+    wait_for(ticker, "Paying now")
+    (key, expected) = each(("p", "0 in all"), ("k\r", "Departures in"))
+    ticker.type_text("\x1b{key}")
+    wait_for(ticker, expected)
+    quit(ticker)
+  })
+}
+
 test "it doesn't start without a file to follow" with scenarios {
   on_a_machine(() => {
     write_file("folder/notices.jsonl", "")
