@@ -1,13 +1,17 @@
 # Notes
 
 ## Open questions
-SPEC.md is a short brief. These were decided without the owner, and each changes the totals.
+SPEC.md is a short brief. These were decided without the owner, and all but the last change the totals.
 
+- **Does a move from a yearly plan to a monthly one end the year?** It doesn't. Someone who has paid for a year, then pays for one $79 month and cancels, counts at $79 until the year is over, and a missed monthly renewal isn't noticed before then. If your provider credits the unused year, the latest payment's `until` should win instead, and they'd leave after that month.
+- **Does a payment after a cancellation undo it?** It does if it extends the period, since it looks just like subscribing again. So someone who cancels while a retry is pending, and is then charged, isn't under "Leaving", and counts for a grace period after their last paid one. The alternative is that only `resumed` undoes a cancellation.
+- **Can a customer have two subscriptions?** No. The later notice's plan replaces the other, so $9 and $29 count as $29, and a late payment for an old plan puts them back on it. Adding them up would need a subscription id in each notice.
 - **What does a notice look like?** The brief names no billing provider, so the ticker reads a small format of its own, with one JSON object on each line. README.md describes it.
 - **Does a trial become revenue when it ends?** Only once it's paid for. Counting it sooner would show a signup and a departure for everyone who never pays.
 - **How long is the grace period, and when does it start?** It's 7 days unless `--grace-days` says otherwise. It starts when the paid period ends, whether a payment failed or no notice came at all, so retries don't prolong it.
 - **Whose month is it?** Months begin at midnight UTC.
 - **Which currency?** All amounts are taken to be in one currency, and are shown as dollars.
+- **What should be selected when the selected person drops off a list?** It's whoever takes their row. So if Ann pays just before you press f, the next person is marked, and f again takes that back. The alternative is to select nobody until you move.
 
 ## Rules that must always hold
 1. Opening revenue plus all the listed changes equals current revenue, to the cent.
@@ -21,7 +25,7 @@ SPEC.md is a short brief. These were decided without the owner, and each changes
 ## Other rules
 - A notice is known by what it says, and not by an id. Two that differ in their time or their price are both applied.
 - Notices of one customer at one instant are applied in the order trial, failed, paid, changed, resumed, canceled, and make at most one change. Of two payments or two trials the longer period goes last, and then the dearer plan does, as it does of two changes.
-- A notice that's dated in the future takes effect when its time comes.
+- A notice that's dated in the future takes effect when its time comes, except that its name and address are used at once.
 - A payment that extends the paid period undoes a cancellation. One that doesn't, such as the charge for an upgrade, sets the plan and leaves the period and the cancellation alone.
 - A `paid` notice for $0 sets the plan and settles a failed payment, and its `until` is ignored. So someone who leaves a free plan is revenue only once they've paid, and only for the period that they paid for.
 - A free plan has no grace period, since no payment is due.
@@ -33,5 +37,6 @@ SPEC.md is a short brief. These were decided without the owner, and each changes
 - The amounts under "To watch" are monthly prices at stake. They aren't part of the month's sum, and someone can be in more than one group.
 - A failed payment is listed while its customer is a subscriber, or else for 30 days. A later failure, even a retry, needs its own follow-up.
 - A line that can't be read is left out of the totals, with a warning on every screen. That includes an unknown type, a price over a billion dollars, an `until` that isn't after `at`, and a last line that's only half written.
+- The file is read again when its size or its time of modification changes, or it's replaced. An edit that keeps both isn't seen until the next change or a restart.
 - The file has to be there at the start. If it goes missing later, the notices from before carry on with the clock, under a warning.
-- All files of notices share one file of follow-ups. If that's damaged it's left alone, and nothing can be marked until it's mended or removed.
+- All files of notices share one file of follow-ups, so a failure with the same customer and time in two of them has one mark. If that file is damaged it's left alone, and nothing can be marked until it's mended or removed.
