@@ -98,6 +98,25 @@ pub fn Story.notices(self) -> List<Notice> {
   })
 }
 
+// Few stories have a month that ends a year, since their periods last 35 days at most. These
+// payments are Ann's, and all run out near the 31 days that decide whether one does.
+pub data Bill { day: BillDay, hour: Hour, price: Price, last_day: LastDay }
+pub type BillDay = Int where 0 <= it <= 30
+pub type LastDay = Int where 31 <= it <= 35
+
+// Adds a year from the story's first day, and then the bills.
+pub fn Story.with_year(self, bills: [Bill]) -> Story {
+  year = Bill { day: 0, hour: :midnight, price: :annual, last_day: 34 }
+  drafts = ([year] + bills).map(bill => Draft {
+    customer: :ann,
+    when: When { day: bill.day, hour: bill.hour },
+    action: :paid(bill.price, bill.last_day - bill.day),
+    contact: :absent,
+  })
+
+  Story { ..self, drafts: @drafts + drafts }
+}
+
 // One customer's notices, each given with its day.
 pub fn notices_of(customer: Str, events: [(Int, Event)]) -> List<Notice> {
   events.map(((number, event)) => Notice { customer, at: day(number), event })

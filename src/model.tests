@@ -131,6 +131,7 @@ type Subscriber {
   stage: Stage = :stranger,
   until: Int = 0,
   price: Int = 0,
+  year_paid_on: Int? = none,  // If a yearly payment bought the period, or last extended it.
   is_canceled: Bool = false,
   failed_on: Int? = none,
   revenue: Int = 0,
@@ -151,8 +152,12 @@ fn Subscriber.act(edit self, action: Action, tick: Int) {
     :paid(price, days) => {
       (@price, @failed_on) = (monthly_price(price), none)
       until = tick + days * ticks_per_day
-      if not is_paid_up or until > @until {
+      ends_year = price is :basic | :pro
+        and @year_paid_on is some(paid_on)
+        and paid_on + 31 * ticks_per_day < until < @until
+      if not is_paid_up or until > @until or ends_year {
         (@stage, @until, @is_canceled) = (:paying, until, false)
+        @year_paid_on = if price is :annual | :vast { tick } else { none }
       }
     }
     :changed(price) => if @stage is not :stranger { @price = monthly_price(price) }

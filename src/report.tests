@@ -1,4 +1,4 @@
-import ./helpers { Story, When, day, notices_of, paid, trial, week }
+import ./helpers { Bill, Story, When, day, notices_of, paid, trial, week }
 import ./model { Model, Share }
 import ./notice { Notice }
 
@@ -82,6 +82,18 @@ fn by_person(shares: [Share]) -> List<Share> {
 
 test "at every tick, each number and its people agree with the model" (story: Story) {
   set_time_limit(120s)
+  expect_the_models_numbers(story)
+}
+
+test "a year ends when the model's does, whatever is paid during it" (
+  story: Story,
+  bills: List<Bill>,
+) {
+  set_time_limit(120s)
+  expect_the_models_numbers(story.with_year(bills))
+}
+
+fn expect_the_models_numbers(story: Story) {
   book = book_of(story)
   var business = Model.new(story)
   for tick in 0..=model.last_tick {
