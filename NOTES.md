@@ -3,7 +3,6 @@
 ## Open questions
 SPEC.md is a short brief. These were decided without the owner, and all but the last change the totals.
 
-- **Does a move from a yearly plan to a monthly one end the year?** It doesn't. Someone who has paid for a year, then pays for one $79 month and cancels, counts at $79 until the year is over, and a missed monthly renewal isn't noticed before then. If your provider credits the unused year, the latest payment's `until` should win instead, and they'd leave after that month.
 - **Does a payment after a cancellation undo it?** It does if it extends the period, since it looks just like subscribing again. So someone who cancels while a retry is pending, and is then charged, isn't under "Leaving", and counts for a grace period after their last paid one. The alternative is that only `resumed` undoes a cancellation.
 - **Can a customer have two subscriptions?** No. The later notice's plan replaces the other, so $9 and $29 count as $29, and a late payment for an old plan puts them back on it. Adding them up would need a subscription id in each notice.
 - **What does a notice look like?** The brief names no billing provider, so the ticker reads a small format of its own, with one JSON object on each line. README.md describes it.
@@ -15,18 +14,20 @@ SPEC.md is a short brief. These were decided without the owner, and all but the 
 
 ## Rules that must always hold
 1. Opening revenue plus all the listed changes equals current revenue, to the cent.
-2. Someone who cancels stays active until their paid period ends, and no longer.
+2. Someone who cancels stays active until their paid period ends, and no longer. Nothing shortens that period but a monthly payment that ends a year early, as README.md describes.
 3. Duplicate or shuffled notices produce the same totals.
 4. Nobody counts as revenue before they've paid, or after their grace period has run out.
 5. Every change has the right name. In particular, nobody signs up twice: coming back is a return.
 6. The people behind a number add up to that number.
 7. A follow-up that's shown as marked has been saved, and marking one changes no total and no notice.
+8. A year that was ended early never again keeps someone active, in whatever order and however often the notices arrive.
 
 ## Other rules
 - A notice is known by what it says, and not by an id. Two that differ in their time or their price are both applied.
 - Notices of one customer at one instant are applied in the order trial, failed, paid, changed, resumed, canceled, and make at most one change. Of two payments or two trials the longer period goes last, and then the dearer plan does, as it does of two changes.
 - A notice that's dated in the future takes effect when its time comes, except that its name and address are used at once.
-- A payment that extends the paid period undoes a cancellation. One that doesn't, such as the charge for an upgrade, sets the plan and leaves the period and the cancellation alone.
+- A payment that extends the paid period undoes a cancellation, even if it's a retry. So does one that ends a year early. Any other, such as the charge for an upgrade, sets the plan and leaves the period and the cancellation alone.
+- Ending a year early gives up all the time that was paid for before, whichever payments it came from. A month that's paid at the same instant as a longer year doesn't end it, since the longer period goes last.
 - A `paid` notice for $0 sets the plan and settles a failed payment, and its `until` is ignored. So someone who leaves a free plan is revenue only once they've paid, and only for the period that they paid for.
 - A free plan has no grace period, since no payment is due.
 - A trial notice is ignored during a paid period. At any other time it starts a trial, and so ends a grace period.

@@ -60,6 +60,16 @@ Every notice has a `customer` id, a `type`, and the time `at` which it happened,
 
 Someone whose paid period ends without a renewal or a cancellation still counts until the grace period is over. A yearly plan counts as a twelfth of its price, to the nearest cent. NOTES.md has the finer rules.
 
+### From a year to a month
+A `paid` notice for a monthly plan, at more than $0, ends a year early when both of these are true:
+
+- The paid period was bought, or last extended, by a payment for a yearly plan.
+- The monthly notice's `until` is before that period's end, and more than 31 days after that yearly payment's `at`.
+
+The paid period then ends at that `until`. It's a new period like any other: it undoes an earlier cancellation, and is followed by grace unless they cancel again. The rest of the year never comes back, and earlier revenue stays as it was. Nothing else shortens a period, not even a `changed` notice.
+
+The rule has a limit. The notices can't say whether the unused year was credited, so it's dropped even if it wasn't. And a monthly payment whose `until` is within those 31 days may be a late charge for the month before the year began, so it only sets the plan. Someone who really does switch that soon, and pays nothing more, counts at the monthly price for the rest of the year.
+
 ## What's proved
 The proofs start from the notices that were read from the file, and stop at the numbers that the screens are given. They hold for any notices, in any order.
 

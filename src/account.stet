@@ -2,8 +2,18 @@
 import ./notice { Event }
 import ./plan { Cents, Plan }
 
+// A monthly payment that runs out this soon after a yearly one may be a late charge for the month
+// before the year began.
+const longest_month = 31 * 24h
+
 // The latest trial or paid period, which may be over.
-pub data Term { plan: Plan, until: Moment, is_paid: Bool, is_canceled: Bool = false }
+pub data Term {
+  plan: Plan,
+  until: Moment,
+  is_paid: Bool,
+  is_canceled: Bool = false,
+  year_paid_at: Moment? = none,  // If a yearly payment bought the period, or last extended it.
+}
 
 // `failed_at` is the time of the last failed payment, unless a payment has succeeded since.
 pub data Account { term: Term? = none, failed_at: Moment? = none }
@@ -30,6 +40,15 @@ pub fn Term.ends_at(self, grace: Duration) -> Moment {
 // The moments at which the clock alone can change things. They may be the same.
 pub fn Term.deadlines(self, grace: Duration) -> [Moment; 2] { [@until, @ends_at(grace)] }
 
+// True if this payment moves the customer from a year to a month. The notices can't say whether the
+// rest of the year was credited, so it's taken to have been.
+fn Term.is_ended_early_by(self, plan: Plan, at: Moment, until: Moment) -> Bool {
+  plan.interval is :month
+    and at < @until
+    and @year_paid_at is some(paid_at)
+    and paid_at + longest_month < until < @until
+}
+
 pub fn Account.apply(edit self, event: Event, at: Moment) {
   match event {
     :trial(plan, until) => {
@@ -41,12 +60,17 @@ pub fn Account.apply(edit self, event: Event, at: Moment) {
       @failed_at = none
 
       // A charge of nothing, or one inside a period that's already paid for, as for an upgrade,
-      // buys no time. So it neither moves the end of the period nor undoes a cancellation.
-      is_covered = @term is some(term) and term.is_paid and until <= term.until
+      // buys no time. So it neither moves the end of the period nor undoes a cancellation. But a
+      // month that ends a year early is a new period like any other.
+      is_covered = @term is some(term)
+        and term.is_paid
+        and until <= term.until
+        and not term.is_ended_early_by(plan, at, until)
       if plan.is_free() or is_covered {
         @change_plan(plan)
       } else {
-        @term = Term { plan, until, is_paid: true }
+        year_paid_at = if plan.interval is :year { at } else { none }
+        @term = Term { plan, until, is_paid: true, year_paid_at }
       }
     }
     :changed(plan) => @change_plan(plan)

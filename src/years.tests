@@ -74,6 +74,38 @@ test "the month that ends a year is renewed like any other" {
   expect changes(notices) == ["1 May 2026 upgrade +$54.83", "8 Jul 2026 departure -$79.00"]
 }
 
+test "nothing but a new payment keeps someone once their year has been ended" {
+  (at, event) = each(
+    (on(5, 20), changed(7900)),
+    (on(5, 20), Event.changed(yearly(94_800))),
+    (on(5, 20), Event.paid(yearly(94_800), on(5, 25))),
+    (on(7, 1), Event.resumed),
+    (on(7, 1), Event.changed(yearly(29_000))),
+    (on(7, 1), Event.paid(yearly(0), year_end)),
+  )
+  given = with_her_year([(on(5, 1), :paid(monthly(7900), on(6, 1))), (at, event)])
+
+  // The year is delivered again, with a name, so it isn't dropped as a duplicate.
+  notices = given + [Notice { ..given[0], name: "Ann Lee" }]
+  expect changes(notices) == ["1 May 2026 upgrade +$54.83", "8 Jun 2026 departure -$79.00"]
+}
+
+test "it's the payment that last extended the period that says whether it can be ended" {
+  (event, departure) = each(
+    (Event.paid(yearly(29_000), year_end), "8 Jun 2026"),
+    (Event.paid(monthly(7900), year_end), "8 Jun 2026"),
+    (Event.paid(yearly(29_000), on(4, 1, 2027)), "8 Apr 2027"),
+    (Event.paid(monthly(7900), on(4, 1, 2027)), "8 Apr 2027"),
+  )
+  notices = with_her_year([(on(5, 1), event), (on(5, 2), :paid(monthly(7900), on(6, 1)))])
+  expect changes(notices)[1..] == ["{departure} departure -$79.00"]
+}
+
+test "a month that's paid at the same instant as a year leaves the year alone" {
+  notices = with_her_year([(on(3, 1), :paid(monthly(7900), on(6, 1)))])
+  expect changes(each(notices, notices.reversed())) == ["8 Mar 2027 departure -$24.17"]
+}
+
 fn with_a_late_charge(until: Moment) -> List<Notice> {
   with_her_year([(on(3, 1) + 12h, :canceled), (on(3, 2), :paid(monthly(2900), until))])
 }
