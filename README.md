@@ -76,9 +76,10 @@ The proofs start from the notices that were read from the file, and stop at the 
 **Who counts**
 - Each notice goes to its own customer. Nobody is lost, made up or in the book twice.
 - Any two lists that have the same notices, however they're shuffled or repeated, give exactly the same people and histories.
-- A customer is active at every moment that they've paid for, even if they cancel. If they've never canceled and haven't started a trial or moved to a free plan since, they're active through the grace period too.
+- A customer is active at every moment that they've paid for, even if they cancel, unless a monthly payment has since ended a year early by the rule above. If they've never canceled and haven't started a trial or moved to a free plan since, they're active through the grace period too.
+- Once a year has been ended early, only that monthly payment and later ones can keep someone active. The lines here then go by the notices from that payment on, so an earlier cancellation doesn't cost them their grace.
 - Nobody is revenue before a payment of their own, or after its grace period. Here and in the rest of this list, a notice of $0 isn't a payment.
-- Someone who cancels is gone when the time that they had paid for ends, unless they've since resumed during a paid period or paid for more. A failed payment, a change of plan, a trial or a notice that's still to come can't keep them.
+- Someone who cancels is gone when the time that they had paid for ends, unless they've since resumed during a paid period, paid for more or ended a year early. A failed payment, a change of plan, a trial or a notice that's still to come can't keep them.
 - A subscriber counts at the price in their latest `paid` or `changed` notice. That price applies to all the time that they have left, even if they paid for it at another. A yearly price is converted to the nearest cent.
 
 **The numbers**
@@ -97,7 +98,7 @@ Most of this is compared with a slow model of the business, which lives through 
 
 - Reading the file's lines as notices, and which name and address a person goes by.
 - Who is in each group to watch and at what price, that a list's rows name the right people, and the order of the lists.
-- The finer rules, such as which of two plans at one instant wins, and that resuming or renewing brings back the grace period.
+- The finer rules, such as which of two payments or plans at one instant goes last, and that resuming or renewing brings back the grace period.
 - What's drawn. The amounts on the dashboard, in the lists and in the histories are read back off the screen, added up and compared with the model's, and so are the grid's counts. A history names each deadline that passed, even one that falls on a notice.
 - The keys, and following the file and the clock.
 - That the marks on the screen are those on the disk, and what's written there, including on a failing disk, through a power cut and from two copies at once.

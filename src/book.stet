@@ -2,8 +2,8 @@
 part book_promises
 
 import ./history {
-  History, cancellations_come_last, cuts_grace_short, is_active, is_gone, is_latest_plan, pays_for,
-  plan_in, stands,
+  History, cancellations_come_last, in_effect, is_active, is_gone, is_latest_plan,
+  is_monthly_payment_since, is_owed_grace, pays_for, plan_in, stands,
 }
 import ./notice { Notice }
 

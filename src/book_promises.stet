@@ -2,7 +2,7 @@
 part of book
 
 // Whatever else is in the file, someone stays active for all that they've paid for, and the total
-// counts them.
+// counts them, unless a year of theirs has been ended early since.
 pub proof fn a_paid_period_is_honored(
   notices: List<Notice>,
   grace: Duration,
@@ -13,33 +13,60 @@ pub proof fn a_paid_period_is_honored(
 
   claim if Book.new(notices, grace) returns book {
     book.find(payment.customer) is some(person)
-      and is_active(person.history, now)
-      and person.history.revenue_at(now) <= book.revenue_at(now)
+      and if in_effect(person.notices, now).has(payment) {
+        is_active(person.history, now) and person.history.revenue_at(now) <= book.revenue_at(now)
+      }
   }
 
   if Book.new(notices, grace) returns book {
     prove every person in book.people {
-      if person.notices.has(payment) { is_active(person.history, now) }
+      if in_effect(person.notices, now).has(payment) { is_active(person.history, now) }
     } by {
       history.a_paid_period_is_honored(person.history, person.notices, grace, payment, now)
     }
   }
 }
 
-// They stay through the grace period too, however many payments fail, if they've never canceled and
-// haven't started a trial or moved to a free plan since.
-pub proof fn grace_is_given(notices: List<Notice>, grace: Duration, payment: Notice, now: Moment) {
-  require notices.has(payment), pays_for(payment, now, grace)
+// However years are ended, nobody loses time that they paid for but by paying for a monthly plan
+// afterwards. In particular, the month that ends a year is honored.
+pub proof fn only_a_monthly_payment_shortens_a_period(
+  notices: List<Notice>,
+  grace: Duration,
+  payment: Notice,
+  now: Moment,
+) {
+  require notices.has(payment), pays_for(payment, now, 0s)
   require every each in notices {
-    each.customer != payment.customer or not cuts_grace_short(each, payment, now)
+    each.customer != payment.customer or not is_monthly_payment_since(each, payment, now)
   }
 
   claim if Book.new(notices, grace) returns book {
     book.find(payment.customer) is some(person) and is_active(person.history, now)
   }
 
+  a_paid_period_is_honored(notices, grace, payment, now)
   if Book.new(notices, grace) returns book {
     if book.find(payment.customer) is some(person) {
+      history.only_a_monthly_payment_sets_aside(person.notices, payment, now)
+    }
+  }
+}
+
+// They stay through the grace period too, however many payments fail, if no cancellation is in
+// effect and they haven't started a trial or moved to a free plan since.
+pub proof fn grace_is_given(notices: List<Notice>, grace: Duration, payment: Notice, now: Moment) {
+  require notices.has(payment), pays_for(payment, now, grace)
+
+  claim if Book.new(notices, grace) returns book {
+    book.find(payment.customer) is some(person)
+      and if is_owed_grace(payment, in_effect(person.notices, now), now) {
+        is_active(person.history, now)
+      }
+  }
+
+  if Book.new(notices, grace) returns book {
+    if book.find(payment.customer) is some(person)
+        and is_owed_grace(payment, in_effect(person.notices, now), now) {
       history.grace_is_given(person.history, person.notices, grace, payment, now)
     }
   }
@@ -70,14 +97,17 @@ pub proof fn the_latest_plan_applies(
   }
 }
 
-// Nobody counts without a payment of their own, or after the grace that follows its period.
+// Nobody counts without a payment of their own that's still in effect, or after the grace that
+// follows its period. So a year that was ended early never keeps anyone again.
 pub proof fn revenue_needs_a_payment(notices: List<Notice>, grace: Duration, now: Moment) {
   require grace >= 0s
 
   claim if Book.new(notices, grace) returns book {
     every person in book.people {
-      is_gone(person.history, now) or any payment in notices {
-        payment.customer == person.customer and pays_for(payment, now, grace)
+      is_gone(person.history, now) or any payment in in_effect(person.notices, now) {
+        notices.has(payment)
+          and payment.customer == person.customer
+          and pays_for(payment, now, grace)
       }
     }
   }
@@ -85,35 +115,36 @@ pub proof fn revenue_needs_a_payment(notices: List<Notice>, grace: Duration, now
   if Book.new(notices, grace) returns book {
     prove every person in book.people {
       is_gone(person.history, now)
-        or any payment in person.notices { pays_for(payment, now, grace) }
+        or any payment in in_effect(person.notices, now) { pays_for(payment, now, grace) }
     } by {
       history.revenue_needs_a_payment(person.history, person.notices, grace, now)
     }
   }
 }
 
-// Someone who cancels stays no longer than they had paid for, unless they take it back. A failed
-// payment, a change of plan, a trial or a notice that's still to come makes no difference.
+// Someone who cancels stays no longer than they had paid for, unless they take it back or end a
+// year early. A failed payment, a change of plan, a trial or a notice that's still to come makes no
+// difference.
 pub proof fn canceling_ends_with_the_paid_period(
   notices: List<Notice>,
   grace: Duration,
   cancellation: Notice,
   now: Moment,
 ) {
-  require stands(cancellation, notices, now)
+  require notices.has(cancellation)
 
   claim if Book.new(notices, grace) returns book {
     book.find(cancellation.customer) is some(person)
-      and (is_gone(person.history, now) or any payment in notices {
-        payment.customer == cancellation.customer
-          and payment.at <= cancellation.at
-          and pays_for(payment, now, 0s)
-      })
+      and if stands(cancellation, in_effect(person.notices, now), now) {
+        is_gone(person.history, now) or any payment in in_effect(person.notices, now) {
+          payment.at <= cancellation.at and pays_for(payment, now, 0s)
+        }
+      }
   }
 
   if Book.new(notices, grace) returns book {
-    if book.find(cancellation.customer) is some(person) {
-      history.only_their_own_notices_matter(cancellation, notices, person.notices, now)
+    if book.find(cancellation.customer) is some(person)
+        and stands(cancellation, in_effect(person.notices, now), now) {
       history.canceling_ends_with_the_paid_period(
         person.history, person.notices, grace, cancellation, now,
       )

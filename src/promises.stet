@@ -36,6 +36,45 @@ pub spec fn pays_for(payment: Notice, now: Moment, extra: Duration) -> Bool {
   paid_until(payment) is some(until) and payment.at <= now < until + extra
 }
 
+// The notices that matter at `now`: those that have happened, from the last payment that ended a
+// year early. If none has, that's all of them.
+pub spec fn in_effect(notices: [Notice], now: Moment) -> [Notice] {
+  claim every each in result { notices.has(each) and each.at <= now }
+
+  last = notices.last() else return []
+  before = in_effect(notices[..notices.size - 1], now)
+  if last.at > now { return before }
+  if ends_year(last, furthest_payment(before)) { [last] } else { before + [last] }
+}
+
+// The payment that bought the paid period, or last extended it, is the first to reach furthest.
+spec fn furthest_payment(notices: [Notice]) -> Notice? {
+  claim if result is some(payment) { notices.has(payment) and paid_until(payment) is not none }
+
+  last = notices.last() else return none
+  before = furthest_payment(notices[..notices.size - 1])
+  until = paid_until(last) else return before
+  if before is some(payment) and paid_until(payment) is some(end) and until <= end {
+    before
+  } else {
+    last
+  }
+}
+
+spec fn ends_year(monthly: Notice, bought_by: Notice?) -> Bool {
+  is_monthly_payment(monthly)
+    and bought_by is some(yearly)
+    and plan_in(yearly)?.interval == :year
+    and paid_until(monthly) is some(month_end)
+    and paid_until(yearly) is some(year_end)
+    and monthly.at < year_end
+    and yearly.at + 31 * 24h < month_end < year_end
+}
+
+spec fn is_monthly_payment(each: Notice) -> Bool {
+  paid_until(each) is not none and plan_in(each)?.interval == :month
+}
+
 // They're shown as a subscriber, and count for their plan's whole monthly price.
 pub spec fn is_active(history: History, now: Moment) -> Bool {
   history.step_at(now) is some(step)
@@ -51,7 +90,7 @@ pub spec fn is_gone(history: History, now: Moment) -> Bool {
 }
 
 // Whatever else arrives, such as a cancellation, someone stays active for all that they've paid
-// for.
+// for, unless a year has been ended early since.
 pub proof fn a_paid_period_is_honored(
   history: History,
   notices: [Notice],
@@ -59,11 +98,28 @@ pub proof fn a_paid_period_is_honored(
   payment: Notice,
   now: Moment,
 ) {
-  require is_history_of(history, notices, grace), notices.has(payment), pays_for(payment, now, 0s)
+  require is_history_of(history, notices, grace)
+  require in_effect(notices, now).has(payment), pays_for(payment, now, 0s)
 
   claim is_active(history, now)
 
   no_payment_is_forgotten(notices, now)
+}
+
+// A notice can only be put out of effect by a monthly payment that's made with it or after it.
+pub proof fn only_a_monthly_payment_sets_aside(notices: [Notice], earlier: Notice, now: Moment) {
+  require is_sorted_by_time(notices)
+  require every each in notices { not is_monthly_payment_since(each, earlier, now) }
+
+  claim if notices.has(earlier) and earlier.at <= now { in_effect(notices, now).has(earlier) }
+
+  if notices.size > 0 {
+    only_a_monthly_payment_sets_aside(notices[..notices.size - 1], earlier, now)
+  }
+}
+
+pub spec fn is_monthly_payment_since(each: Notice, earlier: Notice, now: Moment) -> Bool {
+  each != earlier and is_monthly_payment(each) and earlier.at <= each.at <= now
 }
 
 // Only a cancellation, a new trial or a move to a free plan cuts a grace period short.
@@ -74,22 +130,25 @@ pub proof fn grace_is_given(
   payment: Notice,
   now: Moment,
 ) {
-  require is_history_of(history, notices, grace),
-    notices.has(payment),
-    pays_for(payment, now, grace)
-  require every each in notices { not cuts_grace_short(each, payment, now) }
+  require is_history_of(history, notices, grace)
+  require is_owed_grace(payment, in_effect(notices, now), now), pays_for(payment, now, grace)
 
   claim is_active(history, now)
 
   no_grace_is_forgotten(notices, payment, now)
 }
 
-pub spec fn cuts_grace_short(each: Notice, payment: Notice, now: Moment) -> Bool {
+pub spec fn is_owed_grace(payment: Notice, notices: [Notice], now: Moment) -> Bool {
+  notices.has(payment) and every each in notices { not cuts_grace_short(each, payment, now) }
+}
+
+spec fn cuts_grace_short(each: Notice, payment: Notice, now: Moment) -> Bool {
   costs_nothing = each.event is :trial(_, _) or plan_in(each)?.cents == 0
   each.at <= now and (each.event is :canceled or (costs_nothing and payment.at <= each.at))
 }
 
-// Nobody is revenue before they've paid, or after the grace that follows their paid period.
+// Nobody is revenue before they've paid, or after the grace that follows their paid period. So a
+// year that was ended early, and is no longer in effect, keeps nobody.
 pub proof fn revenue_needs_a_payment(
   history: History,
   notices: [Notice],
@@ -98,7 +157,8 @@ pub proof fn revenue_needs_a_payment(
 ) {
   require is_history_of(history, notices, grace), grace >= 0s
 
-  claim is_gone(history, now) or any payment in notices { pays_for(payment, now, grace) }
+  claim is_gone(history, now)
+    or any payment in in_effect(notices, now) { pays_for(payment, now, grace) }
 
   no_payment_is_invented(notices, now)
 }
@@ -141,12 +201,13 @@ pub proof fn canceling_ends_with_the_paid_period(
 ) {
   require is_history_of(history, notices, grace), cancellations_come_last(notices)
   require every each in notices { each.customer == cancellation.customer }
-  require stands(cancellation, notices, now)
+  require stands(cancellation, in_effect(notices, now), now)
 
-  claim is_gone(history, now)
-    or any payment in notices { payment.at <= cancellation.at and pays_for(payment, now, 0s) }
+  claim is_gone(history, now) or any payment in in_effect(notices, now) {
+    payment.at <= cancellation.at and pays_for(payment, now, 0s)
+  }
 
-  no_cancellation_is_forgotten(notices, notices.size, cancellation, now)
+  no_cancellation_is_forgotten(notices, cancellation, now)
   no_payment_is_invented(notices, now)
 }
 
@@ -177,19 +238,6 @@ spec fn takes_back(later: Notice, cancellation: Notice, notices: [Notice]) -> Bo
     }
     :trial(_, _) | :failed | :changed(_) | :canceled => false
   }
-}
-
-pub proof fn only_their_own_notices_matter(
-  cancellation: Notice,
-  notices: [Notice],
-  own: [Notice],
-  now: Moment,
-) {
-  require every each in own { notices.has(each) and each.customer == cancellation.customer }
-  require every each in notices { each.customer != cancellation.customer or own.has(each) }
-  require stands(cancellation, notices, now)
-
-  claim stands(cancellation, own, now)
 }
 
 // The account that results from applying each notice up to `now`.
@@ -223,61 +271,69 @@ pub spec fn is_current(step: Step?, account: Account, now: Moment, grace: Durati
 }
 
 proof fn no_payment_is_forgotten(notices: [Notice], now: Moment) {
-  claim every payment in notices {
-    if paid_until(payment) is some(until) and payment.at <= now < until {
+  require is_sorted_by_time(notices)
+
+  claim every payment in in_effect(notices, now) {
+    if paid_until(payment) is some(until) and now < until {
       replayed(notices, now).term is some(term) and term.is_paid and term.until >= until
     }
   }
 
-  if notices.size > 0 { no_payment_is_forgotten(notices[..notices.size - 1], now) }
+  if notices.size > 0 {
+    no_payment_is_forgotten(notices[..notices.size - 1], now)
+    the_period_is_the_furthest_payments(notices[..notices.size - 1], now)
+  }
 }
 
 proof fn no_payment_is_invented(notices: [Notice], now: Moment) {
+  require is_sorted_by_time(notices)
+
   claim if replayed(notices, now).term is some(term) and term.is_paid {
-    any payment in notices {
-      paid_until(payment) is some(until) and payment.at <= now and until == term.until
-    }
+    any payment in in_effect(notices, now) { paid_until(payment) == term.until }
   }
 
-  if notices.size > 0 { no_payment_is_invented(notices[..notices.size - 1], now) }
+  if notices.size > 0 {
+    no_payment_is_invented(notices[..notices.size - 1], now)
+    the_period_is_the_furthest_payments(notices[..notices.size - 1], now)
+  }
 }
 
-// This is about the account after the first `count` notices.
-proof fn no_cancellation_is_forgotten(
-  notices: [Notice],
-  count: Int,
-  cancellation: Notice,
-  now: Moment,
-) {
-  require is_sorted_by_time(notices), cancellations_come_last(notices), 0 <= count <= notices.size
+proof fn no_cancellation_is_forgotten(notices: [Notice], cancellation: Notice, now: Moment) {
+  require is_sorted_by_time(notices), cancellations_come_last(notices)
   require every each in notices { each.customer == cancellation.customer }
-  require stands(cancellation, notices, now)
 
-  claim if notices[..count].has(cancellation)
-      and replayed(notices[..count], now).term is some(term) {
+  claim if stands(cancellation, in_effect(notices, now), now)
+      and replayed(notices, now).term is some(term) {
     not term.is_paid or term.is_canceled
   }
 
-  if count > 0 {
-    (before, last) = (notices[..count - 1], notices[count - 1])
-    no_cancellation_is_forgotten(notices, count - 1, cancellation, now)
-    if last.at <= now and last.event is not :canceled and before.has(cancellation) {
+  if notices.size > 0 {
+    (before, last) = (notices[..notices.size - 1], notices[notices.size - 1])
+    no_cancellation_is_forgotten(before, cancellation, now)
+    if last.at <= now
+        and last.event is not :canceled
+        and stands(cancellation, in_effect(notices, now), now) {
+      prove in_effect(notices, now) == in_effect(before, now) + [last]
+      prove in_effect(before, now).has(cancellation)
       prove cancellation.at < last.at
-      prove not takes_back(last, cancellation, notices)
-      waiting_changes_no_account(before, last.at, now)
+      prove not takes_back(last, cancellation, in_effect(notices, now))
+      prove stands(cancellation, in_effect(before, now), now)
+      waiting_changes_nothing(before, last.at, now)
       no_payment_is_invented(before, last.at)
       no_payment_is_forgotten(before, last.at)
+      the_period_is_the_furthest_payments(before, now)
     }
   }
 }
 
-proof fn waiting_changes_no_account(notices: [Notice], then: Moment, now: Moment) {
+proof fn waiting_changes_nothing(notices: [Notice], then: Moment, now: Moment) {
   require then <= now, every each in notices { each.at <= then }
 
   claim replayed(notices, now) == replayed(notices, then)
+  claim in_effect(notices, now) == in_effect(notices, then)
 
   if notices.size > 0 {
-    waiting_changes_no_account(notices[..notices.size - 1], then, now)
+    waiting_changes_nothing(notices[..notices.size - 1], then, now)
   }
 }
 
@@ -294,11 +350,13 @@ proof fn no_plan_is_forgotten(notices: [Notice], now: Moment) {
 }
 
 proof fn no_grace_is_forgotten(notices: [Notice], payment: Notice, now: Moment) {
-  require is_sorted_by_time(notices),
-    every each in notices { not cuts_grace_short(each, payment, now) }
+  require is_sorted_by_time(notices)
 
-  claim if replayed(notices, now).term is some(term) { not term.is_canceled }
-  claim if notices.has(payment) and payment.at <= now and paid_until(payment) is some(until) {
+  spec counted = in_effect(notices, now)
+  spec is_uncut = every each in counted { not cuts_grace_short(each, payment, now) }
+
+  claim if is_uncut and replayed(notices, now).term is some(term) { not term.is_canceled }
+  claim if is_uncut and counted.has(payment) and paid_until(payment) is some(until) {
     replayed(notices, now).term is some(term)
       and term.is_paid
       and term.until >= until
@@ -307,5 +365,32 @@ proof fn no_grace_is_forgotten(notices: [Notice], payment: Notice, now: Moment) 
 
   if notices.size > 0 {
     no_grace_is_forgotten(notices[..notices.size - 1], payment, now)
+    the_period_is_the_furthest_payments(notices[..notices.size - 1], now)
+  }
+}
+
+proof fn the_period_is_the_furthest_payments(notices: [Notice], now: Moment) {
+  require is_sorted_by_time(notices)
+
+  spec bought_by = furthest_payment(in_effect(notices, now))
+  spec latest = min(notices.last()?.at else now, now)
+
+  claim if replayed(notices, now).term is some(term) and term.is_paid {
+    bought_by is some(payment) and paid_until(payment) is some(until) and term.until <= until
+  }
+
+  claim if bought_by is some(payment) and paid_until(payment) is some(until) and latest < until {
+    replayed(notices, now).term is some(term)
+      and term.is_paid
+      and term.until == until
+      and term.year_paid_at == if plan_in(payment)?.interval == :year { payment.at } else { none }
+  }
+
+  claim if replayed(notices, now).term is some(term) and not term.is_paid {
+    term.year_paid_at is none
+  }
+
+  if notices.size > 0 {
+    the_period_is_the_furthest_payments(notices[..notices.size - 1], now)
   }
 }
