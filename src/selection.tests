@@ -1,10 +1,12 @@
 // Who is selected in a list of people, as the file and the clock change it under the user.
+import time { YearMonth }
 import extra/term_ui as ui
 import extra/tui
 import ./app { App }
 import ./follow_ups { FollowUps }
-import ./helpers { day, notices_of, paid, week, words }
-import ./notice { Notice, NoticeFile }
+import ./helpers { changed, day, notices_of, paid, trial, week, words }
+import ./notice { Event, Notice, NoticeFile }
+import ./report { Figure }
 import ./view
 
 const up = "\x1b[A"
@@ -107,4 +109,122 @@ test "someone who arrives in a list that has emptied isn't selected" {
 
   desk.press("jf")
   expect desk.saved == ["bob"]
+}
+
+type Situation = due_first | due_last | leaving | trying | upgrading | paying | absent
+
+table events_of(situation: Situation) -> List<(Int, Event)> {
+  :due_first => [(0, paid(900, 35)), (35, :failed)]
+  :due_last  => [(0, paid(900, 39)), (39, :failed)]
+  :leaving   => [(0, paid(900, 43)), (36, :failed), (37, :canceled)]
+  :trying    => [(30, trial(900, 37)), (37, :failed)]
+  :upgrading => [(32, paid(900, 62)), (33, changed(1900)), (41, changed(2900))]
+  :paying    => [(0, paid(900, 62))]
+  :absent    => []
+}
+
+const seated = ["ann", "bob", "cy", "di"]
+
+// Zed never changes, so January's row stays in the grid.
+fn notices_for(situations: [Situation; 4]) -> List<Notice> {
+  var notices = notices_of("zed", [(0, paid(900, 99))])
+  for index, customer in seated {
+    notices += notices_of(customer, events_of(situations[index]))
+  }
+
+  notices
+}
+
+type Opened = failures | overdue | leaving | trials | current | upgrades | cell
+
+table figure_of(opened: Opened) -> Figure {
+  :failures => :watch(:failures)
+  :overdue  => :watch(:overdue)
+  :leaving  => :watch(:leaving)
+  :trials   => :watch(:trials)
+  :current  => :current
+  :upgrades => :changes(:upgrade)
+  :cell     => :remaining(YearMonth { year: 1970, month: 1 }, YearMonth { year: 1970, month: 2 })
+}
+
+table Press  | keys: Str | rows_down: Int {
+  down_arrow | down      | 1
+  up_arrow   | up        | -1
+  j          | "j"       | 1
+  k          | "k"       | -1
+}
+
+type Seat = Int where 0 <= it <= 3
+type Today = Int where 40 <= it <= 48
+type Happening = edit_file(Seat, Situation) | move(Press) | mark | enter | back | set_day(Today)
+
+// A row's customer, and the time of its change if it has one.
+type Name = (Text, Moment?)
+
+fn Desk.names(self) -> List<Name> {
+  report = @state.report.value
+  report.people_behind(@state.figure)
+    .map(row => (report.book.people[row.person].customer, row.changed_at))
+}
+
+// `chosen` and `position` are what the user has in mind, which only their own keys can set.
+test "only a key selects someone, and f and Enter act on nobody else" (
+  start: [Situation; 4],
+  list: Opened,
+  happenings: List<Happening>,
+) {
+  set_time_limit(120s)
+  var situations = start, desk = Desk.new(notices_for(start))
+  desk.state.open_figure(figure_of(list))
+  desk.press("")
+  var chosen: Name? = desk.names().first(), position = 0, opened: Text? = none
+  for happening in happenings.first_items(40) {
+    desk.saved.clear()
+    match happening {
+      :edit_file(seat, situation) => {
+        situations[seat] = situation
+        desk.set_notices(notices_for(situations))
+        if situation is :absent and opened == seated[seat] { opened = none }
+      }
+      :set_day(today) => {
+        desk.state.set_time(day(today))
+        desk.press("")
+      }
+      :move(press) => {
+        desk.press(press.keys)
+        names = desk.names()
+        if opened is none and not names.is_empty() {
+          step = if chosen is none { 0 } else { press.rows_down }
+          chosen = names[(position + step).clamp(0, names.size - 1)]
+        }
+      }
+      :mark => desk.press("f")
+      :enter => {
+        desk.press("\r")
+        opened = opened else chosen?.0
+      }
+      :back => if opened is none {
+        desk.press("{escape}\r")  // This opens the list afresh.
+        (chosen, position) = (desk.names().first(), 0)
+      } else {
+        desk.press(escape)
+        opened = none
+      }
+    }
+
+    if desk.names().find_where(name => name == chosen) is some(index) {
+      position = index
+    } else {
+      chosen = none
+    }
+
+    in_mind = opened else chosen?.0
+    expect desk.saved.all(customer => happening is :mark and customer == in_mind)
+    if happening is :mark and list is :failures and opened is none and chosen is not none {
+      expect desk.saved.size == 1
+    }
+
+    expect desk.state.opened_person()?.customer == opened
+    if opened is none { desk.expect_selected(chosen?.0) }
+  }
 }
