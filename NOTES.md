@@ -10,7 +10,7 @@ SPEC.md is a short brief. These were decided without the owner, and all but the 
 - **How long is the grace period, and when does it start?** It's 7 days unless `--grace-days` says otherwise. It starts when the paid period ends, whether a payment failed or no notice came at all, so retries don't prolong it.
 - **Whose month is it?** Months begin at midnight UTC.
 - **Which currency?** All amounts are taken to be in one currency, and are shown as dollars.
-- **What should be selected when the selected person drops off a list?** It's whoever takes their row. So if Ann pays just before you press f, the next person is marked, and f again takes that back. The alternative is to select nobody until you move.
+- **Is the first person to arrive in a list that was opened empty selected?** No, not until you move, just as in a list that has emptied. Otherwise f could mark someone whom you never chose.
 
 ## Rules that must always hold
 1. Opening revenue plus all the listed changes equals current revenue, to the cent.
@@ -21,6 +21,7 @@ SPEC.md is a short brief. These were decided without the owner, and all but the 
 6. The people behind a number add up to that number.
 7. A follow-up that's shown as marked has been saved, and marking one changes no total and no notice.
 8. A year that was ended early never again keeps someone active, in whatever order and however often the notices arrive.
+9. A follow-up is only ever marked, or unmarked, for the person who was selected or opened.
 
 ## Other rules
 - A notice is known by what it says, and not by an id. Two that differ in their time or their price are both applied.
@@ -37,6 +38,7 @@ SPEC.md is a short brief. These were decided without the owner, and all but the 
 - A person's signup month is the month when they first became revenue, even if they've left and returned. A cell of the grid counts those who were paying at that month's end, or now.
 - The amounts under "To watch" are monthly prices at stake. They aren't part of the month's sum, and someone can be in more than one group.
 - A failed payment is listed while its customer is a subscriber, or else for 30 days. A later failure, even a retry, needs its own follow-up.
+- While nobody is selected, Page Up and Page Down act as Up and Down do, and Home, End, the wheel and a click move as usual. Someone who drops off a list and comes back isn't selected again.
 - A line that can't be read is left out of the totals, with a warning on every screen. That includes an unknown type, a price over a billion dollars, an `until` that isn't after `at`, and a last line that's only half written.
 - The file is read again when its size or its time of modification changes, or it's replaced. An edit that keeps both isn't seen until the next change or a restart.
 - The file has to be there at the start. If it goes missing later, the notices from before carry on with the clock, under a warning.

@@ -37,6 +37,8 @@ Below that are the latest changes, and the people to watch: those on trial, leav
 | s | List the lines that couldn't be read, if there are any |
 | q | Quit |
 
+A list opens on its first row, and the selection stays with its person as the list changes. If their row drops off, nobody is selected until you move: no row is highlighted, no address is shown, and f and Enter do nothing. The first Up, Down, j or k selects the row that's now in that position, or the last row if the list is too short. A history that's open stays open.
+
 The notices are never written to. Marks are kept in ticker/follow-ups.json, under `$XDG_STATE_HOME` or else ~/.local/state.
 
 ## The notices
@@ -100,7 +102,7 @@ Most of this is compared with a slow model of the business, which lives through 
 - Who is in each group to watch and at what price, that a list's rows name the right people, and the order of the lists.
 - The finer rules, such as which of two payments or plans at one instant goes last, and that resuming or renewing brings back the grace period.
 - What's drawn. The amounts on the dashboard, in the lists and in the histories are read back off the screen, added up and compared with the model's, and so are the grid's counts. A history names each deadline that passed, even one that falls on a notice.
-- The keys, and following the file and the clock.
+- The keys, who is selected as a list changes, and following the file and the clock.
 - That the marks on the screen are those on the disk, and what's written there, including on a failing disk, through a power cut and from two copies at once.
 
 ## What's checked as it runs

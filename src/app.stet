@@ -6,7 +6,16 @@ import ./follow_ups { FailedPayment, FollowUps }
 import ./notice { NoticeFile, SkippedLine }
 import ./report { Figure, Report, Row }
 
-pub data Listing { rows: Frozen<List<Row>>, selected: Size = 0 }
+// While nobody is selected, `position` is where the selected row was when it dropped off. That may
+// be past the end of the list.
+pub data Listing { rows: Frozen<List<Row>>, position: Size = 0, has_selection: Bool }
+
+pub fn Listing.selected_row(self) -> Row? {
+  if @has_selection { @rows[@position] } else { none }
+}
+
+// The row that's selected, or else the one that the first move will select.
+pub fn Listing.nearest_row(self) -> Size { min(@position, max(@rows.size - 1, 0)) }
 
 // The whole App is copied for each key, so whatever grows with the file is Frozen.
 pub type App {
@@ -35,7 +44,7 @@ pub fn App.set_notices(edit self, take file: NoticeFile, now: Moment) {
 pub fn App.set_time(edit self, now: Moment) { @set_report(Report.new(@report.book, now)) }
 
 // Keeps the selection on the same person as the list changes around them, so that a key can't act
-// on someone else.
+// on someone else. If their row drops off, nobody is selected until the user moves.
 fn App.set_report(edit self, take report: Report) {
   selected = @selected_row().map(row => row_key(@report.value, row))
   @report = Frozen.of(report)
@@ -44,9 +53,12 @@ fn App.set_report(edit self, take report: Report) {
 
   if edit @listing is some(listing) {
     rows = @report.people_behind(@figure)
-    listing.selected = rows.find_where(row => row_key(@report.value, row) == selected)
-      else min(listing.selected, max(rows.size - 1, 0))
-    listing.rows = Frozen.of(rows)
+    found = rows.find_where(row => row_key(@report.value, row) == selected)
+    listing = Listing {
+      rows: Frozen.of(rows),
+      position: found else listing.position,
+      has_selection: found is not none,
+    }
   }
 }
 
@@ -61,17 +73,18 @@ pub fn App.move(edit self, move: cursor.Move) {
 
 pub fn App.open_figure(edit self, figure: Figure) {
   @figure = figure
-  @listing = Listing { rows: Frozen.of(@report.people_behind(figure)) }
+  @listing = Listing { rows: Frozen.of(@report.people_behind(figure)), has_selection: false }
+  @select_row(0)
 }
 
-pub fn App.select_row(edit self, index: Size) {
-  if edit @listing is some(listing) { listing.selected = index }
+// Does nothing if there's no such row.
+pub fn App.select_row(edit self, index: Int) {
+  if edit @listing is some(listing) and 0 <= index < listing.rows.size {
+    (listing.position, listing.has_selection) = (index, true)
+  }
 }
 
-fn App.selected_row(self) -> Row? {
-  listing = try @listing
-  listing.rows.get(listing.selected)
-}
+fn App.selected_row(self) -> Row? { (try @listing).selected_row() }
 
 pub fn App.open_selected_person(edit self) {
   row = @selected_row() else return

@@ -9,17 +9,21 @@ import server/scenarios {
 import ./helpers { words }
 import ./main as program
 
+const marks_file = "home/.local/state/ticker/follow-ups.json"
+
 fn line(customer: Str, kind: Str, after: Duration = 0s, lasts: Duration = 30 * 24h) -> Text {
   at = Clock.now() + after
   "\{\"customer\":\"{customer}\",\"type\":\"{kind}\",\"at\":\"{time.format(at)}\","
     + "\"cents\":900,\"per\":\"month\",\"until\":\"{time.format(at + lasts)}\"}\n"
 }
 
-fn screen(ticker: HostProcess) -> Text {
+fn frame(ticker: HostProcess) -> tui.Frame {
   var pane = tui.Pane.new(80, 24, 0)
   _ = pane.push(ticker.terminal_output().bytes)
-  words(pane.frame(0).text())
+  pane.frame(0)
 }
+
+fn screen(ticker: HostProcess) -> Text { words(frame(ticker).text()) }
 
 fn wait_for(ticker: HostProcess, expected: Str) {
   _ = becomes_true(3s, () => screen(ticker).contains(expected))
@@ -129,6 +133,26 @@ test "two copies mark payments at once, and both marks outlast a power cut" with
   })
 }
 
+test "when the selected person pays, no row stands out and f saves nothing" with scenarios {
+  on_a_machine(() => {
+    notices = line("ann", "failed") + line("bob", "failed") + line("cy", "failed")
+    ticker = start_ticker(notices)
+    ticker.type_text("pj")
+    write_file("notices.jsonl", notices + line("bob", "paid"))
+    wait_for(ticker, "Nobody is selected 2 in all")
+
+    ticker.type_text("f")
+    scenarios.wait(50ms)
+    expect scenarios.read_file(marks_file) is none
+    rows = frame(ticker).runs().filter(runs => runs.any(run => run.text.contains("never")))
+    expect rows.size == 2 and rows[0].map(run => run.style) == rows[1].map(run => run.style)
+
+    ticker.type_text("jf")
+    wait_for(ticker, "cy never subscribed $0.00 1 Mar done")
+    quit(ticker)
+  })
+}
+
 test "a mark that can't be saved isn't shown as done" with scenarios {
   on_a_machine(() => {
     ticker = start_ticker(line("ann", "failed"))
@@ -180,7 +204,7 @@ test "the marks on the screen are those on the disk, whatever came before" (erra
 
       // This is too soon for the next tick, which would put right a mark that wasn't saved.
       scenarios.wait(50ms)
-      saved = scenarios.read_file("home/.local/state/ticker/follow-ups.json") else ""
+      saved = scenarios.read_file(marks_file) else ""
       for index, customer in customers {
         mark = if is_marked[index] { "done" } else { "to do" }
         expect screen(ticker).contains("{customer} never subscribed $0.00 1 Mar {mark}")
@@ -195,7 +219,7 @@ test "the marks on the screen are those on the disk, whatever came before" (erra
 
 test "damaged follow-ups are reported, and the totals still show" with scenarios {
   on_a_machine(() => {
-    write_file("home/.local/state/ticker/follow-ups.json", "oops")
+    write_file(marks_file, "oops")
     ticker = start_ticker(line("ann", "paid"))
     wait_for(ticker, "follow-ups.json is damaged")
     wait_for(ticker, "Now 1 $9.00")

@@ -1,6 +1,6 @@
 // The screen that lists the people behind a number.
 import extra/term_ui as ui
-import extra/tui { Style }
+import extra/tui { Key, Style }
 import ./app { App, Listing }
 import ./dashboard { change_style }
 import ./follow_ups { FailedPayment }
@@ -8,8 +8,14 @@ import ./history { History }
 import ./report { Figure, Report, Row }
 import ./wording { day_and_month, dollars, month_and_year, signed_dollars }
 
+// The program has to run with this, or a list would highlight a row while nobody is selected.
+pub const theme = ui.Theme { inactive_selection: Style {} }
+
+const first_moves: [Key; 6] = [:up, :down, :char('j'), :char('k'), :page_up, :page_down]
+
 pub fn show(edit state: App, listing: Listing) {
   (report, figure, rows) = (state.report, state.figure, listing.rows.value)
+  nearest = listing.nearest_row()
   var columns: List<ui.TableColumn> = [
     ui.TableColumn { title: "Name", width: :weighted(3) },
     ui.TableColumn { title: "Plan", width: :at_most(12) },
@@ -24,22 +30,37 @@ pub fn show(edit state: App, listing: Listing) {
   }
 
   ui.panel(title(report.value, figure), height: :fill, () => {
-    selected = ui.table_list("people", columns, rows.size, listing.selected, (row, column) => {
+    // A table always has a row selected, but `theme` hides that while the focus is elsewhere.
+    if not listing.has_selection {
+      ui.control("nobody", height: :fixed(0), _ => {})
+      ui.focus("nobody")
+    }
+
+    // The table only reports a click on a row other than the one that it was given.
+    var clicked: Size? = none
+    moved_to = ui.table_list("people", columns, rows.size, nearest, (row, column) => {
+      if not listing.has_selection and ui.is_clicked() { clicked = row }
       cell(state, rows[row], column)
     })
 
-    state.select_row(selected)
+    if clicked is not none or moved_to != nearest { state.select_row(clicked else moved_to) }
 
     ui.separator()
-    footer(report.value, figure, rows, selected)
+    footer(report.value, figure, listing)
   })
 
   if ui.is_pressed(:enter, help: "history") { state.open_selected_person() }
-  if ui.is_pressed(:char('j')) and listing.selected + 1 < rows.size {
-    state.select_row(listing.selected + 1)
-  }
+  if listing.has_selection {
+    if ui.is_pressed(:char('j')) { state.select_row(nearest + 1) }
+    if ui.is_pressed(:char('k')) { state.select_row(nearest - 1) }
+  } else {
+    for key in first_moves {
+      if ui.is_pressed(key) { state.select_row(nearest) }
+    }
 
-  if ui.is_pressed(:char('k')) and listing.selected > 0 { state.select_row(listing.selected - 1) }
+    if ui.is_pressed(:home) { state.select_row(0) }
+    if ui.is_pressed(:end) { state.select_row(rows.size - 1) }
+  }
 }
 
 fn title(report: Report, figure: Figure) -> Text {
@@ -98,11 +119,14 @@ fn cause(history: History, index: Size) -> Text {
 }
 
 // The total is added up from the rows, so the user can see that it matches the dashboard.
-fn footer(report: Report, figure: Figure, rows: [Row], selected: Size) {
-  contact = if rows.get(selected) is some(row) {
+fn footer(report: Report, figure: Figure, listing: Listing) {
+  rows = listing.rows.value
+  contact = if listing.selected_row() is some(row) {
     wording.contact(report.book.people[row.person])
-  } else {
+  } else if rows.is_empty() {
     "Nobody"
+  } else {
+    "Nobody is selected"
   }
 
   cents = rows.sum(row => row.cents)

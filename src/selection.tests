@@ -8,6 +8,7 @@ import ./helpers { changed, day, notices_of, paid, trial, week, words }
 import ./notice { Event, Notice, NoticeFile }
 import ./report { Figure }
 import ./view
+import ./people
 
 const up = "\x1b[A"
 const down = "\x1b[B"
@@ -19,7 +20,7 @@ type Desk { state: App, session: ui.Session, frame: tui.Frame, saved: List<Text>
 fn Desk.new(notices: List<Notice>) -> Desk {
   var desk = Desk {
     state: App.new(NoticeFile { notices }, week, day(40)),
-    session: ui.Session.new((80, 24)),
+    session: ui.Session.new((80, 24), people.theme),
     frame: tui.Frame.new((80, 24)),
   }
 
@@ -109,6 +110,50 @@ test "someone who arrives in a list that has emptied isn't selected" {
 
   desk.press("jf")
   expect desk.saved == ["bob"]
+}
+
+// Bob's row, the second of four, has just dropped off.
+fn without_bob() -> Desk {
+  var desk = Desk.new(failures(["ann", "bob", "cy", "di"]))
+  desk.press("pj")
+  desk.set_notices(failures(["ann", "cy", "di"]))
+  desk
+}
+
+test "the table's other keys are moves too, but Tab isn't" {
+  (keys, selected): (Str, Text?) = each(
+    ("\x1b[H", "ann"),
+    ("\x1b[F", "di"),
+    ("\x1b[5~", "cy"),
+    ("\x1b[6~", "cy"),
+    (down + down, "di"),
+    ("\t", none),
+    ("\t" + down, "cy"),
+  )
+  var desk = without_bob()
+  desk.press(keys)
+  desk.expect_selected(selected)
+}
+
+test "a click selects its row, even the one that took the lost row's place" {
+  (line, customer) = each((4, "ann"), (5, "cy"), (6, "di"))
+  column = each(2, 12, 23, 50, 78)  // Each is in a cell, and not in the gap between two.
+  var desk = without_bob()
+  desk.press("\x1b[<0;{column};{line}M\x1b[<0;{column};{line}m")
+  desk.expect_selected(customer)
+}
+
+test "a long list stays where it was scrolled to when the selected row drops off" {
+  names = List.filled_by(60, number => "c{number.zero_pad(2)}")
+  notices = failures(names.map(name => name[..]))
+  var desk = Desk.new(notices)
+  desk.press("p" + "j".repeat(40) + "k".repeat(5))
+  top_row = copy desk.frame.text().lines()[3].first_bytes(20)
+  desk.set_notices(notices + payment("c35"))
+  desk.expect_selected(none)
+  expect desk.frame.text().lines()[3].starts_with(top_row)
+  desk.press("k")
+  desk.expect_selected("c36")
 }
 
 type Situation = due_first | due_last | leaving | trying | upgrading | paying | absent

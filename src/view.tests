@@ -228,7 +228,7 @@ test "any keys, times, edits and sizes leave fresh totals, and a real row select
     expect state.report == App.new(NoticeFile { notices: kept }, story.grace(), now).report
     if state.listing is some(listing) {
       expect listing.rows.value == state.report.people_behind(state.figure)
-      expect listing.selected < max(listing.rows.size, 1)
+      expect not listing.has_selection or listing.position < listing.rows.size
     }
   }
 }
