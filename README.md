@@ -93,6 +93,7 @@ The proofs start from the notices that were read from the file, and stop at the 
 - The list behind any number has as many rows as that number says. Where the number has an amount, the rows add up to it.
 
 **Follow-ups**
+- A change in the file or the clock never passes the selection, or an open history, to another person. The failed payment that's offered for marking is that of whoever is open, or else selected. That f saves just that one, and that only a move selects someone, is only tested.
 - Saving a mark only succeeds once the file's update has, and the marks that it returns have that change. The key that marks a payment changes no total.
 
 ## What's only tested

@@ -46,6 +46,9 @@ pub fn App.set_time(edit self, now: Moment) { @set_report(Report.new(@report.boo
 // Keeps the selection on the same person as the list changes around them, so that a key can't act
 // on someone else. If their row drops off, nobody is selected until the user moves.
 fn App.set_report(edit self, take report: Report) {
+  claim @selected_customer() is none or @selected_customer() == (old self).selected_customer()
+  claim @opened_customer is none or @opened_customer == old @opened_customer
+
   selected = @selected_row().map(row => row_key(@report.value, row))
   @report = Frozen.of(report)
   if not cursor.is_on_dashboard(@report.value, @figure) { (@figure, @listing) = (:current, none) }
@@ -86,7 +89,15 @@ pub fn App.select_row(edit self, index: Int) {
 
 fn App.selected_row(self) -> Row? { (try @listing).selected_row() }
 
+spec fn App.selected_customer(self) -> Text? {
+  listing = try @listing
+  if not listing.has_selection { return none }
+  @report.book.people.get((try listing.rows.get(listing.position)).person)?.customer
+}
+
 pub fn App.open_selected_person(edit self) {
+  claim @opened_customer == (@selected_customer() else old @opened_customer)
+
   row = @selected_row() else return
   @opened_customer = @report.book.people[row.person].customer
 }
@@ -113,6 +124,11 @@ pub fn App.lists_failures(self) -> Bool { @figure is :watch(:failures | :overdue
 
 // The failed payment of whoever is open or selected, if its mark is on the screen.
 pub fn App.payment_in_view(self) -> FailedPayment? {
+  claim if result is some(payment) {
+    payment.customer
+      == if @opened_person() is none { @selected_customer() } else { @opened_customer }
+  }
+
   if @shows_skipped { return none }
   if @opened_person() is some(person) { return @failed_payment(person) }
   if not @lists_failures() { return none }
