@@ -1,15 +1,6 @@
 # Notes
 
 ## Open questions
-SPEC.md is a short brief. These were decided without the owner, and all but the last change the totals.
-
-- **Does a payment after a cancellation undo it?** It does if it extends the period, since it looks just like subscribing again. So someone who cancels while a retry is pending, and is then charged, isn't under "Leaving", and counts for a grace period after their last paid one. The alternative is that only `resumed` undoes a cancellation.
-- **Can a customer have two subscriptions?** No. The later notice's plan replaces the other, so $9 and $29 count as $29, and a late payment for an old plan puts them back on it. Adding them up would need a subscription id in each notice.
-- **What does a notice look like?** The brief names no billing provider, so the ticker reads a small format of its own, with one JSON object on each line. README.md describes it.
-- **Does a trial become revenue when it ends?** Only once it's paid for. Counting it sooner would show a signup and a departure for everyone who never pays.
-- **How long is the grace period, and when does it start?** It's 7 days unless `--grace-days` says otherwise. It starts when the paid period ends, whether a payment failed or no notice came at all, so retries don't prolong it.
-- **Whose month is it?** Months begin at midnight UTC.
-- **Which currency?** All amounts are taken to be in one currency, and are shown as dollars.
 - **Is the first person to arrive in a list that was opened empty selected?** No, not until you move, just as in a list that has emptied. Otherwise f could mark someone whom you never chose.
 
 ## Rules that must always hold
@@ -30,11 +21,12 @@ SPEC.md is a short brief. These were decided without the owner, and all but the 
 - A payment that extends the paid period undoes a cancellation, even if it's a retry. So does one that ends a year early. Any other, such as the charge for an upgrade, sets the plan and leaves the period and the cancellation alone.
 - Ending a year early gives up all the time that was paid for before, whichever payments it came from. A month that's paid at the same instant as a longer year doesn't end it, since the longer period goes last.
 - A `paid` notice for $0 sets the plan and settles a failed payment, and its `until` is ignored. So someone who leaves a free plan is revenue only once they've paid, and only for the period that they paid for.
+- The grace period starts when the paid period ends, whether a payment failed or no notice came at all, so retries don't prolong it.
 - A free plan has no grace period, since no payment is due.
 - A trial notice is ignored during a paid period. At any other time it starts a trial, and so ends a grace period.
 - A trial that has ended stays under "On trial" for a grace period, while its first payment may still arrive.
 - Changes are named by monthly revenue. So moving to a discounted yearly plan is a downgrade, moving to a free plan is a departure, and a payment after the grace period is a return.
-- A change at midnight on the 1st belongs to the new month.
+- Months begin at midnight UTC, and a change at that instant belongs to the new month.
 - A person's signup month is the month when they first became revenue, even if they've left and returned. A cell of the grid counts those who were paying at that month's end, or now.
 - The amounts under "To watch" are monthly prices at stake. They aren't part of the month's sum, and someone can be in more than one group.
 - A failed payment is listed while its customer is a subscriber, or else for 30 days. A later failure, even a retry, needs its own follow-up.

@@ -42,14 +42,16 @@ A list opens on its first row, and the selection stays with its person as the li
 The notices are never written to. Marks are kept in ticker/follow-ups.json, under `$XDG_STATE_HOME` or else ~/.local/state.
 
 ## The notices
-Each line is a JSON object. They can come in any order, and more than once.
+The format is the ticker's own, and not a billing provider's. Each line is a JSON object. They can come in any order, and more than once.
 
 ```json
 {"customer":"c1","at":"2027-01-02T09:00:00Z","type":"paid","plan":"Pro","cents":29000,"per":"year","until":"2028-01-02T09:00:00Z","name":"Ann Lee","email":"ann@example.com"}
 {"customer":"c1","at":"2027-01-05T14:30:00Z","type":"canceled"}
 ```
 
-Every notice has a `customer` id, a `type`, and the time `at` which it happened, which isn't when it was delivered. `name`, `email` and the `plan`'s name are optional, and other fields are ignored. A price is the `cents` that are billed `per` `month` or `year`.
+Every notice has a `customer` id, a `type`, and the time `at` which it happened, which isn't when it was delivered. `name`, `email` and the `plan`'s name are optional, and other fields are ignored. A price is the `cents` that are billed `per` `month` or `year`. All amounts are taken to be in one currency, and are shown as dollars.
+
+A customer has one plan at a time, and a later notice's plan replaces the one before. So two subscriptions need two `customer` ids.
 
 | `type` | Also needs | What it means |
 |-|-|-|
