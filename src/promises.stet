@@ -319,7 +319,6 @@ proof fn no_cancellation_is_forgotten(notices: [Notice], cancellation: Notice, n
       prove not takes_back(last, cancellation, in_effect(notices, now))
       prove stands(cancellation, in_effect(before, now), now)
       waiting_changes_nothing(before, last.at, now)
-      no_payment_is_invented(before, last.at)
       no_payment_is_forgotten(before, last.at)
       the_period_is_the_furthest_payments(before, now)
     }
