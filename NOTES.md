@@ -1,18 +1,19 @@
 # Notes
 
 ## Open questions
-- **Is the first person to arrive in a list that was opened empty selected?** No, not until you move, just as in a list that has emptied. Otherwise f could mark someone whom you never chose.
+- **Should an earlier month's list say where each person stood then?** Its plans and amounts are from then, but the column headed "Now" still says where they stand today, as it does behind the grid's earlier cells.
 
 ## Rules that must always hold
-1. Opening revenue plus all the listed changes equals current revenue, to the cent.
+1. In every month, opening revenue plus all the listed changes equals closing revenue, to the cent, and that closing is the next month's opening. This month closes now.
 2. Someone who cancels stays active until their paid period ends, and no longer. Nothing shortens that period but a monthly payment that ends a year early, as README.md describes.
-3. Duplicate or shuffled notices produce the same totals.
+3. Duplicate or shuffled notices produce the same totals, and the dashboard, the trend and both exports agree on them.
 4. Nobody counts as revenue before they've paid, or after their grace period has run out.
 5. Every change has the right name. In particular, nobody signs up twice: coming back is a return.
-6. The people behind a number add up to that number.
+6. The people behind a number add up to that number, in any month.
 7. A follow-up that's shown as marked has been saved, and marking one changes no total and no notice.
 8. A year that was ended early never again keeps someone active, in whatever order and however often the notices arrive.
 9. A follow-up is only ever marked, or unmarked, for the person who was selected or opened.
+10. Every change up to now is in exactly one month.
 
 ## Other rules
 - A notice is known by what it says, and not by an id. Two that differ in their time or their price are both applied.
@@ -27,10 +28,17 @@
 - A trial that has ended stays under "On trial" for a grace period, while its first payment may still arrive.
 - Changes are named by monthly revenue. So moving to a discounted yearly plan is a downgrade, moving to a free plan is a departure, and a payment after the grace period is a return.
 - Months begin at midnight UTC, and a change at that instant belongs to the new month.
+- A signup that's dated in the future doesn't start the months until its time comes.
+- When the chosen month is lost, only a list of its own numbers closes. A list about today stays open, and so does a history.
+- If the clock is set back into the chosen month, that's this month again, and the dashboard moves on with the clock.
+- The trend's selection stays with its month, even when a new one begins. If that month is lost, the one that the dashboard shows is selected.
+- Churn and retention look only at the opening and the close. So someone who leaves and returns within a month hasn't churned, and someone who joins and leaves within one is in neither.
+- `--changes` sorts by the exact time, before its fraction is dropped, and then by the bytes of the id as the notices give it, so c10 comes before c2. Someone with no name goes by their id.
+- In an export, the control characters are U+0000 to U+001F and U+007F to U+009F. A name that starts with one starts with a space, and gets no apostrophe.
 - A person's signup month is the month when they first became revenue, even if they've left and returned. A cell of the grid counts those who were paying at that month's end, or now.
 - The amounts under "To watch" are monthly prices at stake. They aren't part of the month's sum, and someone can be in more than one group.
 - A failed payment is listed while its customer is a subscriber, or else for 30 days. A later failure, even a retry, needs its own follow-up.
-- While nobody is selected, Page Up and Page Down act as Up and Down do, and Home, End, the wheel and a click move as usual. Someone who drops off a list and comes back isn't selected again.
+- While nobody is selected, Page Up and Page Down act as Up and Down do, and Home, End, the wheel and a click move as usual. Someone who drops off a list and comes back isn't selected again, and nor is the first person to arrive in an empty list.
 - A line that can't be read is left out of the totals, with a warning on every screen. That includes an unknown type, a price over a billion dollars, an `until` that isn't after `at`, and a last line that's only half written.
 - The file is read again when its size or its time of modification changes, or it's replaced. An edit that keeps both isn't seen until the next change or a restart.
 - The file has to be there at the start. If it goes missing later, the notices from before carry on with the clock, under a warning.
