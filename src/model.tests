@@ -80,12 +80,26 @@ fn Model.start_day(edit self) {
   }
 }
 
-// The opening, the five kinds of change, the current revenue and the groups to watch.
-pub fn Model.lines(self) -> List<(Figure, List<Share>)> {
+// How many months there are to look at: from the first signup's to this one, or else only this one.
+pub fn Model.month_count(self) -> Int {
+  first =
+    @months.find_where(month => month.changes.any(change => change.kind is :signup)) else return 1
+  @months.size - first
+}
+
+pub fn Model.month(self, months_ago: Int) -> read Month { @months[@months.size - 1 - months_ago] }
+
+fn Model.paying_at_opening(self, months_ago: Int) -> List<Share> {
+  @months.get(@months.size - 2 - months_ago)?.paying else []
+}
+
+// A month's opening, five kinds of change and closing, and then today's groups to watch.
+pub fn Model.lines(self, months_ago: Int = 0) -> List<(Figure, List<Share>)> {
+  month = @month(months_ago)
   var lines = List<(Figure, List<Share>)>()
-  lines.push((:opening, @months.get(@months.size - 2)?.paying else []))
+  lines.push((:opening, @paying_at_opening(months_ago)))
   for kind in ChangeKind.all {
-    shares = @this_month().changes.filter(change => change.kind == kind).map(change => Share {
+    shares = month.changes.filter(change => change.kind == kind).map(change => Share {
       customer: change.customer,
       cents: change.cents,
       changed_at: change.at,
@@ -94,7 +108,7 @@ pub fn Model.lines(self) -> List<(Figure, List<Share>)> {
     lines.push((:changes(kind), shares))
   }
 
-  lines.push((:current, @this_month().paying))
+  lines.push((:current, month.paying))
   for watch in Watch.all {
     shares = @subscribers
       .filter(each => each.is_watched(watch, @tick, @grace()))

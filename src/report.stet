@@ -3,6 +3,7 @@ import time { YearMonth }
 import ./book { Book }
 import ./cohorts { Cohort, census_time, cohorts_at, is_true_grid, remains }
 import ./history { ChangeKind, Step }
+import ./months { months_at, statement_of }
 import ./statement {
   Statement, month_of, net, net_of, opening_time, the_five_kinds_are_all_the_changes,
 }
@@ -18,7 +19,7 @@ pub table Watch | label: Str {
   failures      | "Failed payments"
 }
 
-// Names a number on the dashboard.
+// Names a number on the dashboard. In an earlier month, `current` is the closing revenue.
 pub type Figure =
   | opening
   | changes(ChangeKind)
@@ -26,6 +27,9 @@ pub type Figure =
   | watch(Watch)
   | joined(signup: YearMonth)
   | remaining(signup: YearMonth, month: YearMonth)
+
+// The others are about today, whichever month is shown.
+pub fn Figure.is_of_shown_month(self) -> Bool { self is :opening | :changes(_) | :current }
 
 pub data Line { figure: Figure, count: Size, cents: Int }
 
@@ -40,7 +44,12 @@ spec fn add_up_to(rows: [Row], line: Line) -> Bool {
 pub type Report {
   pub readonly book: Frozen<Book>,
   pub readonly now: Moment,
+  pub readonly revenue_now: Int,
+  pub readonly net_this_month: Int,
+  pub readonly months: List<YearMonth>,
+  pub readonly shown_month: YearMonth,  // The one that the statement and its lines are about.
   pub readonly opened: Moment,
+  pub readonly closed: Moment,
   pub readonly statement: Statement,
   pub readonly statement_lines: List<Line>,
   pub readonly watch_lines: List<Line>,
@@ -50,10 +59,18 @@ pub type Report {
   claim @statement_lines.size == 7
   claim @statement_lines[..6].sum(line => line.cents) == @statement_lines[6].cents
 
-pub fn Report.new(book: Frozen<Book>, now: Moment) -> Report {
-  claim result.book == book and result.now == now and result.opened == opening_time(month_of(now))
-  claim result.statement.is_true_of(book.value, result.opened, now)
-  claim are_lines_of(result.statement_lines, result.statement, book.value, result.opened, now)
+// Shows the chosen month if it's one of the months, and otherwise this one.
+pub fn Report.new(book: Frozen<Book>, now: Moment, chosen: YearMonth? = none) -> Report {
+  claim result.book == book and result.now == now
+  claim result.shown_month
+    == if chosen is some(month) and result.months.has(month) { month } else { month_of(now) }
+
+  claim result.opened == opening_time(result.shown_month)
+  claim result.closed == census_time(result.shown_month, now)
+  claim result.statement.is_true_of(book.value, result.opened, result.closed)
+  claim are_lines_of(
+    result.statement_lines, result.statement, book.value, result.opened, result.closed,
+  )
   claim every line in result.watch_lines {
     line.figure is :watch(watch)
       and if watched_rows(book.value, watch, now) returns rows { add_up_to(rows, line) }
@@ -61,13 +78,21 @@ pub fn Report.new(book: Frozen<Book>, now: Moment) -> Report {
 
   claim is_true_grid(result.cohorts, book.value, now)
 
-  opened = opening_time(month_of(now))
-  statement = Statement.new(book.value, opened, now)
+  months = months_at(book.value, now)
+  shown_month = if chosen is some(month) and months.has(month) { month } else { month_of(now) }
+  (opened, closed) = (opening_time(shown_month), census_time(shown_month, now))
+  statement = statement_of(book.value, shown_month, now)
+  revenue_now = book.revenue_at(now)
   Report {
     book,
     now,
+    revenue_now,
+    net_this_month: revenue_now - book.revenue_at(opening_time(month_of(now))),
+    months,
+    shown_month,
     opened,
-    statement_lines: statement_lines(book.value, statement, opened, now),
+    closed,
+    statement_lines: statement_lines(book.value, statement, opened, closed),
     statement,
     watch_lines: Watch.all.map(watch => watch_line(book.value, watch, now)),
     cohorts: cohorts_at(book.value, now),
@@ -80,7 +105,7 @@ spec fn are_lines_of(
   statement: Statement,
   book: Book,
   opened: Moment,
-  now: Moment,
+  closed: Moment,
 ) -> Bool {
   lines.size == 7
     and lines[0].figure is :opening
@@ -93,14 +118,14 @@ spec fn are_lines_of(
         :changes(kind) => line.cents == net_of(statement.changes, kind)
           and line.count == statement.changes.count(change => change.kind == kind)
         :current => line.cents == statement.current
-          and line.count == book.people.count(person => person.history.revenue_at(now) > 0)
+          and line.count == book.people.count(person => person.history.revenue_at(closed) > 0)
         :watch(_) | :joined(_) | :remaining(_, _) => false
       }
     }
 }
 
-fn statement_lines(book: Book, statement: Statement, opened: Moment, now: Moment) -> List<Line> {
-  claim are_lines_of(result, statement, book, opened, now)
+fn statement_lines(book: Book, statement: Statement, opened: Moment, closed: Moment) -> List<Line> {
+  claim are_lines_of(result, statement, book, opened, closed)
   claim result[1..6].sum(line => line.cents) == net(statement.changes)
 
   var lines = List<Line>()
@@ -110,7 +135,7 @@ fn statement_lines(book: Book, statement: Statement, opened: Moment, now: Moment
     lines.push(Line { figure: :changes(kind), count, cents: statement.total(kind) })
   }
 
-  lines.push(Line { figure: :current, count: paying_count(book, now), cents: statement.current })
+  lines.push(Line { figure: :current, count: paying_count(book, closed), cents: statement.current })
   proof the_five_kinds_are_all_the_changes(statement.changes)
   prove lines[1..6].sum(line => line.cents)
     == lines[1].cents + lines[2].cents + lines[3].cents + lines[4].cents + lines[5].cents
@@ -129,6 +154,11 @@ fn watch_line(book: Book, watch: Watch, now: Moment) -> Line {
 
 pub fn Report.month(self) -> YearMonth { month_of(@now) }
 
+// The month that's shown, unless it's this one.
+pub fn Report.earlier_month(self) -> YearMonth? {
+  if @shown_month == @month() { none } else { @shown_month }
+}
+
 pub fn Report.cohort(self, signup: YearMonth) -> read Cohort? {
   @cohorts.first_where(cohort => cohort.month == signup)
 }
@@ -139,13 +169,14 @@ pub fn Report.time_of(self, figure: Figure, row: Row) -> Moment {
     :opening => @opened
     :changes(_) => row.changed_at else panic("a change has a time")
     :remaining(_, month) => census_time(month, @now)
-    :current | :watch(_) | :joined(_) => @now
+    :current => @closed
+    :watch(_) | :joined(_) => @now
   }
 }
 
 pub fn Report.people_behind(self, figure: Figure) -> List<Row> {
-  claim if are_lines_of(@statement_lines, @statement, @book.value, @opened, @now)
-      and @statement.is_true_of(@book.value, @opened, @now) {
+  claim if are_lines_of(@statement_lines, @statement, @book.value, @opened, @closed)
+      and @statement.is_true_of(@book.value, @opened, @closed) {
     every line in @statement_lines { line.figure != figure or add_up_to(result, line) }
   }
 
@@ -162,7 +193,7 @@ pub fn Report.people_behind(self, figure: Figure) -> List<Row> {
   match figure {
     :opening => paying_rows(@book.value, @opened)
     :changes(kind) => change_rows(@statement, kind)
-    :current => paying_rows(@book.value, @now)
+    :current => paying_rows(@book.value, @closed)
     :watch(watch) => watched_rows(@book.value, watch, @now)
     :joined(signup) => @cohort_rows(signup, @now)
     :remaining(signup, month) =>

@@ -98,14 +98,32 @@ fn expect_the_models_numbers(story: Story) {
   var business = Model.new(story)
   for tick in 0..=model.last_tick {
     business.advance_to(tick)
-    (report, lines, cells) = (Report.new(book, business.now()), business.lines(), business.cells())
-    expect report.statement_lines + report.watch_lines == lines.map(((figure, shares)) => {
-      Line { figure, count: shares.size, cents: shares.sum(share => share.cents) }
-    })
+    Report.new(book, business.now()).expect_to_match(business, months_ago: 0)
+  }
+}
 
-    expect report.cells() == cells.map(((figure, shares)) => (figure, shares.size))
-    for (figure, shares) in lines + cells {
-      expect by_person(report.shares(figure)) == by_person(shares)
+fn Report.expect_to_match(self, business: Model, months_ago: Int) {
+  (lines, cells) = (business.lines(months_ago), business.cells())
+  expect @statement_lines + @watch_lines == lines.map(((figure, shares)) => {
+    Line { figure, count: shares.size, cents: shares.sum(share => share.cents) }
+  })
+
+  expect @cells() == cells.map(((figure, shares)) => (figure, shares.size))
+  for (figure, shares) in lines + cells { expect by_person(@shares(figure)) == by_person(shares) }
+}
+
+test "each month has the model's numbers and people, and the rest stay about today" (story: Story) {
+  set_time_limit(120s)
+  book = book_of(story)
+  var business = Model.new(story)
+  for tick in 0..=model.last_tick by 23 {
+    business.advance_to(tick)
+    for months_ago in 0..business.month_count() {
+      report = Report.new(book, business.now(), business.month(months_ago).month)
+      report.expect_to_match(business, months_ago)
+      expect report.months.size == business.month_count()
+      expect report.revenue_now == business.this_month().paying.sum(share => share.cents)
+      expect report.net_this_month == business.this_month().changes.sum(change => change.cents)
     }
   }
 }

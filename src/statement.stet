@@ -1,4 +1,4 @@
-// The month so far: the revenue that it opened with, each change since, and the revenue now.
+// One month, or the month so far: the revenue that it opened with, each change, and where they led.
 import time { YearMonth }
 import ./book { Book, Person }
 import ./history { ChangeKind, History, a_step_is_what_revenue_did, revenue_changes_only_at_a_step }

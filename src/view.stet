@@ -81,11 +81,11 @@ fn warn(message: Str) {
 }
 
 fn headline(report: Report) {
-  net = report.statement.current - report.statement.opening
+  net = report.net_this_month
   ui.row(gap: 1, padding: (1, 0), () => {
     ui.styled_text(
       runs: [
-        Run { text: dollars(report.statement.current), style: Style { bold: true } },
+        Run { text: dollars(report.revenue_now), style: Style { bold: true } },
         Run { text: " a month  " },
         Run { text: "{signed_dollars(net)} this month", style: change_style(net) },
       ],
