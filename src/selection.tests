@@ -1,49 +1,9 @@
 // Who is selected in a list of people, as the file and the clock change it under the user.
 import time { YearMonth }
-import extra/term_ui as ui
-import extra/tui
-import ./app { App }
-import ./follow_ups { FollowUps }
+import ./desks { Desk, down, escape, up }
 import ./helpers { changed, day, notices_of, paid, trial, week, words }
-import ./notice { Event, Notice, NoticeFile }
+import ./notice { Event, Notice }
 import ./report { Figure }
-import ./view
-import ./people
-
-const up = "\x1b[A"
-const down = "\x1b[B"
-const escape = "\x1b"
-
-// The program on one screen. `saved` has the customer of each mark that was saved or taken back.
-type Desk { state: App, session: ui.Session, frame: tui.Frame, saved: List<Text> = [] }
-
-fn Desk.new(notices: List<Notice>) -> Desk {
-  var desk = Desk {
-    state: App.new(NoticeFile { notices }, week, day(40)),
-    session: ui.Session.new((80, 24), people.theme),
-    frame: tui.Frame.new((80, 24)),
-  }
-
-  desk.press("")
-  desk
-}
-
-fn Desk.press(edit self, keys: Str) {
-  @session.send_keys(keys, uses_alt: false)
-  @frame = @session.render((edit provider) => with ui.View = edit provider {
-    view.show(edit @state, (payment, is_done) => {
-      @saved.push(payment.customer)
-      FollowUps { done: if is_done { Set.of([payment]) } else { Set() } }
-    })
-  })
-}
-
-fn Desk.set_notices(edit self, notices: List<Notice>) {
-  @state.set_notices(NoticeFile { notices }, @state.report.now)
-  @press("")
-}
-
-fn Desk.shows(self, text: Str) -> Bool { words(@frame.text()).contains(text) }
 
 // The names on the rows that stand out in any way. A bar with no name on it counts too.
 fn Desk.highlighted(self) -> List<Text> {

@@ -1,0 +1,44 @@
+// Lets a test sit at the program, press its keys and change its file, with no terminal.
+import extra/term_ui as ui
+import extra/tui
+import ./app { App }
+import ./follow_ups { FollowUps }
+import ./helpers { day, week, words }
+import ./notice { Notice, NoticeFile }
+import ./people
+import ./view
+
+pub const up = "\x1b[A"
+pub const down = "\x1b[B"
+pub const escape = "\x1b"
+
+// The program on one screen. `saved` has the customer of each mark that was saved or taken back.
+pub data Desk { state: App, session: ui.Session, frame: tui.Frame, saved: List<Text> = [] }
+
+pub fn Desk.new(notices: List<Notice>, now: Moment = day(40)) -> Desk {
+  var desk = Desk {
+    state: App.new(NoticeFile { notices }, week, now),
+    session: ui.Session.new((80, 24), people.theme),
+    frame: tui.Frame.new((80, 24)),
+  }
+
+  desk.press("")
+  desk
+}
+
+pub fn Desk.press(edit self, keys: Str) {
+  @session.send_keys(keys, uses_alt: false)
+  @frame = @session.render((edit provider) => with ui.View = edit provider {
+    view.show(edit @state, (payment, is_done) => {
+      @saved.push(payment.customer)
+      FollowUps { done: if is_done { Set.of([payment]) } else { Set() } }
+    })
+  })
+}
+
+pub fn Desk.set_notices(edit self, notices: List<Notice>) {
+  @state.set_notices(NoticeFile { notices }, @state.report.now)
+  @press("")
+}
+
+pub fn Desk.shows(self, text: Str) -> Bool { words(@frame.text()).contains(text) }
