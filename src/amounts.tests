@@ -81,6 +81,24 @@ test "the dashboard's amounts add up, and are the model's" (
     == [amounts[6], amounts[1..6].sum()]
 }
 
+test "each earlier month's amounts and latest changes are the model's" (story: Story, when: When) {
+  set_time_limit(120s)
+  business = model_at(story, when)
+  var state = app_at(story, when)
+  for months_ago in 1..business.month_count() {
+    lines = panel_lines(screen(edit state, (80, 24), "["), 1)
+    for index, (figure, shares) in business.lines(months_ago) {
+      title = if figure is :current { "Closing" } else { titles[index] }
+      expect lines[index].join(" ").starts_with("{title} {shares.size} ")
+      expect last_amount(lines[index]) == total(shares)
+    }
+
+    changes = business.month(months_ago).changes.sorted_by(change => business.now() - change.at)
+    expect lines[titles.size..].filter_map(line => named_change(line))
+      == changes.first_items(4).map(change => ("{change.kind.label}", change.cents))
+  }
+}
+
 test "the note of follow-ups to do leaves room for the amount" {
   (count, cents) = each((1000, 7900), (1, 8_333_333_333))
   notices = List.filled_by(count, id => notices_of("c{id}", [(0, paid(cents, 30)), (30, :failed)]))

@@ -1,5 +1,6 @@
 // The state of the interface, and what the user can do to it. There are no ports here, so the
 // caller says what time it is.
+import time { YearMonth }
 import ./book { Book, Person }
 import ./cursor
 import ./follow_ups { FailedPayment, FollowUps }
@@ -37,11 +38,24 @@ pub fn App.new(take file: NoticeFile, grace: Duration, now: Moment) -> App {
 }
 
 pub fn App.set_notices(edit self, take file: NoticeFile, now: Moment) {
-  @set_report(Report.new(Frozen.of(Book.new(take file.notices, @report.book.grace)), now))
+  book = Frozen.of(Book.new(take file.notices, @report.book.grace))
+  @set_report(Report.new(book, now, @report.earlier_month()))
   @skipped = Frozen.of(take file.skipped)
 }
 
-pub fn App.set_time(edit self, now: Moment) { @set_report(Report.new(@report.book, now)) }
+// An earlier month stays chosen, while this month moves on with the clock.
+pub fn App.set_time(edit self, now: Moment) {
+  @set_report(Report.new(@report.book, now, @report.earlier_month()))
+}
+
+// Does nothing if it isn't one of the months.
+pub fn App.show_month(edit self, month: YearMonth) {
+  if @report.months.has(month) { @set_report(Report.new(@report.book, @report.now, month)) }
+}
+
+pub fn App.move_by_months(edit self, count: Int) {
+  if @report.shown_month.plus_months(count) is some(month) { @show_month(month) }
+}
 
 // Keeps the selection on the same person as the list changes around them, so that a key can't act
 // on someone else. If their row drops off, nobody is selected until the user moves.
@@ -50,7 +64,9 @@ fn App.set_report(edit self, take report: Report) {
   claim @opened_customer is none or @opened_customer == old @opened_customer
 
   selected = @selected_row().map(row => row_key(@report.value, row))
+  is_month_lost = @report.earlier_month() is some(month) and not report.months.has(month)
   @report = Frozen.of(report)
+  if is_month_lost and @figure.is_of_shown_month() { @listing = none }
   if not cursor.is_on_dashboard(@report.value, @figure) { (@figure, @listing) = (:current, none) }
   if @opened_person() is none { @opened_customer = none }
 

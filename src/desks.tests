@@ -41,4 +41,9 @@ pub fn Desk.set_notices(edit self, notices: List<Notice>) {
   @press("")
 }
 
+pub fn Desk.set_time(edit self, now: Moment) {
+  @state.set_time(now)
+  @press("")
+}
+
 pub fn Desk.shows(self, text: Str) -> Bool { words(@frame.text()).contains(text) }

@@ -4,7 +4,7 @@ import extra/term_ui as ui
 import extra/tui { Frame, Style }
 import ./cohorts { Cohort }
 import ./report { Figure, Report }
-import ./wording { month_and_year, short_month_name }
+import ./wording { month_and_year, short_month_name, title_for_today }
 
 const label_width = 8
 const heading = Style { dim: true }
@@ -13,7 +13,7 @@ const heading = Style { dim: true }
 const heat: [u8; 6] = [52, 94, 58, 22, 28, 34]
 
 pub fn show(report: Report, selected: Figure) {
-  ui.panel("Who remains", width: :fill, height: :fill, () => {
+  ui.panel(title_for_today("Who remains", report), width: :fill, height: :fill, () => {
     if report.cohorts.is_empty() { return ui.text("Nobody has signed up yet.", style: heading) }
 
     ui.canvas((edit frame) => draw(edit frame, report, selected))

@@ -6,7 +6,7 @@ import ./dashboard { change_style }
 import ./follow_ups { FailedPayment }
 import ./history { History }
 import ./report { Figure, Report, Row }
-import ./wording { day_and_month, dollars, month_and_year, signed_dollars }
+import ./wording { day_and_month, dollars, month_and_year, signed_dollars, title_for_today }
 
 // The program has to run with this, or a list would highlight a row while nobody is selected.
 pub const theme = ui.Theme { inactive_selection: Style {} }
@@ -64,12 +64,14 @@ pub fn show(edit state: App, listing: Listing) {
 }
 
 fn title(report: Report, figure: Figure) -> Text {
+  shown = month_and_year(report.shown_month)
   match figure {
-    :opening => "Paying at the start of {month_and_year(report.month())}"
-    :changes(kind) => "{kind.plural} in {month_and_year(report.month())}"
-    :current => "Paying now"
-    :watch(watch) => watch.label
-    :joined(signup) => "Signed up in {month_and_year(signup)}"
+    :opening => "Paying at the start of {shown}"
+    :changes(kind) => "{kind.plural} in {shown}"
+    :current if report.earlier_month() is none => "Paying now"
+    :current => "Paying at the end of {shown}"
+    :watch(watch) => title_for_today(watch.label, report)
+    :joined(signup) => title_for_today("Signed up in {month_and_year(signup)}", report)
     :remaining(signup, month) => {
       when = if month == report.month() { "now" } else { "at the end of {month_and_year(month)}" }
       "Signed up in {month_and_year(signup)}, and paying {when}"

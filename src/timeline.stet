@@ -10,13 +10,13 @@ import ./notice { Event, Notice }
 import ./people
 import ./plan { Plan }
 import ./report { Report }
-import ./wording { dollars, full_date, signed_dollars }
+import ./wording { dollars, full_date, signed_dollars, title_for_today }
 
 const muted = Style { dim: true }
 
 pub fn show(state: App, person: Person) {
   report = state.report.value
-  ui.panel(person.name, height: :fill, () => {
+  ui.panel(title_for_today(person.name, report), height: :fill, () => {
     ui.label(wording.contact(person), style: muted)
     if person.history.step_at(report.now) is some(step) {
       standing = wording.standing(step, report.book.grace)

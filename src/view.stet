@@ -85,6 +85,7 @@ fn headline(report: Report) {
   ui.row(gap: 1, padding: (1, 0), () => {
     ui.styled_text(
       runs: [
+        Run { text: if report.earlier_month() is none { "" } else { "Today: " } },
         Run { text: dollars(report.revenue_now), style: Style { bold: true } },
         Run { text: " a month  " },
         Run { text: "{signed_dollars(net)} this month", style: change_style(net) },

@@ -207,9 +207,10 @@ test "any keys, times, edits and sizes leave fresh totals, and a real row select
   var state = App.new(NoticeFile { notices }, story.grace(), story.moment(start.tick()))
   var session = ui.Session.new((80, 24)), kept = notices, now = story.moment(start.tick())
   for move in [Move.set_time(start)] + moves.first_items(40) {
+    var chosen = state.report.earlier_month()
     match move {
       :press(choice) =>
-        session.send_keys(["\r", "\t", "h", "j", "k", "l", "p", "f", down][choice % 9])
+        session.send_keys(["\r", "\t", "h", "j", "k", "l", "p", "f", down, "[", "]"][choice % 11])
       :set_time(when) => {
         now = story.moment(when.tick())
         state.set_time(now)
@@ -225,7 +226,10 @@ test "any keys, times, edits and sizes leave fresh totals, and a real row select
       show(edit state, only_this_mark)
     })
 
-    expect state.report == App.new(NoticeFile { notices: kept }, story.grace(), now).report
+    if move is :press(_) { chosen = state.report.earlier_month() }  // Only a key chooses a month.
+    var fresh = App.new(NoticeFile { notices: kept }, story.grace(), now)
+    if chosen is some(month) { fresh.show_month(month) }
+    expect state.report == fresh.report
     if state.listing is some(listing) {
       expect listing.rows.value == state.report.people_behind(state.figure)
       expect not listing.has_selection or listing.position < listing.rows.size

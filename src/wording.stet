@@ -2,6 +2,7 @@
 import time { YearMonth }
 import ./book { Person }
 import ./history { Step }
+import ./report { Report }
 
 pub fn dollars(cents: Int) -> Text {
   sign = if cents < 0 { "-" } else { "" }
@@ -26,6 +27,11 @@ pub fn full_date(moment: Moment) -> Text { "{day_and_month(moment)} {time.date(m
 pub fn clock_time(moment: Moment) -> Text {
   clock = time.time_of_day(moment)
   "{clock.hour.zero_pad(2)}:{clock.minute.zero_pad(2)}:{clock.second.zero_pad(2)}"
+}
+
+// For something that stays about today, which has to say so while an earlier month is shown.
+pub fn title_for_today(title: Str, report: Report) -> Text {
+  if report.earlier_month() is none { title } else { "{title}, as of today" }
 }
 
 pub fn contact(person: Person) -> Text {
