@@ -4,7 +4,7 @@ import time
 import extra/term_ui as ui
 import ./app { App }
 import ./helpers { Story, When, day, notices_of, paid, week, words }
-import ./model { Model, Share }
+import ./model { Model, total }
 import ./notice { NoticeFile }
 import ./view
 
@@ -40,8 +40,6 @@ fn cents_in(word: Str) -> Int? {
 }
 
 fn last_amount(line: [Text]) -> Int? { cents_in(try line.last_where(word => word.has('$'))) }
-
-fn total(shares: [Share]) -> Int { shares.sum(share => share.cents) }
 
 // The notices come by way of their lines, so these tests go all the way from a file to the screen.
 fn app_at(story: Story, when: When) -> App {

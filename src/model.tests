@@ -119,6 +119,39 @@ pub fn Model.lines(self, months_ago: Int = 0) -> List<(Figure, List<Share>)> {
   lines
 }
 
+// `amounts` run from the opening to the closing. The two shares are in tenths of a percent.
+pub data Figures {
+  month: YearMonth,
+  amounts: List<Int>,
+  subscribers: Int,
+  churn: Int?,
+  retention: Int?,
+}
+
+// Has the oldest month first.
+pub fn Model.trend(self) -> List<Figures> {
+  List
+    .filled_by(@month_count(), months_ago => {
+      (before, after) = (@paying_at_opening(months_ago), @month(months_ago).paying)
+      stayed = after.filter(share => before.any(earlier => earlier.customer == share.customer))
+      Figures {
+        month: @month(months_ago).month,
+        amounts: @lines(months_ago)[..7].map(((_, shares)) => total(shares)),
+        subscribers: after.size,
+        churn: thousandths(before.size - stayed.size, before.size),
+        retention: thousandths(total(stayed), total(before)),
+      }
+    })
+    .reversed()
+}
+
+pub fn total(shares: [Share]) -> Int { shares.sum(share => share.cents) }
+
+// Works out one more digit, and rounds up if that's 5 or more.
+fn thousandths(part: Int, whole: Int) -> Int? {
+  if whole == 0 { none } else { (part * 10_000 / whole + 5) / 10 }
+}
+
 // The grid's cells as they're read: from the newest row down, and along each from its signups.
 pub fn Model.cells(self) -> List<(Figure, List<Share>)> {
   var cells = List<(Figure, List<Share>)>()
