@@ -97,6 +97,27 @@ test "each earlier month's amounts and latest changes are the model's" (story: S
   }
 }
 
+test "the trend's numbers are the model's" (story: Story, when: When, size: (Columns, Rows)) {
+  set_time_limit(120s)
+  months = model_at(story, when).trend().reversed()
+  var state = app_at(story, when)
+  lines = panel_lines(screen(edit state, (size.0, size.1), "m"), 1)
+  expect lines.size == months.size + 2  // There's a heading, and a note about this month.
+  for index, figures in months {
+    [name, year, closing, net, subscribers, churn, retention] =
+      lines[index + 1] else panic("a row has seven words")
+    expect name == time.month_names[figures.month.month - 1][..3]
+    expect year == "{figures.month.year}{if index == 0 { "*" } else { "" }}"
+    expect cents_in(closing) == figures.amounts[6] and cents_in(net) == figures.amounts[1..6].sum()
+    expect subscribers.to_int() == figures.subscribers
+    expect [churn, retention] == [percentage(figures.churn), percentage(figures.retention)]
+  }
+}
+
+fn percentage(share: Int?) -> Text {
+  share.map(tenths => "{(F64(tenths) / 10.0).to_fixed(1)}%") else "-"
+}
+
 test "the note of follow-ups to do leaves room for the amount" {
   (count, cents) = each((1000, 7900), (1, 8_333_333_333))
   notices = List.filled_by(count, id => notices_of("c{id}", [(0, paid(cents, 30)), (30, :failed)]))

@@ -6,6 +6,7 @@ import ./cursor
 import ./follow_ups { FailedPayment, FollowUps }
 import ./notice { NoticeFile, SkippedLine }
 import ./report { Figure, Report, Row }
+import ./trend { Summary, summaries }
 
 // While nobody is selected, `position` is where the selected row was when it dropped off. That may
 // be past the end of the list.
@@ -17,6 +18,20 @@ pub fn Listing.selected_row(self) -> Row? {
 
 // The row that's selected, or else the one that the first move will select.
 pub fn Listing.nearest_row(self) -> Size { min(@position, max(@rows.size - 1, 0)) }
+
+// The table of months, newest first. One of them is always selected.
+pub data Trend { rows: Frozen<List<Summary>>, position: Size }
+
+// Selects `month` if it's one of the months, and otherwise the one that the dashboard shows.
+fn Trend.new(report: Report, month: YearMonth) -> Trend {
+  rows = summaries(report.book.value, report.now).reversed()
+  position = rows.find_where(row => row.month == month)
+    else rows.find_where(row => row.month == report.shown_month)
+    else panic("the dashboard shows one of the months")
+  Trend { rows: Frozen.of(rows), position }
+}
+
+fn Trend.selected_month(self) -> YearMonth { @rows[@position].month }
 
 // The whole App is copied for each key, so whatever grows with the file is Frozen.
 pub type App {
@@ -30,6 +45,7 @@ pub type App {
   pub readonly figure: Figure = :current,  // The number that's selected on the dashboard.
   pub readonly listing: Listing? = none,   // The people behind it, while they're open.
   opened_customer: Text? = none,           // Whose history is open, on top of the listing.
+  pub readonly trend: Trend? = none,       // It's only worked out while it's open.
 }
 
 pub fn App.new(take file: NoticeFile, grace: Duration, now: Moment) -> App {
@@ -69,6 +85,7 @@ fn App.set_report(edit self, take report: Report) {
   if is_month_lost and @figure.is_of_shown_month() { @listing = none }
   if not cursor.is_on_dashboard(@report.value, @figure) { (@figure, @listing) = (:current, none) }
   if @opened_person() is none { @opened_customer = none }
+  if edit @trend is some(open) { open = Trend.new(@report.value, open.selected_month()) }
 
   if edit @listing is some(listing) {
     rows = @report.people_behind(@figure)
@@ -88,6 +105,17 @@ fn row_key(report: Report, row: Row) -> (Text, Moment?) {
 
 pub fn App.move(edit self, move: cursor.Move) {
   @figure = cursor.moved(@report.value, @figure, move)
+}
+
+pub fn App.open_trend(edit self) { @trend = Trend.new(@report.value, @report.shown_month) }
+
+// Does nothing if the trend has no such row.
+pub fn App.select_month(edit self, index: Int) {
+  if edit @trend is some(open) and 0 <= index < open.rows.size { open.position = index }
+}
+
+pub fn App.show_selected_month(edit self) {
+  if @trend.take() is some(closed) { @show_month(closed.selected_month()) }
 }
 
 pub fn App.open_figure(edit self, figure: Figure) {
@@ -151,12 +179,16 @@ pub fn App.payment_in_view(self) -> FailedPayment? {
   @failed_payment(@report.book.people[(try @selected_row()).person])
 }
 
+pub fn App.shows_dashboard(self) -> Bool {
+  not @shows_skipped and @opened_customer is none and @listing is none and @trend is none
+}
+
 pub fn App.go_back(edit self) {
   if @shows_skipped {
     @shows_skipped = false
   } else if @opened_customer is not none {
     @opened_customer = none
   } else {
-    @listing = none
+    (@listing, @trend) = (none, none)
   }
 }

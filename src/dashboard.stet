@@ -40,6 +40,7 @@ pub fn show(edit state: App) {
 
   if ui.is_pressed(:char('[')) { state.move_by_months(-1) }
   if ui.is_pressed(:char(']')) { state.move_by_months(1) }
+  if ui.is_pressed(:char('m')) { state.open_trend() }
   if ui.is_pressed(:escape) { state.show_month(state.report.month()) }
 }
 
@@ -69,7 +70,7 @@ fn statement_panel(state: App) {
 // It goes on the panel's lower border, since the screen's last line is full at 80 columns.
 fn month_key_help(report: Report) {
   escape = if report.earlier_month() is none { "" } else { "  esc today" }
-  ui.overlay(:below, () => ui.label(" [ earlier  ] later{escape} "))
+  ui.overlay(:below, () => ui.label(" [ earlier  ] later  m trend{escape} "))
 }
 
 fn watch_panel(state: App) {
@@ -120,8 +121,8 @@ fn line_title(figure: Figure, report: Report) -> Str {
   }
 }
 
-// The largest change fills the room, and any change at all gets at least a sliver.
-fn bar(cents: Int, largest: Int) {
+// The largest amount fills the room, and any amount at all gets at least a sliver.
+pub fn bar(cents: Int, largest: Int) {
   ui.canvas((edit frame) => if cents != 0 {
     eighths =
       cents.abs().mul_div(frame.columns * 8, largest, :up) else panic("it's a share of the room")

@@ -88,8 +88,9 @@ test "[ and ] stop at either end" {
   expect after(keys).shows(month)
 }
 
-test "[ and ] do nothing in a list or a history" {
-  expect "{after(each("[\r", "[\r\r") + each("[", "]")).state.report.shown_month}" == "2026-12"
+test "[ and ] do nothing in a list, a history or the trend" {
+  expect "{after(each("[\r", "[\r\r", "[m") + each("[", "]")).state.report.shown_month}"
+    == "2026-12"
 }
 
 test "when October is lost its list closes, and the dashboard returns to this month for good" {
@@ -162,6 +163,6 @@ test "every key is named at 80 by 24, even with skipped lines" {
   skipped = [SkippedLine { number: 1, reason: "oops" }]
   desk.state.set_notices(NoticeFile { notices: winter.notices(), skipped }, today())
   desk.press("[")
-  expect desk.shows("[ earlier ] later esc today")
+  expect desk.shows("[ earlier ] later m trend esc today")
   expect desk.shows("enter see who p failed payments tab other side s skipped lines q quit")
 }

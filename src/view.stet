@@ -8,6 +8,7 @@ import ./people
 import ./report { Report }
 import ./skipped
 import ./timeline
+import ./trend_table
 import ./wording { clock_time, dollars, full_date, signed_dollars }
 
 // `save_mark` stores one mark, and returns all that are stored.
@@ -22,6 +23,9 @@ pub fn show(edit state: App, save_mark: fn(FailedPayment, Bool) -> FollowUps fai
   } else if state.listing is some(listing) {
     people.show(edit state, listing)
     back_keys(edit state)
+  } else if state.trend is some(trend) {
+    trend_table.show(edit state, trend)
+    back_keys(edit state)
   } else {
     dashboard.show(edit state)
   }
@@ -30,7 +34,7 @@ pub fn show(edit state: App, save_mark: fn(FailedPayment, Bool) -> FollowUps fai
   warnings(edit state)
   if ui.is_pressed(:char('q'), help: "quit") { ui.quit() }
   ui.row(height: :fixed(1), gap: 2, () => {
-    ui.label(if state.listing is none and not state.shows_skipped { "↑↓←→" } else { "↑↓" })
+    ui.label(if state.shows_dashboard() { "↑↓←→" } else { "↑↓" })
     ui.key_help()
   })
 }

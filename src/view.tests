@@ -209,8 +209,9 @@ test "any keys, times, edits and sizes leave fresh totals, and a real row select
   for move in [Move.set_time(start)] + moves.first_items(40) {
     var chosen = state.report.earlier_month()
     match move {
-      :press(choice) =>
-        session.send_keys(["\r", "\t", "h", "j", "k", "l", "p", "f", down, "[", "]"][choice % 11])
+      :press(choice) => session.send_keys(
+        ["\r", "\t", "h", "j", "k", "l", "p", "f", down, "[", "]", "m"][choice % 12]
+      )
       :set_time(when) => {
         now = story.moment(when.tick())
         state.set_time(now)
@@ -230,6 +231,11 @@ test "any keys, times, edits and sizes leave fresh totals, and a real row select
     var fresh = App.new(NoticeFile { notices: kept }, story.grace(), now)
     if chosen is some(month) { fresh.show_month(month) }
     expect state.report == fresh.report
+    if state.trend is some(trend) {
+      fresh.open_trend()
+      expect trend.rows == fresh.trend?.rows and trend.position < trend.rows.size
+    }
+
     if state.listing is some(listing) {
       expect listing.rows.value == state.report.people_behind(state.figure)
       expect not listing.has_selection or listing.position < listing.rows.size

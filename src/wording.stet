@@ -13,6 +13,8 @@ pub fn signed_dollars(cents: Int) -> Text {
   if cents > 0 { "+" + dollars(cents) } else { dollars(cents) }
 }
 
+pub fn one_decimal(tenths: Size) -> Text { "{tenths / 10}.{tenths % 10}" }
+
 pub fn month_name(month: YearMonth) -> Str { time.month_names[month.month - 1] }
 pub fn short_month_name(month: YearMonth) -> Str { month_name(month)[..3] }
 pub fn month_and_year(month: YearMonth) -> Text { "{short_month_name(month)} {month.year}" }
