@@ -8,6 +8,8 @@ import settings
 import terminal
 import extra/term_ui as ui
 import ./app { App }
+import ./book { Book }
+import ./exports
 import ./feed { Feed }
 import ./follow_ups
 import ./people
@@ -19,6 +21,7 @@ data Options {
   notices: cli.File?,
   grace_days: u16 = 7,  // how long an unpaid subscriber still counts
   sample: u32?,         // print made-up notices for N customers, and exit
+  months: Bool,         // print every month's figures as CSV, and exit
 }
 
 Options is cli.Cli { notices as "NOTICES" }
@@ -100,6 +103,21 @@ fn watch(notices: Path, grace: Duration) -> u8 {
   }
 }
 
+// `to_csv` is given the book and the time.
+fn print_csv(notices: Path, grace: Duration, to_csv: fn(Book, Moment) -> Text) -> u8 {
+  var feed = Feed.new()
+  polled = feed.poll(notices) catch e { return io.report(1, "ticker: {e}") }
+  file = take polled else panic("a new feed always reads its file")
+  if not file.skipped.is_empty() {
+    count = file.skipped.size.with_noun("line", "lines")
+    io.print_error("ticker: {count} couldn't be read, so the figures may be incomplete")
+  }
+
+  csv = to_csv(Book.new(take file.notices, grace), Clock.now())
+  io.with_stdout(add => add(csv))
+  0
+}
+
 fn print_sample(count: Size) -> u8 {
   now = Clock.now().round_down(1s)
   for number in 0..count {
@@ -111,9 +129,12 @@ fn print_sample(count: Size) -> u8 {
 
 fn main() -> u8 {
   options = cli.read<Options>("ticker") catch e { return cli.report(e) }
-  match (options.notices, options.sample) {
-    (some(file), none) => watch(file.path(), options.grace_days * 24h)
-    (none, some(count)) => print_sample(count)
+  grace = options.grace_days * 24h
+  match (options.notices, options.sample, options.months) {
+    (some(file), none, false) => watch(file.path(), grace)
+    (some(file), none, true) => print_csv(file.path(), grace, exports.months_csv)
+    (none, some(count), false) => print_sample(count)
+    (none, some(_), _) => cli.report(cli.invalid("ticker", "--months can't be used with --sample"))
     else => cli.report(cli.invalid("ticker", "give either a file of notices or --sample"))
   }
 }
