@@ -47,6 +47,22 @@ test "an empty file has only this month" with scenarios {
   })
 }
 
+test "--changes prints a month's changes, however the notices are shuffled or repeated"
+    with scenarios {
+  notices = each(winter.notices(), winter.notices().reversed().flat_map(one => [one, one]))
+  file = file_of(notices).replace(`"Di"`, `"Di \"D\", Ltd"`).replace(`"Ed"`, `"=Ed"`)
+  with_file(file, () => {
+    lines = """
+      at,customer,name,kind,amount
+      2026-12-01T00:00:00Z,c2,Bob,departure,-29.00
+      2026-12-03T00:00:00Z,c4,"Di ""D"", Ltd",downgrade,-50.00
+      2026-12-03T00:00:00Z,c5,'=Ed,signup,9.00
+      2026-12-15T00:00:00Z,c5,'=Ed,upgrade,20.00
+      """
+    expect run_command("notices.jsonl --changes 2026-12") == CommandResult { stdout: "{lines}\n" }
+  })
+}
+
 const one_skipped = "ticker: 1 line couldn't be read, so the figures may be incomplete\n"
 
 test "lines that couldn't be read are counted on standard error" with scenarios {
@@ -56,12 +72,33 @@ test "lines that couldn't be read are counted on standard error" with scenarios 
   })
 }
 
+test "--changes honors --grace-days, stops at now and counts unread lines" with scenarios {
+  with_file(file_of(winter.notices()) + "oops\n", () => {
+    lines = """
+      at,customer,name,kind,amount
+      2027-01-03T00:00:00Z,c4,Di,departure,-29.00
+      2027-01-03T00:00:00Z,c5,Ed,departure,-29.00
+      """
+    expect run_command("--changes 2027-01 --grace-days 0 notices.jsonl")
+      == CommandResult { stdout: "{lines}\n", stderr: one_skipped }
+  })
+}
+
 test "a wrong command line exits with 2 and an unreadable file with 1, with only a message"
     with scenarios {
   (arguments, exit_code, message) = each(
     ("--months", 2, "file of notices"),
     ("--months --sample 5", 2, "--sample"),
     ("notices.jsonl --months --sample 5", 2, "--sample"),
+    ("notices.jsonl --changes 2026-09", 2, "from 2026-10 to 2027-01"),
+    ("notices.jsonl --changes 2027-02", 2, "from 2026-10 to 2027-01"),
+    ("notices.jsonl --changes 2026-13", 2, "--changes"),
+    ("notices.jsonl --changes December", 2, "--changes"),
+    ("notices.jsonl --changes 2026-12 --months", 2, "only one"),
+    ("--changes 2026-12 --sample 5", 2, "only one"),
+    ("notices.jsonl --changes 2026-12 --sample 5", 2, "only one"),
+    ("--changes 2026-12", 2, "file of notices"),
+    ("typo.jsonl --changes 2026-12", 1, "no such file"),
     ("typo.jsonl --months", 1, "no such file"),
   )
   with_file(file_of(winter.notices()), () => {

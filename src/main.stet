@@ -6,10 +6,11 @@ import io
 import screen_io { ScreenIo }
 import settings
 import terminal
+import time { YearMonth }
 import extra/term_ui as ui
 import ./app { App }
 import ./book { Book }
-import ./exports
+import ./exports { OutsideMonths }
 import ./feed { Feed }
 import ./follow_ups
 import ./people
@@ -22,9 +23,10 @@ data Options {
   grace_days: u16 = 7,  // how long an unpaid subscriber still counts
   sample: u32?,         // print made-up notices for N customers, and exit
   months: Bool,         // print every month's figures as CSV, and exit
+  changes: YearMonth?,  // print one month's changes as CSV, and exit
 }
 
-Options is cli.Cli { notices as "NOTICES" }
+Options is cli.Cli { notices as "NOTICES", changes as "--changes YYYY-MM" }
 
 const tick = 1s
 
@@ -104,7 +106,11 @@ fn watch(notices: Path, grace: Duration) -> u8 {
 }
 
 // `to_csv` is given the book and the time.
-fn print_csv(notices: Path, grace: Duration, to_csv: fn(Book, Moment) -> Text) -> u8 {
+fn print_csv(
+  notices: Path,
+  grace: Duration,
+  to_csv: fn(Book, Moment) -> Text fails OutsideMonths,
+) -> u8 {
   var feed = Feed.new()
   polled = feed.poll(notices) catch e { return io.report(1, "ticker: {e}") }
   file = take polled else panic("a new feed always reads its file")
@@ -113,7 +119,10 @@ fn print_csv(notices: Path, grace: Duration, to_csv: fn(Book, Moment) -> Text) -
     io.print_error("ticker: {count} couldn't be read, so the figures may be incomplete")
   }
 
-  csv = to_csv(Book.new(take file.notices, grace), Clock.now())
+  csv = to_csv(Book.new(take file.notices, grace), Clock.now()) catch e {
+    return io.report(2, "ticker: --changes needs a month from {e.first} to {e.last}")
+  }
+
   io.with_stdout(add => add(csv))
   0
 }
@@ -130,11 +139,14 @@ fn print_sample(count: Size) -> u8 {
 fn main() -> u8 {
   options = cli.read<Options>("ticker") catch e { return cli.report(e) }
   grace = options.grace_days * 24h
-  match (options.notices, options.sample, options.months) {
-    (some(file), none, false) => watch(file.path(), grace)
-    (some(file), none, true) => print_csv(file.path(), grace, exports.months_csv)
-    (none, some(count), false) => print_sample(count)
-    (none, some(_), _) => cli.report(cli.invalid("ticker", "--months can't be used with --sample"))
+  match (options.notices, options.sample, options.months, options.changes) {
+    (some(file), none, false, none) => watch(file.path(), grace)
+    (some(file), none, true, none) => print_csv(file.path(), grace, exports.months_csv)
+    (some(file), none, false, some(month)) =>
+      print_csv(file.path(), grace, (book, now) => exports.changes_csv(book, now, month))
+    (none, some(count), false, none) => print_sample(count)
+    (_, _, true, some(_)) | (_, some(_), true, _) | (_, some(_), _, some(_)) =>
+      cli.report(cli.invalid("ticker", "give only one of --months, --changes and --sample"))
     else => cli.report(cli.invalid("ticker", "give either a file of notices or --sample"))
   }
 }
