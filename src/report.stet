@@ -82,12 +82,17 @@ pub fn Report.new(book: Frozen<Book>, now: Moment, chosen: YearMonth? = none) ->
   shown_month = if chosen is some(month) and months.has(month) { month } else { month_of(now) }
   (opened, closed) = (opening_time(shown_month), census_time(shown_month, now))
   statement = statement_of(book.value, shown_month, now)
-  revenue_now = book.revenue_at(now)
+  (opening, revenue_now) = if shown_month == month_of(now) {
+    (statement.opening, statement.current)
+  } else {
+    (book.revenue_at(opening_time(month_of(now))), book.revenue_at(now))
+  }
+
   Report {
     book,
     now,
     revenue_now,
-    net_this_month: revenue_now - book.revenue_at(opening_time(month_of(now))),
+    net_this_month: revenue_now - opening,
     months,
     shown_month,
     opened,
