@@ -110,7 +110,8 @@ pub fn Cohort.remaining_in(self, month: YearMonth) -> Size? {
 
 // A month's count is taken at its last instant, or now if it isn't over.
 pub fn census_time(month: YearMonth, now: Moment) -> Moment {
-  min(now, month.last_day().start_of_day() + 24h - 1us)
+  is_over = month.months_until(month_of(now)) > 0
+  if is_over { month.last_day().start_of_day() + 24h - 1us } else { now }
 }
 
 pub proof fn a_census_is_at_the_end_of_its_month(month: YearMonth, now: Moment, moment: Moment) {

@@ -62,11 +62,17 @@ pub type Report {
 // Shows the chosen month if it's one of the months, and otherwise this one.
 pub fn Report.new(book: Frozen<Book>, now: Moment, chosen: YearMonth? = none) -> Report {
   claim result.book == book and result.now == now
+  claim result.revenue_now == book.people.sum(person => person.history.revenue_at(now))
+  claim result.revenue_now - result.net_this_month
+    == book.people.sum(person => person.history.revenue_at(opening_time(month_of(now))))
+
+  claim if months_at(book.value, now) returns expected { result.months == expected }
   claim result.shown_month
     == if chosen is some(month) and result.months.has(month) { month } else { month_of(now) }
 
   claim result.opened == opening_time(result.shown_month)
   claim result.closed == census_time(result.shown_month, now)
+  claim if result.shown_month == month_of(now) { result.closed == now }
   claim result.statement.is_true_of(book.value, result.opened, result.closed)
   claim are_lines_of(
     result.statement_lines, result.statement, book.value, result.opened, result.closed,
@@ -273,8 +279,13 @@ fn Watch.includes(self, step: Step, now: Moment) -> Bool {
   }
 }
 
-pub proof fn the_people_behind_a_line_add_up_to_it(book: Frozen<Book>, now: Moment, line: Line) {
-  claim if Report.new(book, now) returns report {
+pub proof fn the_people_behind_a_line_add_up_to_it(
+  book: Frozen<Book>,
+  now: Moment,
+  chosen: YearMonth?,
+  line: Line,
+) {
+  claim if Report.new(book, now, chosen) returns report {
     if report.statement_lines.has(line) or report.watch_lines.has(line) {
       if report.people_behind(line.figure) returns rows { add_up_to(rows, line) }
     }
@@ -284,10 +295,11 @@ pub proof fn the_people_behind_a_line_add_up_to_it(book: Frozen<Book>, now: Mome
 pub proof fn the_people_behind_a_cell_add_up_to_it(
   book: Frozen<Book>,
   now: Moment,
+  chosen: YearMonth?,
   cohort: Cohort,
   month: YearMonth,
 ) {
-  claim if Report.new(book, now) returns report {
+  claim if Report.new(book, now, chosen) returns report {
     if report.cohorts.has(cohort) {
       if report.people_behind(:joined(cohort.month)) returns rows {
         rows.size == cohort.members.size
@@ -295,7 +307,7 @@ pub proof fn the_people_behind_a_cell_add_up_to_it(
     }
   }
 
-  claim if Report.new(book, now) returns report {
+  claim if Report.new(book, now, chosen) returns report {
     if report.cohorts.has(cohort) and cohort.remaining_in(month) is some(count) {
       if report.people_behind(:remaining(cohort.month, month)) returns rows { rows.size == count }
     }
