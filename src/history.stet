@@ -134,6 +134,20 @@ pub fn History.change_kind(self, index: Size) -> ChangeKind? {
   if @steps[..index].any(step => step.revenue > 0) { :comeback } else { :signup }
 }
 
+// What the changes of one kind come to, among the steps before this index.
+pub spec fn History.total_before(self, index: Int, kind: ChangeKind) -> Int {
+  claim result == 0 or any at, step in @steps { at < index and step.revenue > 0 }
+
+  if index <= 0 or index > @steps.size { return 0 }
+  last = index - 1
+  @total_before(last, kind)
+    + if @change_kind(last) == kind { @steps[last].revenue - @revenue_before(last) } else { 0 }
+}
+
+pub spec fn History.total_between(self, opened: Moment, closed: Moment, kind: ChangeKind) -> Int {
+  @total_before(@steps_by(closed), kind) - @total_before(@steps_by(opened), kind)
+}
+
 // True if revenue changed at this instant in the way that `kind` says. It goes only by the revenue
 // over time, and not by the steps.
 pub spec fn History.has_change(self, at: Moment, kind: ChangeKind) -> Bool {

@@ -38,6 +38,7 @@ fn first_signup(book: Book, now: Moment) -> Moment {
 // The month has to have begun. It closes when the grid counts it: at its last instant, or else now.
 pub fn statement_of(book: Book, month: YearMonth, now: Moment) -> Statement {
   claim result.is_true_of(book, opening_time(month), census_time(month, now))
+  claim result.has_true_totals(book, opening_time(month), census_time(month, now))
 
   Statement.new(book, opening_time(month), census_time(month, now))
 }

@@ -74,6 +74,7 @@ pub fn Report.new(book: Frozen<Book>, now: Moment, chosen: YearMonth? = none) ->
   claim result.closed == census_time(result.shown_month, now)
   claim if result.shown_month == month_of(now) { result.closed == now }
   claim result.statement.is_true_of(book.value, result.opened, result.closed)
+  claim result.statement.has_true_totals(book.value, result.opened, result.closed)
   claim are_lines_of(
     result.statement_lines, result.statement, book.value, result.opened, result.closed,
   )

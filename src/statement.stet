@@ -45,6 +45,14 @@ pub spec fn Statement.is_true_of(self, book: Book, opened: Moment, now: Moment) 
     }
 }
 
+// Goes by the histories alone, so it's the same for anything else that sums up the month.
+pub spec fn Statement.has_true_totals(self, book: Book, opened: Moment, now: Moment) -> Bool {
+  every kind: ChangeKind {
+    net_of(@changes, kind)
+      == book.people.sum(person => person.history.total_between(opened, now, kind))
+  }
+}
+
 // This person's revenue really did that, at that instant.
 pub spec fn Change.is_true_of(self, history: History) -> Bool {
   @before == history.revenue_at(@at - 1us)
@@ -94,12 +102,18 @@ pub spec fn lists_none_twice(changes: [Change]) -> Bool {
 pub fn Statement.new(book: Book, opened: Moment, now: Moment) -> Statement {
   require opened <= now
   claim result.is_true_of(book, opened, now)
+  claim result.has_true_totals(book, opened, now)
 
   var changes = List<Change>()
   for index, person in book.people {
     invariant net(changes)
       == book.people[..index].sum(each => each.history.revenue_at(now))
         - book.people[..index].sum(each => each.history.revenue_at(opened))
+
+    invariant every kind: ChangeKind {
+      net_of(changes, kind)
+        == book.people[..index].sum(each => each.history.total_between(opened, now, kind))
+    }
 
     invariant lists_only_true_changes(changes, book.people, opened, now)
     invariant every change in changes { change.person < index }
@@ -128,6 +142,10 @@ fn add_changes(
   require opened <= now
   proved require lists_none_twice(changes), every change in changes { change.person != person }
   claim net(changes) == net(old changes) + history.revenue_at(now) - history.revenue_at(opened)
+  claim every kind: ChangeKind {
+    net_of(changes, kind) == net_of(old changes, kind) + history.total_between(opened, now, kind)
+  }
+
   claim (old changes).is_prefix_of(changes) and lists_none_twice(changes)
   claim every change in changes[(old changes).size..] {
     change.person == person and opened < change.at <= now and change.is_true_of(history)
@@ -138,6 +156,11 @@ fn add_changes(
   for index in history.steps_by(opened)..history.steps_by(now) {
     invariant net(changes)
       == net(old changes) + history.revenue_before(index) - history.revenue_at(opened)
+
+    invariant every each: ChangeKind {
+      net_of(changes, each) - net_of(old changes, each)
+        == history.total_before(index, each) - history.total_before(history.steps_by(opened), each)
+    }
 
     invariant every change in changes[(old changes).size..] {
       change.person == person
