@@ -1,4 +1,5 @@
-// Types into the built program, PROGRAM, on a terminal of its own, and checks what it draws.
+// Types into the built program, PROGRAM, on a terminal of its own, and checks what it draws. It
+// also checks that the two exports agree.
 //
 // Its file has 20,000 customers, which is more than a solo developer is likely to have.
 import exec
@@ -20,6 +21,15 @@ fn wait_for(terminal: net.Conn, edit screen: tui.Pane, text: Str) {
   }
 }
 
+// The fields of each line after the header. The sample's names need no quotes.
+fn rows_in(csv: [u8]) -> List<List<Text>> {
+  csv.utf8_lossy().lines()[1..].map(line => line.split(',').map(field => copy field))
+}
+
+fn cents_in(field: Str) -> Int {
+  field.replace(".", "").to_int() else panic("it isn't an amount")
+}
+
 fn main() {
   program = settings.text("PROGRAM") else panic("PROGRAM isn't set")
   options = exec.Start {
@@ -32,6 +42,15 @@ fn main() {
   }
 
   io.save("notices.jsonl", exec.output("{program} --sample 20000"))
+  months = rows_in(exec.output("{program} --months notices.jsonl"))
+  last_month = months[months.size - 2]
+  changes =
+    rows_in(exec.output("{program} --changes {exec.any_argument(last_month[0])} notices.jsonl"))
+  if cents_in(last_month[1]) + changes.sum(change => cents_in(change[4]))
+      != cents_in(last_month[7]) {
+    panic("last month's changes don't lead from its opening to its closing")
+  }
+
   :started(child) = exec.start("{program} notices.jsonl", options) else panic("it didn't start")
   terminal = Exec.stream(child, :input) else panic("it has no terminal")
   var screen = tui.Pane.new(80, 24, 0)
@@ -44,6 +63,11 @@ fn main() {
       + "\"at\":\"{time.format(Clock.now())}\",\"until\":\"9999-01-01T00:00:00Z\"}\n",
   )
   wait_for(terminal, edit screen, " $900,")
+
+  terminal.add("[m".bytes)
+  wait_for(terminal, edit screen, "Retention")
+  terminal.add("\r".bytes)
+  wait_for(terminal, edit screen, "To watch, as of today")
 
   terminal.add("pf".bytes)
   wait_for(terminal, edit screen, " done")
