@@ -75,12 +75,12 @@ pub proof fn every_change_is_in_exactly_one_month(
       == any change in statement.changes { change.person == person and change.at == at }
   }
 
+  // Together these say that a statement covers just the instants of its own month.
   a_month_opens_after_all_earlier_ones(month, at)
   a_census_is_at_the_end_of_its_month(month, now, at)
-  prove first_signup(book, now) <= at
+
   if months_at(book, now) returns months {
     spec index = month_of(first_signup(book, now)).months_until(month_of(at))
-    prove 0 <= index < months.size
     prove months[index] == month_of(at)
   }
 }

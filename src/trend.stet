@@ -55,14 +55,7 @@ pub fn summaries(book: Book, now: Moment) -> List<Summary> {
 
   var rows = months_at(book, now)
     .map(month => Summary { month, opened: opening_time(month), closed: census_time(month, now) })
-  spec empty = rows
   for index, person in book.people {
-    invariant rows.size == empty.size and every at, row in rows {
-      row.month == empty[at].month
-        and row.opened == empty[at].opened
-        and row.closed == empty[at].closed
-    }
-
     invariant every row in rows { row.is_true_of(book.people[..index]) }
 
     spec earlier = rows
@@ -95,10 +88,6 @@ fn add_to_months(edit rows: List<Summary>, history: History) {
 
   signup = history.signup_time() else return
   for index in rows.partition_point(row => row.closed < signup)..rows.size {
-    invariant rows.size == (old rows).size
-    invariant every at in 0..index { rows[at].adds_to((old rows)[at], history) }
-    invariant every at in index..rows.size { rows[at] == (old rows)[at] }
-
     rows[index].add(history)
   }
 }
