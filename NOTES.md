@@ -39,6 +39,7 @@
 - The amounts under "To watch" are monthly prices at stake. They aren't part of the month's sum, and someone can be in more than one group.
 - A failed payment is listed while its customer is a subscriber, or else for 30 days. A later failure, even a retry, needs its own follow-up.
 - While nobody is selected, Page Up and Page Down act as Up and Down do, and Home, End, the wheel and a click move as usual. Someone who drops off a list and comes back isn't selected again, and nor is the first person to arrive in an empty list.
+- Esc followed at once by `[` is how a terminal begins an arrow key, so the two are lost if they arrive together, as they can while a large file is being read.
 - A line that can't be read is left out of the totals, with a warning on every screen. That includes an unknown type, a price over a billion dollars, an `until` that isn't after `at`, and a last line that's only half written.
 - The file is read again when its size or its time of modification changes, or it's replaced. An edit that keeps both isn't seen until the next change or a restart.
 - The file has to be there at the start. If it goes missing later, the notices from before carry on with the clock, under a warning.

@@ -13,7 +13,7 @@ A live terminal screen that explains every change in monthly revenue as a signup
 │Departures        1 ██████████████ -$29.00││                                  │
 │──────────────────────────────────────────││                                  │
 │Now               5                 $64.33││5 of 6 (83%) remain in all        │
-╰──────────────────────────────────────────╯╰──────────────────────────────────╯
+╰ [ earlier  ] later  m trend ─────────────╯╰──────────────────────────────────╯
 ```
 
 Below that are the latest changes, and the people to watch: those on trial, leaving, in their grace period or with a failed payment.
@@ -31,7 +31,9 @@ Below that are the latest changes, and the people to watch: those on trial, leav
 | Arrows, or h j k l | Move between the numbers, or through a list |
 | Tab | Jump between the month and the grid |
 | Enter | Open the people behind a number, and then one person's history |
-| Esc | Go back |
+| Esc | Go back, or on the dashboard return to this month |
+| [ and ] | Show the month before, or the month after |
+| m | Open the trend |
 | p | Open the failed payments |
 | f | Mark the selected failed payment as followed up, or take the mark back |
 | s | List the lines that couldn't be read, if there are any |
@@ -40,6 +42,36 @@ Below that are the latest changes, and the people to watch: those on trial, leav
 A list opens on its first row, and the selection stays with its person as the list changes. If their row drops off, nobody is selected until you move: no row is highlighted, no address is shown, and f and Enter do nothing. The first Up, Down, j or k selects the row that's now in that position, or the last row if the list is too short. A history that's open stays open.
 
 The notices are never written to. Marks are kept in ticker/follow-ups.json, under `$XDG_STATE_HOME` or else ~/.local/state.
+
+### Earlier months
+The months run from the first signup's to this one, with no gaps. Without a signup there's only this month. An earlier month closes at its last instant, and this one closes now. A late notice corrects the months that it affects.
+
+An earlier month has its own opening, changes and closing, and Enter lists their people with the plans and amounts that they had then. The headline, "To watch", the grid, histories and follow-ups stay about today, and say so. The month stays chosen as the file and the clock move on. If it's no longer one of the months, its list closes and the dashboard returns to this month.
+
+### The trend
+This is a live table of the months, newest first, with a star on this one since it's unfinished. Enter shows the selected month on the dashboard. Each row has closing revenue, net change, subscribers (those paying at the close), and:
+
+- **Churn:** of the people paying at the opening, the share who aren't paying at the close.
+- **Retention:** what those same people pay at the close, as a share of opening revenue.
+
+Paying means adding more than $0 to revenue. Both are percentages to one decimal, with halves rounded up, or a dash if nobody was paying at the opening.
+
+### Taking the figures out
+These print CSV and exit. They need no terminal, save nothing, and honor `--grace-days`.
+
+    $ tmp/main notices.jsonl --months
+    month,opening,signups,returns,upgrades,downgrades,departures,closing,subscribers,churn,retention
+    2026-10,0.00,33.17,0.00,0.00,0.00,0.00,33.17,2,,
+    2026-11,33.17,108.00,29.00,0.00,0.00,-9.00,161.17,4,0.0,160.3
+
+    $ tmp/main notices.jsonl --changes 2026-10
+    at,customer,name,kind,amount
+    2026-10-05T00:00:00Z,c3,Cy,signup,9.00
+    2026-10-10T00:00:00Z,c1,Ann,signup,24.17
+
+Changes are in order of time and then of id, and their times are UTC, with any fraction of a second dropped. A name or id that starts with `=`, `+`, `-` or `@` gets an apostrophe in front, and each control character becomes a space. A field with a comma or a double quote is quoted.
+
+Lines that couldn't be read are counted on standard error, and the exit code is still 0. It's 1 for a file that can't be read, or output that can't be written. It's 2 for a month that's malformed or isn't one of the months, or for more than one of `--months`, `--changes` and `--sample`.
 
 ## The notices
 The format is the ticker's own, and not a billing provider's. Each line is a JSON object. They can come in any order, and more than once.
@@ -75,7 +107,7 @@ The paid period then ends at that `until`. It's a new period like any other: it 
 The rule has a limit. The notices can't say whether the unused year was credited, so it's dropped even if it wasn't. And a monthly payment whose `until` is within those 31 days may be a late charge for the month before the year began, so it only sets the plan. Someone who really does switch that soon, and pays nothing more, counts at the monthly price for the rest of the year.
 
 ## What's proved
-The proofs start from the notices that were read from the file, and stop at the numbers that the screens are given. They hold for any notices, in any order.
+The proofs start from the notices that were read from the file, and stop at the numbers that the screens and the exports are given. They hold for any notices, in any order.
 
 **Who counts**
 - Each notice goes to its own customer. Nobody is lost, made up or in the book twice.
@@ -87,12 +119,14 @@ The proofs start from the notices that were read from the file, and stop at the 
 - A subscriber counts at the price in their latest `paid` or `changed` notice. That price applies to all the time that they have left, even if they paid for it at another. A yearly price is converted to the nearest cent.
 
 **The numbers**
-- Opening revenue plus the five kinds of change equals current revenue, to the cent. The two totals are worked out separately from the changes.
-- Every change in anyone's revenue this month is listed once, with its own person, time and amount, even if it cancels out another. Nothing else is listed, and each line totals its own kind.
+- In every month, opening revenue plus the five kinds of change equals closing revenue, to the cent, and that closing is the next month's opening. The two totals are worked out separately from the changes.
+- The months run from the first signup's to this one. The headline has today's revenue and this month's change, whichever month is shown.
+- Every change in anyone's revenue up to now is listed once, in its own month and no other, with its own person, time and amount, even if it cancels out another. Nothing else is listed, and each line totals its own kind.
 - A change is called a signup, return, upgrade, downgrade or departure exactly when the customer's revenue did that, and nobody signs up twice.
 - Everyone who has signed up is in the grid once, in the month when they first became revenue. A cell counts those of them who were paying at that month's end, or now.
 - A month runs from its first instant to its last, by the standard library's calendar.
-- The list behind any number has as many rows as that number says. Where the number has an amount, the rows add up to it.
+- The list behind any number, in any month, has as many rows as that number says. Where the number has an amount, the rows add up to it.
+- The trend and `--months` are given every month, with the same opening, five totals, closing and subscribers as the dashboard has for it. The counts and amounts that go into churn and retention are right, and a share is rounded to the nearest tenth of a percent, with halves going up. Which is divided by which is only tested.
 
 **Follow-ups**
 - A change in the file or the clock never passes the selection, or an open history, to another person. The failed payment that's offered for marking is that of whoever is open, or else selected. That f saves just that one, and that only a move selects someone, is only tested.
@@ -104,12 +138,13 @@ Most of this is compared with a slow model of the business, which lives through 
 - Reading the file's lines as notices, and which name and address a person goes by.
 - Who is in each group to watch and at what price, that a list's rows name the right people, and the order of the lists.
 - The finer rules, such as which of two payments or plans at one instant goes last, and that resuming or renewing brings back the grace period.
-- What's drawn. The amounts on the dashboard, in the lists and in the histories are read back off the screen, added up and compared with the model's, and so are the grid's counts. A history names each deadline that passed, even one that falls on a notice.
-- The keys, who is selected as a list changes, and following the file and the clock.
+- What's drawn. The amounts on the dashboard, in the trend, in the lists and in the histories are read back off the screen, added up and compared with the model's, and so are the grid's counts. A history names each deadline that passed, even one that falls on a notice.
+- What the exports print, which is read back and compared with the model's, how they make a name safe, and their exit codes.
+- The keys, which month stays chosen, who is selected as a list changes, and following the file and the clock.
 - That the marks on the screen are those on the disk, and what's written there, including on a failing disk, through a power cut and from two copies at once.
 
 ## What's checked as it runs
 The program may only read its file of notices, and may only write in its own state folder. The proofs are about calls that return: an overflow or a bad index would be a panic, and not a wrong number.
 
 ## Speed
-The whole file is read again whenever it changes, and the screen waits for that. It takes about 0.1 s and 55 MB for 5,000 customers (33,000 notices), and about 2 s and 1 GB for 100,000.
+The whole file is read again whenever it changes, and the screen waits for that. It takes about 0.1 s and 55 MB for 5,000 customers (33,000 notices), and about 2 s and 1 GB for 100,000. An export takes about as long as that.
