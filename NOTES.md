@@ -1,11 +1,12 @@
 # Notes
 
 ## Open questions
-- **Should an earlier month's list say where each person stood then?** Its plans and amounts are from then, but the column headed "Now" still says where they stand today, as it does behind the grid's earlier cells.
+- **Should a refund cost someone the grace after time that an earlier payment bought?** If an early renewal, an upgrade's charge or a double charge is refunded, they keep that earlier time. "No grace period follows" is taken to cover it too, so if their next payment is even an hour late, that's a departure ("refunded") and a return.
+- **Should refunding an upgrade's charge put the old price back?** A refund changes no plan, so the time that's left counts at the new price until a `changed` notice says otherwise, even if the old plan was free.
 
 ## Rules that must always hold
 1. In every month, opening revenue plus all the listed changes equals closing revenue, to the cent, and that closing is the next month's opening. This month closes now.
-2. Someone who cancels stays active until their paid period ends, and no longer. Nothing shortens that period but a monthly payment that ends a year early, as README.md describes.
+2. Someone who cancels stays active until their paid period ends, and no longer. Nothing shortens that period but a monthly payment that ends a year early, or a refund of the payment that bought it, as README.md describes.
 3. Duplicate or shuffled notices produce the same totals, and the dashboard, the trend and both exports agree on them.
 4. Nobody counts as revenue before they've paid, or after their grace period has run out.
 5. Every change has the right name. In particular, nobody signs up twice: coming back is a return.
@@ -14,13 +15,21 @@
 8. A year that was ended early never again keeps someone active, in whatever order and however often the notices arrive.
 9. A follow-up is only ever marked, or unmarked, for the person who was selected or opened.
 10. Every change up to now is in exactly one month.
+11. Once a payment has been refunded, it never again makes someone count as revenue.
+12. A refund changes no revenue before its own time.
+13. The rules for refunds change no figure in a file that has none.
 
 ## Other rules
 - A notice is known by what it says, and not by an id. Two that differ in their time or their price are both applied.
-- Notices of one customer at one instant are applied in the order trial, failed, paid, changed, resumed, canceled, and make at most one change. Of two payments or two trials the longer period goes last, and then the dearer plan does, as it does of two changes.
+- Notices of one customer at one instant are applied in the order trial, failed, paid, changed, resumed, canceled, refunded, and make at most one change. Of two payments or two trials the longer period goes last, and then the dearer plan does, as it does of two changes.
 - A notice that's dated in the future takes effect when its time comes, except that its name and address are used at once.
 - A payment that extends the paid period undoes a cancellation, even if it's a retry. So does one that ends a year early. Any other, such as the charge for an upgrade, sets the plan and leaves the period and the cancellation alone.
 - Ending a year early gives up all the time that was paid for before, whichever payments it came from. A month that's paid at the same instant as a longer year doesn't end it, since the longer period goes last.
+- Of two payments at one instant, a refund is of the one that goes last. `paid` notices with the same time, price and `until` are one payment, whatever names or address they give, and are refunded together.
+- If a refund leaves time that was paid for earlier, that period is as it was before the payment: a year can still be ended early, and a cancellation that the payment undid stands again, unless they've resumed since. Only a cancellation puts them under "Leaving".
+- A refund doesn't bring back a year or a trial that the payment ended, or a failure that it settled.
+- After a refund, any payment of more than $0 brings back the grace period. Resuming doesn't.
+- A departure's cause is "refunded" if the refund took away paid time or grace, even if they leave later. Someone who had already left, or is on a free plan, keeps that standing.
 - A `paid` notice for $0 sets the plan and settles a failed payment, and its `until` is ignored. So someone who leaves a free plan is revenue only once they've paid, and only for the period that they paid for.
 - The grace period starts when the paid period ends, whether a payment failed or no notice came at all, so retries don't prolong it.
 - A free plan has no grace period, since no payment is due.
@@ -29,6 +38,7 @@
 - Changes are named by monthly revenue. So moving to a discounted yearly plan is a downgrade, moving to a free plan is a departure, and a payment after the grace period is a return.
 - Months begin at midnight UTC, and a change at that instant belongs to the new month.
 - A signup that's dated in the future doesn't start the months until its time comes.
+- In an earlier month's list, the column headed "Now" is about today, which shows who has left since.
 - When the chosen month is lost, only a list of its own numbers closes. A list about today stays open, and so does a history.
 - If the clock is set back into the chosen month, that's this month again, and the dashboard moves on with the clock.
 - The trend's selection stays with its month, even when a new one begins. If that month is lost, the one that the dashboard shows is selected.
