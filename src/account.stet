@@ -1,6 +1,6 @@
 // The billing rules: what each notice does to one customer's account, and what time does to it.
 import ./notice { Event }
-import ./plan { Cents, Plan }
+import ./plan { Cents, Interval, Plan }
 
 // A monthly payment that runs out this soon after a yearly one may be a late charge for the month
 // before the year began.
@@ -10,10 +10,18 @@ const longest_month = 31 * 24h
 pub data Term {
   plan: Plan,
   until: Moment,
-  is_paid: Bool,
+  is_paid: Bool,  // False for a trial, and once a refund has left them no paid time.
   is_canceled: Bool = false,
-  year_paid_at: Moment? = none,  // If a yearly payment bought the period, or last extended it.
+  year_paid_at: Moment? = none,    // If a yearly payment bought the period, or last extended it.
+  payment: Payment? = none,        // The latest of more than $0. A trial has none.
+  earlier_period: Period? = none,  // What a refund of that payment would leave.
+  refunded_at: Moment? = none,     // If that payment has been given back.
 }
+
+// Notices that agree on these are about the same payment, whatever names they give.
+pub data Payment { at: Moment, until: Moment, cents: Cents, interval: Interval }
+
+pub data Period { until: Moment, is_canceled: Bool, year_paid_at: Moment? }
 
 // `failed_at` is the time of the last failed payment, unless a payment has succeeded since.
 pub data Account { term: Term? = none, failed_at: Moment? = none }
@@ -29,12 +37,13 @@ pub table Status | is_paying: Bool {
   canceled       | false
   lapsed         | false  // The grace period ran out.
   free           | false  // Has moved to a free plan, and the paid period is over.
+  refunded       | false  // A refund took away their paid time or their grace.
 }
 
 // When the customer is gone, unless another notice comes first. Someone who has canceled, or is on
-// a free plan, owes nothing more, so there's no payment to wait for.
+// a free plan, owes nothing more, so there's no payment to wait for. Nor is there after a refund.
 pub fn Term.ends_at(self, grace: Duration) -> Moment {
-  if @is_canceled or @plan.is_free() { @until } else { @until + grace }
+  if @is_canceled or @plan.is_free() or @refunded_at is not none { @until } else { @until + grace }
 }
 
 // The moments at which the clock alone can change things. They may be the same.
@@ -58,25 +67,55 @@ pub fn Account.apply(edit self, event: Event, at: Moment) {
     :failed => @failed_at = at
     :paid(plan, until) => {
       @failed_at = none
-
-      // A charge of nothing, or one inside a period that's already paid for, as for an upgrade,
-      // buys no time. So it neither moves the end of the period nor undoes a cancellation. But a
-      // month that ends a year early is a new period like any other.
-      is_covered = @term is some(term)
-        and term.is_paid
-        and until <= term.until
-        and not term.is_ended_early_by(plan, at, until)
-      if plan.is_free() or is_covered {
-        @change_plan(plan)
-      } else {
-        year_paid_at = if plan.interval is :year { at } else { none }
-        @term = Term { plan, until, is_paid: true, year_paid_at }
-      }
+      if plan.is_free() { @change_plan(plan) } else { @pay(plan, at, until) }
     }
     :changed(plan) => @change_plan(plan)
     // Once the period is over, only a payment brings someone back.
-    :resumed => if edit @term is some(term) and at < term.until { term.is_canceled = false }
-    :canceled => if edit @term is some(term) { term.is_canceled = true }
+    :resumed => if edit @term is some(term) and at < term.until { term.set_canceled(false) }
+    :canceled => if edit @term is some(term) { term.set_canceled(true) }
+    :refunded => if edit @term is some(term) { term.refund(at) }
+  }
+}
+
+fn Account.pay(edit self, plan: Plan, at: Moment, until: Moment) {
+  payment = Payment { at, until, cents: plan.cents, interval: plan.interval }
+  var earlier_period: Period? = none
+
+  // A month that ends a year early is a new period, and keeps nothing of the year.
+  if edit @term is some(term) and term.is_paid and not term.is_ended_early_by(plan, at, until) {
+    earlier_period = Period {
+      until: term.until,
+      is_canceled: term.is_canceled,
+      year_paid_at: term.year_paid_at,
+    }
+
+    // A charge inside a period that's already paid for, as for an upgrade, buys no time. So it
+    // neither moves the end of the period nor undoes a cancellation.
+    if until <= term.until {
+      // A payment that's delivered twice mustn't outlast its refund.
+      if term.payment != payment { term.earlier_period = earlier_period }
+      (term.plan, term.payment, term.refunded_at) = (plan, payment, none)
+      return
+    }
+  }
+
+  year_paid_at = if plan.interval is :year { at } else { none }
+  @term = Term { plan, until, is_paid: true, year_paid_at, payment, earlier_period }
+}
+
+fn Term.set_canceled(edit self, is_canceled: Bool) {
+  @is_canceled = is_canceled
+  if edit @earlier_period is some(period) { period.is_canceled = is_canceled }
+}
+
+fn Term.refund(edit self, at: Moment) {
+  if not @is_paid or @refunded_at is not none { return }
+
+  @refunded_at = at
+  if @earlier_period is some(period) and at < period.until {
+    (@until, @is_canceled, @year_paid_at) = (period.until, period.is_canceled, period.year_paid_at)
+  } else {
+    (@until, @is_paid, @year_paid_at) = (min(@until, at), false, none)
   }
 }
 
@@ -86,29 +125,35 @@ fn Account.change_plan(edit self, plan: Plan) {
 
 pub fn Account.status(self, now: Moment, grace: Duration) -> Status {
   term = @term else return :prospect
-  phase: Phase = if now < term.until {
-    :running
-  } else if now < term.ends_at(grace) {
-    :grace
+  is_running = now < term.until
+  if is_running or now < term.ends_at(grace) {
+    status_of(term.is_paid, is_running, term.is_canceled)
   } else {
-    :over
+    term.final_status(grace)
   }
-
-  status_of(term.is_paid, phase, term.is_canceled, term.plan.is_free())
 }
 
-type Phase = running | grace | over
+table status_of(is_paid: Bool, is_running: Bool, is_canceled: Bool) -> Status {
+  false | true  | _     => :trialing
+  false | false | _     => :trial_due
+  true  | true  | false => :active
+  true  | true  | true  => :leaving
+  true  | false | _     => :overdue
+}
 
-table status_of(is_paid: Bool, phase: Phase, is_canceled: Bool, is_free: Bool) -> Status {
-  false | :running | _     | _     => :trialing
-  false | :grace   | _     | _     => :trial_due
-  false | :over    | _     | _     => :trial_expired
-  true  | :running | false | _     => :active
-  true  | :running | true  | _     => :leaving
-  true  | :grace   | _     | _     => :overdue
-  true  | :over    | true  | _     => :canceled
-  true  | :over    | false | false => :lapsed
-  true  | :over    | false | true  => :free
+// A refund is only why someone left if it cost them paid time or grace.
+fn Term.final_status(self, grace: Duration) -> Status {
+  payment = @payment else return :trial_expired
+  if @plan.is_free() {
+    return if @is_canceled { :canceled } else { :free }
+  }
+
+  if @refunded_at is some(at)
+      and (@until < payment.until or (not @is_canceled and at <= @until + grace)) {
+    return :refunded
+  }
+
+  if @is_canceled { :canceled } else { :lapsed }
 }
 
 // What this customer adds to monthly revenue.
@@ -116,11 +161,12 @@ pub fn Account.revenue(self, now: Moment, grace: Duration) -> Cents {
   claim result
     == if @term is some(known)
         and known.is_paid
-        and (now < known.until or (not known.is_canceled and now < known.until + grace)) {
-          known.plan.monthly_cents()
-        } else {
-          0
-        }
+        and (now < known.until
+          or (not known.is_canceled and known.refunded_at is none and now < known.until + grace)) {
+            known.plan.monthly_cents()
+          } else {
+            0
+          }
 
   term = @term else return 0
   if @status(now, grace).is_paying { term.plan.monthly_cents() } else { 0 }

@@ -78,3 +78,77 @@ test "only a payment makes a stranger or a former subscriber count" {
   expect account_after([(40, event)]).revenue(day(40), week) == 0
   expect account_after([(0, paid(900, 30)), (40, event)]).revenue(day(40), week) == 0
 }
+
+test "a refund ends the period at once, and only a payment brings them back" {
+  event = each(changed(2900), paid(0, 60), Event.resumed, Event.failed, Event.refunded)
+  var account = account_after([(0, paid(900, 30)), (5, each(Event.failed, Event.canceled))])
+  account.apply(:refunded, day(10))
+  expect account.on(day(10)) == (:refunded, 0)
+
+  account.apply(event, day(11))
+  account.apply(changed(900), day(12))
+  expect account.on(day(12)) == (:refunded, 0)
+}
+
+test "a refunded renewal or upgrade leaves the earlier time at the new price, with no grace" {
+  var account = account_after([(0, paid(900, 30)), (20, paid(2900, each(25, 30, 60)))])
+  for number in 21..=each(21, 22) { account.apply(:refunded, day(number)) }
+  account.apply(:resumed, day(23))
+  expect account.on(day(30) - 1us) == (:active, 2900) and account.on(day(30)) == (:refunded, 0)
+}
+
+test "a refund passes over a payment of nothing" {
+  account = account_after([(0, paid(900, 30)), (1, paid(0, 60)), (2, changed(900)), (3, :refunded)])
+  expect account.on(day(3)) == (:refunded, 0)
+}
+
+test "any payment after a refund is followed by grace" {
+  until = each(30, 50, 60)
+  account = account_after([
+    (0, paid(900, 30)),
+    (20, paid(900, 60)),
+    (21, :refunded),
+    (22, paid(900, until)),
+  ])
+  expect account.on(day(until) - 1us) == (:active, 900)
+    and account.on(day(until)) == (:overdue, 900)
+}
+
+test "a cancellation that a refunded renewal undid stands again, unless they've resumed" {
+  (event, expected) = each((Event.failed, Status.leaving), (Event.resumed, Status.active))
+  account = account_after([
+    (0, paid(900, 30)),
+    (5, :canceled),
+    (20, paid(900, 60)),
+    (21, event),
+    (22, :refunded),
+  ])
+  expect account.on(day(29)) == (expected, 900) and account.on(day(30)) == (:refunded, 0)
+}
+
+test "a refund neither ends a trial nor brings one back" {
+  later = account_after([(0, paid(900, 30)), (32, trial(900, 40)), (33, :refunded)])
+  expect later.on(day(33)) == (:trialing, 0) and later.on(day(40)) == (:trial_due, 0)
+
+  var ended = account_after([(0, trial(900, 14)), (1, paid(900, 31)), (2, :refunded)])
+  expect ended.on(day(2)) == (:refunded, 0)
+  ended.apply(trial(900, 14), day(3))
+  expect ended.on(day(3)) == (:trialing, 0)
+}
+
+test "a refund is only why they left if it cost them time or grace" {
+  (event, refunded_on, expected) = each(
+    (Event.canceled, 29, Status.refunded),
+    (Event.canceled, 30, Status.canceled),
+    (Event.failed, 37, Status.refunded),
+    (Event.failed, 38, Status.lapsed),
+    (changed(0), 10, Status.free),
+  )
+  account = account_after([(0, paid(900, 30)), (5, event), (refunded_on, :refunded)])
+  expect account.on(day(refunded_on)) == (expected, 0)
+}
+
+test "someone who cancels, and is refunded a charge that bought no time, leaves by canceling" {
+  account = account_after([(0, paid(900, 30)), (4, paid(900, 30)), (5, :canceled), (6, :refunded)])
+  expect account.on(day(29)) == (:leaving, 900) and account.on(day(30)) == (:canceled, 0)
+}

@@ -1,6 +1,7 @@
 import random
-import ./helpers { Story, changed, day, notices_of, paid, trial, week }
+import ./helpers { Story, changed, day, monthly, notices_of, paid, trial, week }
 import ./notice { Event }
+import ./plan { Plan }
 
 test "duplicate or shuffled notices make the same book" (story: Story, seed: u32) {
   notices = story.notices()
@@ -59,4 +60,15 @@ test "a person goes by their latest name and address, or else by their id" {
     == ["c1 <>", "Ann Lee <ann@example.com>"]
   expect book.find("c2")?.name == "Ann Lee"
   expect book.find(each("c0", "c15", "c3")) is none
+}
+
+test "a payment that's delivered again under another name is refunded with it" {
+  (name, plan, revenue) = each(
+    ("Ann Lee", monthly(900), 0),
+    ("", Plan { ..monthly(900), name: "" }, 0),
+    ("", monthly(500), 900),  // At another price it's another payment, whose time is left.
+  )
+  again = Notice { customer: "ann", at: day(0), event: :paid(plan, day(30)), name }
+  notices = notices_of("ann", [(0, paid(900, 30)), (5, :refunded)]) + [again]
+  expect Book.new(notices, week).revenue_at(day(5)) == revenue
 }

@@ -10,6 +10,7 @@ pub type Event =
   | changed(plan: Plan)
   | resumed
   | canceled
+  | refunded
 
 // `name` and `email` are empty if the notice doesn't give them.
 pub data Notice { customer: Text, at: Moment, event: Event, name: Text = "", email: Text = "" }
@@ -66,7 +67,7 @@ pub proof fn order_and_repeats_are_ignored(some_order: List<Notice>, another: Li
 type EventKey = (Int, Moment, (Int, Int, Int, Str))
 
 // Of two notices at one instant, the later one here has the last word: a payment settles a failure,
-// a cancellation stands, and of two plans the dearer one wins.
+// a cancellation stands, a refund takes back a payment, and of two plans the dearer one wins.
 fn Event.sort_key(self) -> EventKey {
   no_time = Moment.epoch()
   no_plan: (Int, Int, Int, Str) = (0, 0, 0, "")
@@ -77,13 +78,14 @@ fn Event.sort_key(self) -> EventKey {
     :changed(plan) => (3, no_time, plan.sort_key())
     :resumed => (4, no_time, no_plan)
     :canceled => (5, no_time, no_plan)
+    :refunded => (6, no_time, no_plan)
   }
 }
 
 pub data SkippedLine { number: Size, reason: Text }
 pub data NoticeFile { notices: List<Notice> = [], skipped: List<SkippedLine> = [] }
 
-type Kind = trial | failed | paid | changed | resumed | canceled
+type Kind = trial | failed | paid | changed | resumed | canceled | refunded
 
 // A line as it's written. Which of the optional fields it needs depends on its kind.
 data Line {
@@ -134,6 +136,7 @@ fn parse_line(bytes: [u8]) -> Notice {
     :changed => :changed(line.whole_plan())
     :resumed => :resumed
     :canceled => :canceled
+    :refunded => :refunded
   }
 
   Notice { customer: line.customer, at, event, name: line.name else "", email: line.email else "" }
@@ -148,6 +151,7 @@ pub fn Notice.to_line(self) -> Text {
     :changed(plan) => (:changed, plan, none)
     :resumed => (:resumed, none, none)
     :canceled => (:canceled, none, none)
+    :refunded => (:refunded, none, none)
   }
 
   json.encode(Line {

@@ -13,6 +13,7 @@ test "each kind of notice is read" {
     (`"type":"failed"` + `,"id":"evt_1"`, Event.failed),
     (`"type":"resumed"` + `,"name":null`, Event.resumed),
     (`"type":"canceled"` + `,"cents":5`, Event.canceled),
+    (`"type":"refunded"` + `,"plan":"Pro"`, Event.refunded),
   )
   expect parse_line("\{{start},{fields}}")
     == Notice { customer: "ann", at: Moment.from_seconds(60), event }
@@ -20,7 +21,7 @@ test "each kind of notice is read" {
 
 test "a notice that's incomplete or impossible is refused, with the field at fault" {
   (fields, field) = each(
-    (`"type":"refunded"`, "type"),
+    (`"type":"disputed"`, "type"),
     (`"type":"changed","per":"year"`, "cents"),
     (`"type":"changed","cents":5`, "per"),
     (`"type":"changed","cents":5,"per":"week"`, "per"),

@@ -114,6 +114,7 @@ fn cause(history: History, index: Size) -> Text {
   step = history.steps[index]
   match step.status {
     :canceled => "canceled"
+    :refunded => "refunded"
     :lapsed => "payment never came"
     :trialing => "went back on trial"
     else => "{dollars(history.revenue_before(index))} to {dollars(step.revenue)}"

@@ -236,7 +236,7 @@ spec fn takes_back(later: Notice, cancellation: Notice, notices: [Notice]) -> Bo
         and paid_until(payment) is some(already)
         and later.at < until <= already
     }
-    :trial(_, _) | :failed | :changed(_) | :canceled => false
+    :trial(_, _) | :failed | :changed(_) | :canceled | :refunded => false
   }
 }
 

@@ -84,7 +84,7 @@ fn describe_deadline(leads_to: Status) -> Text {
     :trial_due => "Trial ended"
     :trial_expired => "Trial expired without a payment"
     :overdue => "Renewal fell due"
-    :canceled | :free => "Paid period ended"
+    :canceled | :free | :refunded => "Paid period ended"
     :lapsed => "Time to pay ran out"
     :prospect | :trialing | :active | :leaving => panic("no deadline leads to this")
   }
@@ -98,6 +98,7 @@ fn describe(event: Event) -> Text {
     :changed(plan) => "Changed to {priced(plan)}"
     :resumed => "Asked to resume"
     :canceled => "Canceled"
+    :refunded => "Payment refunded"
   }
 }
 

@@ -59,6 +59,7 @@ pub fn standing(step: Step, grace: Duration) -> Text {
     :canceled => "canceled and left"
     :lapsed => "left without paying"
     :free => "on a free plan"
+    :refunded => "refunded and left"
   }
 }
 

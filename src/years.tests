@@ -131,3 +131,17 @@ test "a yearly charge, a monthly one to the year's end or a change of plan leave
   expect changes(notices)[1..] == ["1 Mar 2027 departure -{price}"]
   expect_watched(notices, :leaving, on(4, 20), year_end)
 }
+
+test "refunding the month that ended a year doesn't bring the year back" {
+  notices = with_her_year([(on(5, 1), :paid(monthly(7900), on(6, 1))), (on(5, 10), :refunded)])
+  expect changes(notices) == ["1 May 2026 upgrade +$54.83", "10 May 2026 departure -$79.00"]
+}
+
+test "a year whose extension was refunded can still be ended early" {
+  notices = with_her_year([
+    (on(5, 1), :paid(each(yearly(29_000), monthly(2417)), on(3, 1, 2028))),
+    (on(5, 2), :refunded),
+    (on(5, 3), :paid(monthly(7900), on(6, 1))),
+  ])
+  expect changes(notices) == ["3 May 2026 upgrade +$54.83", "8 Jun 2026 departure -$79.00"]
+}
