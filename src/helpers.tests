@@ -49,6 +49,7 @@ pub type Action =
   | changed(Price)
   | resumed
   | canceled
+  | refunded
 
 pub table Contact | full_name: Str   | email: Str {
   absent          | ""               | ""
@@ -91,6 +92,7 @@ pub fn Story.notices(self) -> List<Notice> {
       :changed(price) => :changed(plan_at(price))
       :resumed => :resumed
       :canceled => :canceled
+      :refunded => :refunded
     }
 
     (name, email) = (draft.contact.full_name, draft.contact.email)
@@ -115,6 +117,18 @@ pub fn Story.with_year(self, bills: [Bill]) -> Story {
   })
 
   Story { ..self, drafts: @drafts + drafts }
+}
+
+// Few stories have a refund that leaves paid time, either. This gives every notice to Ann, at a few
+// instants within a month, and delivers each again under another name.
+pub fn Story.crowded(self) -> Story {
+  drafts = @drafts.flat_map(draft => {
+    when = When { ..draft.when, day: draft.when.day % 7 * 5 }
+    moved = Draft { ..draft, customer: :ann, when }
+    [moved, Draft { ..moved, contact: :plain }]
+  })
+
+  Story { ..self, drafts }
 }
 
 // One customer's notices, each given with its day.

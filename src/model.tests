@@ -180,19 +180,23 @@ type Subscriber {
   price: Int = 0,
   year_paid_on: Int? = none,  // If a yearly payment bought the period, or last extended it.
   is_canceled: Bool = false,
+  canceled_on: Int? = none,      // Unless they've resumed since. A payment leaves this alone.
+  receipts: List<Receipt> = [],  // Those that are neither refunded nor given up with a year.
+  is_refunded: Bool = false,
   failed_on: Int? = none,
   revenue: Int = 0,
   signup: YearMonth? = none,
 }
 
 type Stage = stranger | trying | paying
+data Receipt { paid_on: Int, price: Price, until: Int }
 
 fn Subscriber.act(edit self, action: Action, tick: Int) {
   is_paid_up = @stage is :paying and tick < @until
   match action {
     :trial(price, days) => if not is_paid_up {
       (@stage, @until, @is_canceled) = (:trying, tick + days * ticks_per_day, false)
-      @price = monthly_price(price)
+      (@price, @is_refunded) = (monthly_price(price), false)
     }
     :failed => @failed_on = tick
     :paid(:free, _) => (@price, @failed_on) = (0, none)
@@ -206,15 +210,33 @@ fn Subscriber.act(edit self, action: Action, tick: Int) {
         (@stage, @until, @is_canceled) = (:paying, until, false)
         @year_paid_on = if price is :annual | :vast { tick } else { none }
       }
+
+      if ends_year { @receipts.clear() }
+      @receipts.push_unique(Receipt { paid_on: tick, price, until })
+      @is_refunded = false
     }
     :changed(price) => if @stage is not :stranger { @price = monthly_price(price) }
-    :resumed => if tick < @until { @is_canceled = false }
-    :canceled => @is_canceled = true
+    :resumed => if tick < @until { (@is_canceled, @canceled_on) = (false, none) }
+    :canceled => (@is_canceled, @canceled_on) = (true, tick)
+    :refunded => if @stage is :paying and not @is_refunded { @give_back(tick) }
+  }
+}
+
+// Works the period out afresh from the other payments.
+fn Subscriber.give_back(edit self, tick: Int) {
+  _ = @receipts.pop()
+  (@is_refunded, @until, @year_paid_on) = (true, tick, none)
+  for receipt in @receipts {
+    if receipt.until > @until {
+      @until = receipt.until
+      @year_paid_on = if receipt.price is :annual | :vast { receipt.paid_on } else { none }
+      @is_canceled = @canceled_on is some(canceled_on) and receipt.paid_on <= canceled_on
+    }
   }
 }
 
 fn Subscriber.has_time_left(self, tick: Int, grace: Int) -> Bool {
-  tick < @until or (not @is_canceled and @price > 0 and tick < @until + grace)
+  tick < @until or (not @is_canceled and not @is_refunded and @price > 0 and tick < @until + grace)
 }
 
 fn Subscriber.is_subscriber(self, tick: Int, grace: Int) -> Bool {
@@ -248,6 +270,7 @@ fn turn_of(action: Action) -> (Int, Int, Int) {
     :changed(price) => (3, 0, monthly_price(price))
     :resumed => (4, 0, 0)
     :canceled => (5, 0, 0)
+    :refunded => (6, 0, 0)
   }
 }
 

@@ -93,6 +93,14 @@ test "a year ends when the model's does, whatever is paid during it" (
   expect_the_models_numbers(story.with_year(bills))
 }
 
+test "a refund leaves what the model's does, among payments that overlap and repeat" (
+  story: Story,
+  bills: List<Bill>,
+) {
+  set_time_limit(120s)
+  expect_the_models_numbers(story.with_year(bills.first_items(3)).crowded())
+}
+
 fn expect_the_models_numbers(story: Story) {
   book = book_of(story)
   var business = Model.new(story)
