@@ -12,19 +12,26 @@ pub data Term {
   until: Moment,
   is_paid: Bool,  // False for a trial, and once a refund has left them no paid time.
   is_canceled: Bool = false,
-  year_paid_at: Moment? = none,    // If a yearly payment bought the period, or last extended it.
-  payment: Payment? = none,        // The latest of more than $0. A trial has none.
-  earlier_period: Period? = none,  // What a refund of that payment would leave.
-  refunded_at: Moment? = none,     // If that payment has been given back.
+  year_paid_at: Moment? = none,  // If a yearly payment bought the period, or last extended it.
+  refunded_at: Moment? = none,   // If their latest payment has been given back.
+  is_cut_short: Bool = false,    // That refund took away time that hadn't run out.
+}
+
+// `failed_at` is the time of the last failed payment, unless a payment has succeeded since.
+pub data Account { term: Term? = none, failed_at: Moment? = none }
+
+// An account, and what it takes to undo its latest payment. A history keeps a copy of the account
+// at every step, so this is kept apart.
+pub data Ledger {
+  account: Account = Account {},
+  payment: Payment? = none,        // The latest of more than $0.
+  earlier_period: Period? = none,  // What a refund of it would leave.
 }
 
 // Notices that agree on these are about the same payment, whatever names they give.
 pub data Payment { at: Moment, until: Moment, cents: Cents, interval: Interval }
 
 pub data Period { until: Moment, is_canceled: Bool, year_paid_at: Moment? }
-
-// `failed_at` is the time of the last failed payment, unless a payment has succeeded since.
-pub data Account { term: Term? = none, failed_at: Moment? = none }
 
 pub table Status | is_paying: Bool {
   prospect       | false  // Has never had a trial or paid.
@@ -58,65 +65,69 @@ fn Term.is_ended_early_by(self, plan: Plan, at: Moment, until: Moment) -> Bool {
     and paid_at + longest_month < until < @until
 }
 
-pub fn Account.apply(edit self, event: Event, at: Moment) {
+pub fn Ledger.apply(edit self, event: Event, at: Moment) {
   match event {
     :trial(plan, until) => {
-      is_paid_up = @term is some(term) and term.is_paid and at < term.until
-      if not is_paid_up { @term = Term { plan, until, is_paid: false } }
+      is_paid_up = @account.term is some(term) and term.is_paid and at < term.until
+      if not is_paid_up { @account.term = Term { plan, until, is_paid: false } }
     }
-    :failed => @failed_at = at
+    :failed => @account.failed_at = at
     :paid(plan, until) => {
-      @failed_at = none
-      if plan.is_free() { @change_plan(plan) } else { @pay(plan, at, until) }
+      @account.failed_at = none
+      if plan.is_free() { @account.change_plan(plan) } else { @pay(plan, at, until) }
     }
-    :changed(plan) => @change_plan(plan)
+    :changed(plan) => @account.change_plan(plan)
     // Once the period is over, only a payment brings someone back.
-    :resumed => if edit @term is some(term) and at < term.until { term.set_canceled(false) }
-    :canceled => if edit @term is some(term) { term.set_canceled(true) }
-    :refunded => if edit @term is some(term) { term.refund(at) }
+    :resumed => if @account.term is some(term) and at < term.until { @set_canceled(false) }
+    :canceled => @set_canceled(true)
+    :refunded => @refund(at)
   }
 }
 
-fn Account.pay(edit self, plan: Plan, at: Moment, until: Moment) {
+fn Ledger.pay(edit self, plan: Plan, at: Moment, until: Moment) {
   payment = Payment { at, until, cents: plan.cents, interval: plan.interval }
-  var earlier_period: Period? = none
 
-  // A month that ends a year early is a new period, and keeps nothing of the year.
-  if edit @term is some(term) and term.is_paid and not term.is_ended_early_by(plan, at, until) {
-    earlier_period = Period {
-      until: term.until,
-      is_canceled: term.is_canceled,
-      year_paid_at: term.year_paid_at,
-    }
-
-    // A charge inside a period that's already paid for, as for an upgrade, buys no time. So it
-    // neither moves the end of the period nor undoes a cancellation.
-    if until <= term.until {
-      // A payment that's delivered twice mustn't outlast its refund.
-      if term.payment != payment { term.earlier_period = earlier_period }
-      (term.plan, term.payment, term.refunded_at) = (plan, payment, none)
-      return
-    }
+  // A month that ends a year early is a new period like any other, and keeps nothing of the year.
+  kept: Period? = if @account.term is some(term)
+      and term.is_paid
+      and not term.is_ended_early_by(plan, at, until) {
+    Period { until: term.until, is_canceled: term.is_canceled, year_paid_at: term.year_paid_at }
+  } else {
+    none
   }
 
-  year_paid_at = if plan.interval is :year { at } else { none }
-  @term = Term { plan, until, is_paid: true, year_paid_at, payment, earlier_period }
+  // A payment that's delivered twice mustn't outlast its refund.
+  if @payment != payment { (@payment, @earlier_period) = (payment, kept) }
+
+  // A charge inside a period that's already paid for, as for an upgrade, buys no time. So it
+  // neither moves the end of the period nor undoes a cancellation.
+  if kept is not none and edit @account.term is some(term) and until <= term.until {
+    (term.plan, term.refunded_at, term.is_cut_short) = (plan, none, false)
+  } else {
+    year_paid_at = if plan.interval is :year { at } else { none }
+    @account.term = Term { plan, until, is_paid: true, year_paid_at }
+  }
 }
 
-fn Term.set_canceled(edit self, is_canceled: Bool) {
-  @is_canceled = is_canceled
+fn Ledger.set_canceled(edit self, is_canceled: Bool) {
+  if edit @account.term is some(term) { term.is_canceled = is_canceled }
   if edit @earlier_period is some(period) { period.is_canceled = is_canceled }
 }
 
-fn Term.refund(edit self, at: Moment) {
-  if not @is_paid or @refunded_at is not none { return }
+fn Ledger.refund(edit self, at: Moment) {
+  edit term = @account.term else return
+  if not term.is_paid or term.refunded_at is not none { return }
 
-  @refunded_at = at
+  paid_until = term.until
   if @earlier_period is some(period) and at < period.until {
-    (@until, @is_canceled, @year_paid_at) = (period.until, period.is_canceled, period.year_paid_at)
+    term.until = period.until
+    term.is_canceled = period.is_canceled
+    term.year_paid_at = period.year_paid_at
   } else {
-    (@until, @is_paid, @year_paid_at) = (min(@until, at), false, none)
+    (term.until, term.is_paid, term.year_paid_at) = (min(paid_until, at), false, none)
   }
+
+  (term.refunded_at, term.is_cut_short) = (at, term.until < paid_until)
 }
 
 fn Account.change_plan(edit self, plan: Plan) {
@@ -143,17 +154,19 @@ table status_of(is_paid: Bool, is_running: Bool, is_canceled: Bool) -> Status {
 
 // A refund is only why someone left if it cost them paid time or grace.
 fn Term.final_status(self, grace: Duration) -> Status {
-  payment = @payment else return :trial_expired
+  if not @is_paid and @refunded_at is none { return :trial_expired }
   if @plan.is_free() {
     return if @is_canceled { :canceled } else { :free }
   }
 
-  if @refunded_at is some(at)
-      and (@until < payment.until or (not @is_canceled and at <= @until + grace)) {
-    return :refunded
+  has_lost_grace = @refunded_at is some(at) and not @is_canceled and at <= @until + grace
+  if @is_cut_short or has_lost_grace {
+    :refunded
+  } else if @is_canceled {
+    :canceled
+  } else {
+    :lapsed
   }
-
-  if @is_canceled { :canceled } else { :lapsed }
 }
 
 // What this customer adds to monthly revenue.

@@ -1,9 +1,9 @@
 import ./helpers { changed, day, paid, trial, week, yearly }
 
 fn account_after(events: [(Int, Event)]) -> Account {
-  var account = Account {}
-  for (number, event) in events { account.apply(event, day(number)) }
-  account
+  var ledger = Ledger {}
+  for (number, event) in events { ledger.apply(event, day(number)) }
+  ledger.account
 }
 
 fn Account.on(self, now: Moment) -> (Status, Int) { (@status(now, week), @revenue(now, week)) }
@@ -81,19 +81,18 @@ test "only a payment makes a stranger or a former subscriber count" {
 
 test "a refund ends the period at once, and only a payment brings them back" {
   event = each(changed(2900), paid(0, 60), Event.resumed, Event.failed, Event.refunded)
-  var account = account_after([(0, paid(900, 30)), (5, each(Event.failed, Event.canceled))])
-  account.apply(:refunded, day(10))
-  expect account.on(day(10)) == (:refunded, 0)
-
-  account.apply(event, day(11))
-  account.apply(changed(900), day(12))
-  expect account.on(day(12)) == (:refunded, 0)
+  events: List<(Int, Event)> = [
+    (0, paid(900, 30)),
+    (5, each(Event.failed, Event.canceled)),
+    (10, :refunded),
+  ]
+  expect account_after(events).on(day(10)) == (:refunded, 0)
+  expect account_after(events + [(11, event), (12, changed(900))]).on(day(12)) == (:refunded, 0)
 }
 
 test "a refunded renewal or upgrade leaves the earlier time at the new price, with no grace" {
-  var account = account_after([(0, paid(900, 30)), (20, paid(2900, each(25, 30, 60)))])
-  for number in 21..=each(21, 22) { account.apply(:refunded, day(number)) }
-  account.apply(:resumed, day(23))
+  (payment, event) = (paid(2900, each(25, 30, 60)), each(Event.refunded, Event.resumed))
+  account = account_after([(0, paid(900, 30)), (20, payment), (21, :refunded), (22, event)])
   expect account.on(day(30) - 1us) == (:active, 2900) and account.on(day(30)) == (:refunded, 0)
 }
 
@@ -130,10 +129,9 @@ test "a refund neither ends a trial nor brings one back" {
   later = account_after([(0, paid(900, 30)), (32, trial(900, 40)), (33, :refunded)])
   expect later.on(day(33)) == (:trialing, 0) and later.on(day(40)) == (:trial_due, 0)
 
-  var ended = account_after([(0, trial(900, 14)), (1, paid(900, 31)), (2, :refunded)])
-  expect ended.on(day(2)) == (:refunded, 0)
-  ended.apply(trial(900, 14), day(3))
-  expect ended.on(day(3)) == (:trialing, 0)
+  ended: List<(Int, Event)> = [(0, trial(900, 14)), (1, paid(900, 31)), (2, :refunded)]
+  expect account_after(ended).on(day(2)) == (:refunded, 0)
+  expect account_after(ended + [(3, trial(900, 14))]).on(day(3)) == (:trialing, 0)
 }
 
 test "a refund is only why they left if it cost them time or grace" {

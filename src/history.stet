@@ -4,7 +4,7 @@
 // more notices did, and the clock only decides how much of it has happened.
 part promises
 
-import ./account { Account, Status }
+import ./account { Account, Ledger, Status }
 import ./notice { Notice }
 import ./plan { Cents, Plan }
 
@@ -33,24 +33,26 @@ pub fn History.new(notices: [Notice], grace: Duration) -> History {
   proved require is_sorted_by_time(notices)
   claim is_history_of(result, notices, grace)
 
-  var steps = List<Step>(), account = Account {}
+  var steps = List<Step>(), ledger = Ledger {}
   for index, notice in notices {
     invariant index == notices.size or every step in steps { step.at < notices[index].at }
     invariant every now: Moment {
-      if index == 0 or notices[index - 1].at <= now { account == replayed(notices[..index], now) }
+      if index == 0 or notices[index - 1].at <= now { ledger == replayed(notices[..index], now) }
     }
 
     invariant every now: Moment {
       if index == notices.size or now < notices[index].at {
-        is_current(in_force(steps, now), replayed(notices[..index], now), now, grace)
+        is_current(in_force(steps, now), replayed(notices[..index], now).account, now, grace)
       }
     }
 
-    account.apply(notice.event, notice.at)
+    ledger.apply(notice.event, notice.at)
 
     // Notices of one instant make one step, so that nobody leaves and returns in no time.
     next = notices.get(index + 1)?.at
-    if next != notice.at { add_steps(edit steps, account, notice.at, next, grace) }
+    if next != notice.at {
+      add_steps(edit steps, ledger.account, notice.at, next, grace)
+    }
   }
 
   History { steps }

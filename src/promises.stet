@@ -22,7 +22,7 @@ pub spec fn cancellations_come_last(notices: [Notice]) -> Bool {
 // No deadline is missed: at any moment, the step in force agrees with replaying the notices.
 pub spec fn is_history_of(history: History, notices: [Notice], grace: Duration) -> Bool {
   is_sorted_by_time(notices) and every now: Moment {
-    is_current(in_force(history.steps, now), replayed(notices, now), now, grace)
+    is_current(in_force(history.steps, now), replayed(notices, now).account, now, grace)
   }
 }
 
@@ -240,15 +240,15 @@ spec fn takes_back(later: Notice, cancellation: Notice, notices: [Notice]) -> Bo
   }
 }
 
-// The account that results from applying each notice up to `now`.
-pub spec fn replayed(notices: [Notice], now: Moment) -> Account {
-  last = notices.last() else return Account {}
+// The ledger that results from applying each notice up to `now`.
+pub spec fn replayed(notices: [Notice], now: Moment) -> Ledger {
+  last = notices.last() else return Ledger {}
   before = replayed(notices[..notices.size - 1], now)
   if last.at <= now { applied(before, last) } else { before }
 }
 
-fn applied(account: Account, next: Notice) -> Account {
-  var changed = account
+fn applied(ledger: Ledger, next: Notice) -> Ledger {
+  var changed = ledger
   changed.apply(next.event, next.at)
   changed
 }
@@ -275,7 +275,7 @@ proof fn no_payment_is_forgotten(notices: [Notice], now: Moment) {
 
   claim every payment in in_effect(notices, now) {
     if paid_until(payment) is some(until) and now < until {
-      replayed(notices, now).term is some(term) and term.is_paid and term.until >= until
+      replayed(notices, now).account.term is some(term) and term.is_paid and term.until >= until
     }
   }
 
@@ -288,7 +288,7 @@ proof fn no_payment_is_forgotten(notices: [Notice], now: Moment) {
 proof fn no_payment_is_invented(notices: [Notice], now: Moment) {
   require is_sorted_by_time(notices)
 
-  claim if replayed(notices, now).term is some(term) and term.is_paid {
+  claim if replayed(notices, now).account.term is some(term) and term.is_paid {
     any payment in in_effect(notices, now) { paid_until(payment) == term.until }
   }
 
@@ -303,7 +303,7 @@ proof fn no_cancellation_is_forgotten(notices: [Notice], cancellation: Notice, n
   require every each in notices { each.customer == cancellation.customer }
 
   claim if stands(cancellation, in_effect(notices, now), now)
-      and replayed(notices, now).term is some(term) {
+      and replayed(notices, now).account.term is some(term) {
     not term.is_paid or term.is_canceled
   }
 
@@ -339,7 +339,7 @@ proof fn waiting_changes_nothing(notices: [Notice], then: Moment, now: Moment) {
 proof fn no_plan_is_forgotten(notices: [Notice], now: Moment) {
   require is_sorted_by_time(notices)
 
-  claim if replayed(notices, now).term is some(term) and term.is_paid {
+  claim if replayed(notices, now).account.term is some(term) and term.is_paid {
     any latest in notices {
       is_latest_plan(latest, notices, now) and plan_in(latest) == term.plan
     }
@@ -354,9 +354,9 @@ proof fn no_grace_is_forgotten(notices: [Notice], payment: Notice, now: Moment) 
   spec counted = in_effect(notices, now)
   spec is_uncut = every each in counted { not cuts_grace_short(each, payment, now) }
 
-  claim if is_uncut and replayed(notices, now).term is some(term) { not term.is_canceled }
+  claim if is_uncut and replayed(notices, now).account.term is some(term) { not term.is_canceled }
   claim if is_uncut and counted.has(payment) and paid_until(payment) is some(until) {
-    replayed(notices, now).term is some(term)
+    replayed(notices, now).account.term is some(term)
       and term.is_paid
       and term.until >= until
       and term.plan.cents > 0
@@ -374,18 +374,18 @@ proof fn the_period_is_the_furthest_payments(notices: [Notice], now: Moment) {
   spec bought_by = furthest_payment(in_effect(notices, now))
   spec latest = min(notices.last()?.at else now, now)
 
-  claim if replayed(notices, now).term is some(term) and term.is_paid {
+  claim if replayed(notices, now).account.term is some(term) and term.is_paid {
     bought_by is some(payment) and paid_until(payment) is some(until) and term.until <= until
   }
 
   claim if bought_by is some(payment) and paid_until(payment) is some(until) and latest < until {
-    replayed(notices, now).term is some(term)
+    replayed(notices, now).account.term is some(term)
       and term.is_paid
       and term.until == until
       and term.year_paid_at == if plan_in(payment)?.interval == :year { payment.at } else { none }
   }
 
-  claim if replayed(notices, now).term is some(term) and not term.is_paid {
+  claim if replayed(notices, now).account.term is some(term) and not term.is_paid {
     term.year_paid_at is none
   }
 
