@@ -2,8 +2,8 @@
 part book_promises
 
 import ./history {
-  History, cancellations_come_last, in_effect, is_active, is_gone, is_latest_plan,
-  is_monthly_payment_since, is_owed_grace, pays_for, plan_in, stands,
+  History, in_effect, is_active, is_gone, is_in_turn, is_latest_plan, is_monthly_payment_since,
+  is_owed_grace, is_refunded, may_precede, pays_for, plan_in, stands,
 }
 import ./notice { Notice }
 
@@ -33,7 +33,7 @@ pub spec fn are_dealt_out(notices: [Notice], people: [Person]) -> Bool {
 }
 
 pub spec fn Person.has_true_history(self, grace: Duration) -> Bool {
-  history.is_history_of(@history, @notices, grace) and cancellations_come_last(@notices)
+  history.is_history_of(@history, @notices, grace) and is_in_turn(@notices)
 }
 
 pub fn Book.new(take notices: List<Notice>, grace: Duration) -> Book {
@@ -48,11 +48,10 @@ fn people_in(ordered: [Notice], grace: Duration) -> List<Person> {
     every earlier in 0..later {
       ordered[earlier].customer < ordered[later].customer
         or (ordered[earlier].customer == ordered[later].customer
-          and ordered[earlier].at <= ordered[later].at)
+          and may_precede(ordered[earlier], ordered[later]))
     }
   }
 
-  proved require cancellations_come_last(ordered)
   claim is_in_customer_order(result) and are_dealt_out(ordered, result)
   claim every person in result { person.has_true_history(grace) }
 
@@ -90,7 +89,7 @@ pub proof fn order_and_repeats_are_ignored(
 }
 
 fn Person.new(notices: [Notice], grace: Duration) -> Person {
-  proved require history.is_sorted_by_time(notices), cancellations_come_last(notices)
+  proved require history.is_sorted_by_time(notices), is_in_turn(notices)
   claim notices.size > 0 and result.customer == notices[0].customer and result.notices == notices
   claim result.has_true_history(grace)
 

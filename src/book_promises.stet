@@ -2,7 +2,7 @@
 part of book
 
 // Whatever else is in the file, someone stays active for all that they've paid for, and the total
-// counts them, unless a year of theirs has been ended early since.
+// counts them, unless it has been refunded or a year of theirs has been ended early since.
 pub proof fn a_paid_period_is_honored(
   notices: List<Notice>,
   grace: Duration,
@@ -28,7 +28,8 @@ pub proof fn a_paid_period_is_honored(
 }
 
 // However years are ended, nobody loses time that they paid for but by paying for a monthly plan
-// afterwards. In particular, the month that ends a year is honored.
+// afterwards, or getting that very payment back. In particular, the month that ends a year is
+// honored, and so is the period before a renewal that's refunded.
 pub proof fn only_a_monthly_payment_shortens_a_period(
   notices: List<Notice>,
   grace: Duration,
@@ -41,12 +42,14 @@ pub proof fn only_a_monthly_payment_shortens_a_period(
   }
 
   claim if Book.new(notices, grace) returns book {
-    book.find(payment.customer) is some(person) and is_active(person.history, now)
+    book.find(payment.customer) is some(person)
+      and (is_active(person.history, now) or is_refunded(payment, person.notices, now))
   }
 
   a_paid_period_is_honored(notices, grace, payment, now)
   if Book.new(notices, grace) returns book {
-    if book.find(payment.customer) is some(person) {
+    if book.find(payment.customer) is some(person)
+        and not is_refunded(payment, person.notices, now) {
       history.only_a_monthly_payment_sets_aside(person.notices, payment, now)
     }
   }

@@ -4,7 +4,7 @@
 // more notices did, and the clock only decides how much of it has happened.
 part promises
 
-import ./account { Account, Ledger, Status }
+import ./account { Account, Ledger, Payment, Period, Status }
 import ./notice { Notice }
 import ./plan { Cents, Plan }
 

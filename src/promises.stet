@@ -7,15 +7,26 @@ pub spec fn is_sorted_by_time(notices: [Notice]) -> Bool {
   }
 }
 
-// Nothing that happens at the same instant as a cancellation comes after it.
-pub spec fn cancellations_come_last(notices: [Notice]) -> Bool {
+pub spec fn is_in_turn(notices: [Notice]) -> Bool {
   every later in 0..notices.size {
-    every earlier in 0..later {
-      if notices[earlier].event is :canceled and notices[later].event is not :canceled {
-        notices[earlier].customer != notices[later].customer
-          or notices[earlier].at < notices[later].at
-      }
-    }
+    every earlier in 0..later { may_precede(notices[earlier], notices[later]) }
+  }
+}
+
+// Within an instant, cancellations and then refunds come last. Of two payments the longer goes
+// last, and then the dearer.
+pub spec fn may_precede(first: Notice, second: Notice) -> Bool {
+  if first.at != second.at { return first.at < second.at }
+  match (first.event, second.event) {
+    (:refunded, next) => next is :refunded
+    (:canceled, next) => next is :canceled | :refunded
+    (:paid(plan, until), :paid(next_plan, next_until)) => (
+      until,
+      plan.monthly_cents(),
+      plan.cents,
+      plan.interval.months,
+    ) <= (next_until, next_plan.monthly_cents(), next_plan.cents, next_plan.interval.months)
+    else => true
   }
 }
 
@@ -37,19 +48,69 @@ pub spec fn pays_for(payment: Notice, now: Moment, extra: Duration) -> Bool {
 }
 
 // The notices that matter at `now`: those that have happened, from the last payment that ended a
-// year early. If none has, that's all of them.
+// year early if there is one, less the payments that have been refunded.
 pub spec fn in_effect(notices: [Notice], now: Moment) -> [Notice] {
   claim every each in result { notices.has(each) and each.at <= now }
 
   last = notices.last() else return []
   before = in_effect(notices[..notices.size - 1], now)
   if last.at > now { return before }
+  if last.event is :refunded {
+    return without(before, refundable(notices[..notices.size - 1], now)) + [last]
+  }
+
   if ends_year(last, furthest_payment(before)) { [last] } else { before + [last] }
+}
+
+// What a refund at `now` would leave in effect.
+spec fn left_by_refund(notices: [Notice], now: Moment) -> [Notice] {
+  without(in_effect(notices, now), refundable(notices, now))
+}
+
+spec fn refundable(notices: [Notice], now: Moment) -> Payment? {
+  payment_in(try latest_payment(notices, now))
+}
+
+spec fn latest_payment(notices: [Notice], now: Moment) -> Notice? {
+  claim if result is some(payment) {
+    notices.has(payment) and paid_until(payment) is not none and payment.at <= now
+  }
+
+  last = notices.last() else return none
+  if last.at <= now and paid_until(last) is not none { return last }
+  latest_payment(notices[..notices.size - 1], now)
+}
+
+spec fn without(notices: [Notice], payment: Payment?) -> [Notice] {
+  claim every each in result { notices.has(each) and not is_copy_of(each, payment) }
+  claim every each in notices { is_copy_of(each, payment) or result.has(each) }
+  claim result == notices or any each in notices { is_copy_of(each, payment) }
+
+  last = notices.last() else return []
+  before = without(notices[..notices.size - 1], payment)
+  if is_copy_of(last, payment) { before } else { before + [last] }
+}
+
+spec fn is_copy_of(each: Notice, payment: Payment?) -> Bool {
+  payment is not none and payment_in(each) == payment
+}
+
+spec fn payment_in(each: Notice) -> Payment? {
+  if each.event is :paid(plan, until) and plan.cents > 0 {
+    Payment { at: each.at, until, cents: plan.cents, interval: plan.interval }
+  } else {
+    none
+  }
 }
 
 // The payment that bought the paid period, or last extended it, is the first to reach furthest.
 spec fn furthest_payment(notices: [Notice]) -> Notice? {
   claim if result is some(payment) { notices.has(payment) and paid_until(payment) is not none }
+  claim every each in notices {
+    if paid_until(each) is some(until) {
+      result is some(payment) and paid_until(payment) is some(end) and until <= end
+    }
+  }
 
   last = notices.last() else return none
   before = furthest_payment(notices[..notices.size - 1])
@@ -90,7 +151,7 @@ pub spec fn is_gone(history: History, now: Moment) -> Bool {
 }
 
 // Whatever else arrives, such as a cancellation, someone stays active for all that they've paid
-// for, unless a year has been ended early since.
+// for, unless it has been refunded or a year has been ended early since.
 pub proof fn a_paid_period_is_honored(
   history: History,
   notices: [Notice],
@@ -98,7 +159,7 @@ pub proof fn a_paid_period_is_honored(
   payment: Notice,
   now: Moment,
 ) {
-  require is_history_of(history, notices, grace)
+  require is_history_of(history, notices, grace), is_in_turn(notices)
   require in_effect(notices, now).has(payment), pays_for(payment, now, 0s)
 
   claim is_active(history, now)
@@ -106,23 +167,39 @@ pub proof fn a_paid_period_is_honored(
   no_payment_is_forgotten(notices, now)
 }
 
-// A notice can only be put out of effect by a monthly payment that's made with it or after it.
+// A notice can only be put out of effect by its own refund, or by a monthly payment that's made
+// with it or after it.
 pub proof fn only_a_monthly_payment_sets_aside(notices: [Notice], earlier: Notice, now: Moment) {
-  require is_sorted_by_time(notices)
+  require is_in_turn(notices), not is_refunded(earlier, notices, now)
   require every each in notices { not is_monthly_payment_since(each, earlier, now) }
 
   claim if notices.has(earlier) and earlier.at <= now { in_effect(notices, now).has(earlier) }
 
   if notices.size > 0 {
     only_a_monthly_payment_sets_aside(notices[..notices.size - 1], earlier, now)
+    the_latest_payment_goes_last(notices[..notices.size - 1], now)
   }
+}
+
+// True if there has been a refund by `now`, and this was the latest payment at its time.
+pub spec fn is_refunded(payment: Notice, notices: [Notice], now: Moment) -> Bool {
+  any refund in notices { refund.at <= now and gives_back(refund, payment, notices) }
+}
+
+spec fn gives_back(refund: Notice, payment: Notice, notices: [Notice]) -> Bool {
+  refund.event is :refunded
+    and paid_until(payment) is not none
+    and payment.at <= refund.at
+    and every other in notices {
+      if paid_until(other) is not none and other.at <= refund.at { may_precede(other, payment) }
+    }
 }
 
 pub spec fn is_monthly_payment_since(each: Notice, earlier: Notice, now: Moment) -> Bool {
   each != earlier and is_monthly_payment(each) and earlier.at <= each.at <= now
 }
 
-// Only a cancellation, a new trial or a move to a free plan cuts a grace period short.
+// Only a cancellation, a refund, a new trial or a move to a free plan cuts a grace period short.
 pub proof fn grace_is_given(
   history: History,
   notices: [Notice],
@@ -130,7 +207,7 @@ pub proof fn grace_is_given(
   payment: Notice,
   now: Moment,
 ) {
-  require is_history_of(history, notices, grace)
+  require is_history_of(history, notices, grace), is_in_turn(notices)
   require is_owed_grace(payment, in_effect(notices, now), now), pays_for(payment, now, grace)
 
   claim is_active(history, now)
@@ -143,8 +220,8 @@ pub spec fn is_owed_grace(payment: Notice, notices: [Notice], now: Moment) -> Bo
 }
 
 spec fn cuts_grace_short(each: Notice, payment: Notice, now: Moment) -> Bool {
-  costs_nothing = each.event is :trial(_, _) or plan_in(each)?.cents == 0
-  each.at <= now and (each.event is :canceled or (costs_nothing and payment.at <= each.at))
+  owes_nothing = each.event is :trial(_, _) | :refunded or plan_in(each)?.cents == 0
+  each.at <= now and (each.event is :canceled or (owes_nothing and payment.at <= each.at))
 }
 
 // Nobody is revenue before they've paid, or after the grace that follows their paid period. So a
@@ -155,7 +232,7 @@ pub proof fn revenue_needs_a_payment(
   grace: Duration,
   now: Moment,
 ) {
-  require is_history_of(history, notices, grace), grace >= 0s
+  require is_history_of(history, notices, grace), is_in_turn(notices), grace >= 0s
 
   claim is_gone(history, now)
     or any payment in in_effect(notices, now) { pays_for(payment, now, grace) }
@@ -199,7 +276,7 @@ pub proof fn canceling_ends_with_the_paid_period(
   cancellation: Notice,
   now: Moment,
 ) {
-  require is_history_of(history, notices, grace), cancellations_come_last(notices)
+  require is_history_of(history, notices, grace), is_in_turn(notices)
   require every each in notices { each.customer == cancellation.customer }
   require stands(cancellation, in_effect(notices, now), now)
 
@@ -271,7 +348,7 @@ pub spec fn is_current(step: Step?, account: Account, now: Moment, grace: Durati
 }
 
 proof fn no_payment_is_forgotten(notices: [Notice], now: Moment) {
-  require is_sorted_by_time(notices)
+  require is_in_turn(notices)
 
   claim every payment in in_effect(notices, now) {
     if paid_until(payment) is some(until) and now < until {
@@ -279,60 +356,98 @@ proof fn no_payment_is_forgotten(notices: [Notice], now: Moment) {
     }
   }
 
-  if notices.size > 0 {
-    no_payment_is_forgotten(notices[..notices.size - 1], now)
-    the_period_is_the_furthest_payments(notices[..notices.size - 1], now)
-  }
+  the_period_is_the_furthest_payments(notices, now)
 }
 
 proof fn no_payment_is_invented(notices: [Notice], now: Moment) {
-  require is_sorted_by_time(notices)
+  require is_in_turn(notices)
 
   claim if replayed(notices, now).account.term is some(term) and term.is_paid {
     any payment in in_effect(notices, now) { paid_until(payment) == term.until }
   }
 
-  if notices.size > 0 {
-    no_payment_is_invented(notices[..notices.size - 1], now)
-    the_period_is_the_furthest_payments(notices[..notices.size - 1], now)
-  }
+  the_period_is_the_furthest_payments(notices, now)
 }
 
 proof fn no_cancellation_is_forgotten(notices: [Notice], cancellation: Notice, now: Moment) {
-  require is_sorted_by_time(notices), cancellations_come_last(notices)
+  require is_in_turn(notices)
   require every each in notices { each.customer == cancellation.customer }
 
+  spec ledger = replayed(notices, now)
+
   claim if stands(cancellation, in_effect(notices, now), now)
-      and replayed(notices, now).account.term is some(term) {
-    not term.is_paid or term.is_canceled
+      and ledger.account.term is some(term) {
+    not term.is_paid
+      or term.is_canceled
+      or (term.refunded_at is not none and term.until <= latest_time(notices, now))
+  }
+
+  claim if stands(cancellation, left_by_refund(notices, now), now)
+      and ledger.earlier_period is some(period) {
+    period.until <= latest_time(notices, now) or period.is_canceled
   }
 
   if notices.size > 0 {
     (before, last) = (notices[..notices.size - 1], notices[notices.size - 1])
     no_cancellation_is_forgotten(before, cancellation, now)
-    if last.at <= now
-        and last.event is not :canceled
-        and stands(cancellation, in_effect(notices, now), now) {
-      prove in_effect(notices, now) == in_effect(before, now) + [last]
-      prove in_effect(before, now).has(cancellation)
-      prove cancellation.at < last.at
-      prove not takes_back(last, cancellation, in_effect(notices, now))
-      prove stands(cancellation, in_effect(before, now), now)
-      waiting_changes_nothing(before, last.at, now)
-      no_payment_is_forgotten(before, last.at)
+    what_a_refund_would_leave(notices, now)
+    prove before.size == 0 or latest_time(before, now) <= latest_time(notices, now)
+    if last.at <= now and last.event is not :canceled {
       the_period_is_the_furthest_payments(before, now)
+      the_ledger_knows_the_latest_payment(before, now)
+      prove every each in before { may_precede(each, last) }
+      (was, counted, left) =
+        (replayed(before, now), in_effect(before, now), left_by_refund(before, now))
+      a_cancellation_stood_before(cancellation, counted, last, now)
+      a_cancellation_stood_before(cancellation, left, last, now)
+      prove is_period_of(paid_period(was), counted, last.at)
+      if stands(cancellation, in_effect(notices, now), now) {
+        if last.event is :refunded {
+          prove in_effect(notices, now) == left + [last]
+          prove stands(cancellation, left, now)
+        } else {
+          prove not ends_year(last, furthest_payment(counted))
+          prove in_effect(notices, now) == counted + [last]
+          prove stands(cancellation, counted, now)
+          prove not takes_back(last, cancellation, counted)
+          prove if last.event is :resumed and paid_period(was) is some(period) {
+            period.until <= last.at
+          }
+
+          prove if paid_until(last) is some(until) {
+            paid_period(was) is some(period) and last.at < until <= period.until
+          }
+        }
+      }
+
+      if stands(cancellation, left_by_refund(notices, now), now) {
+        if paid_until(last) is none {
+          prove left_by_refund(notices, now) == left + [last]
+          prove stands(cancellation, left, now)
+          prove if last.event is :resumed and was.earlier_period is some(period) {
+            period.until <= last.at
+          }
+        } else if is_copy_of(last, was.payment) {
+          prove stands(cancellation, left, now)
+        } else {
+          prove stands(cancellation, counted, now)
+        }
+      }
     }
   }
 }
 
-proof fn waiting_changes_nothing(notices: [Notice], then: Moment, now: Moment) {
-  require then <= now, every each in notices { each.at <= then }
+proof fn a_cancellation_stood_before(
+  cancellation: Notice,
+  before: [Notice],
+  last: Notice,
+  now: Moment,
+) {
+  require last.at <= now, last.event is not :canceled, last.customer == cancellation.customer
+  require every each in before { may_precede(each, last) }
 
-  claim replayed(notices, now) == replayed(notices, then)
-  claim in_effect(notices, now) == in_effect(notices, then)
-
-  if notices.size > 0 {
-    waiting_changes_nothing(notices[..notices.size - 1], then, now)
+  claim if stands(cancellation, before + [last], now) {
+    stands(cancellation, before, now) and not takes_back(last, cancellation, before)
   }
 }
 
@@ -349,47 +464,189 @@ proof fn no_plan_is_forgotten(notices: [Notice], now: Moment) {
 }
 
 proof fn no_grace_is_forgotten(notices: [Notice], payment: Notice, now: Moment) {
-  require is_sorted_by_time(notices)
+  require is_in_turn(notices)
 
   spec counted = in_effect(notices, now)
   spec is_uncut = every each in counted { not cuts_grace_short(each, payment, now) }
 
   claim if is_uncut and replayed(notices, now).account.term is some(term) { not term.is_canceled }
+  claim if is_uncut and replayed(notices, now).earlier_period is some(period) {
+    not period.is_canceled
+  }
+
   claim if is_uncut and counted.has(payment) and paid_until(payment) is some(until) {
     replayed(notices, now).account.term is some(term)
       and term.is_paid
       and term.until >= until
       and term.plan.cents > 0
+      and term.refunded_at is none
   }
 
   if notices.size > 0 {
-    no_grace_is_forgotten(notices[..notices.size - 1], payment, now)
-    the_period_is_the_furthest_payments(notices[..notices.size - 1], now)
+    (before, last) = (notices[..notices.size - 1], notices[notices.size - 1])
+    no_grace_is_forgotten(before, payment, now)
+    the_period_is_the_furthest_payments(before, now)
+    the_ledger_knows_the_latest_payment(before, now)
+    what_a_refund_would_leave(notices, now)
+    if is_uncut and last.at <= now {
+      prove every each in before { each.at <= last.at }
+      if not ends_year(last, furthest_payment(in_effect(before, now))) {
+        prove every each in in_effect(before, now) { not cuts_grace_short(each, payment, now) }
+      }
+    }
   }
 }
 
 proof fn the_period_is_the_furthest_payments(notices: [Notice], now: Moment) {
-  require is_sorted_by_time(notices)
+  require is_in_turn(notices)
 
-  spec bought_by = furthest_payment(in_effect(notices, now))
-  spec latest = min(notices.last()?.at else now, now)
+  spec ledger = replayed(notices, now)
+  spec latest = latest_time(notices, now)
 
-  claim if replayed(notices, now).account.term is some(term) and term.is_paid {
-    bought_by is some(payment) and paid_until(payment) is some(until) and term.until <= until
+  claim is_period_of(paid_period(ledger), in_effect(notices, now), latest)
+  claim is_period_of(ledger.earlier_period, left_by_refund(notices, now), latest)
+
+  if notices.size > 0 {
+    (before, last) = (notices[..notices.size - 1], notices[notices.size - 1])
+    the_period_is_the_furthest_payments(before, now)
+    the_ledger_knows_the_latest_payment(before, now)
+    what_a_refund_would_leave(notices, now)
+    prove before.size == 0 or latest_time(before, now) <= latest
+    if last.at <= now {
+      a_notice_keeps_both_periods_true(
+        replayed(before, now),
+        in_effect(before, now),
+        left_by_refund(before, now),
+        last,
+      )
+    }
+  }
+}
+
+proof fn a_notice_keeps_both_periods_true(
+  ledger: Ledger,
+  counted: [Notice],
+  left: [Notice],
+  next: Notice,
+) {
+  require is_period_of(paid_period(ledger), counted, next.at)
+  require is_period_of(ledger.earlier_period, left, next.at)
+  require every each in left { counted.has(each) }, is_settled(ledger)
+
+  spec after = applied(ledger, next)
+
+  claim if next.event is :refunded {
+    is_period_of(paid_period(after), left + [next], next.at)
+  } else if ends_year(next, furthest_payment(counted)) {
+    is_period_of(paid_period(after), [next], next.at)
+  } else {
+    is_period_of(paid_period(after), counted + [next], next.at)
   }
 
-  claim if bought_by is some(payment) and paid_until(payment) is some(until) and latest < until {
-    replayed(notices, now).account.term is some(term)
-      and term.is_paid
-      and term.until == until
-      and term.year_paid_at == if plan_in(payment)?.interval == :year { payment.at } else { none }
+  claim if is_copy_of(next, ledger.payment) {
+    is_period_of(after.earlier_period, left, next.at)
+  } else if paid_until(next) is none {
+    is_period_of(after.earlier_period, left + [next], next.at)
+  } else if ends_year(next, furthest_payment(counted)) {
+    after.earlier_period is none
+  } else {
+    is_period_of(after.earlier_period, counted, next.at)
   }
+}
 
-  claim if replayed(notices, now).account.term is some(term) and not term.is_paid {
-    term.year_paid_at is none
+// Once its latest payment has been refunded, another refund has nothing to take.
+spec fn is_settled(ledger: Ledger) -> Bool {
+  if ledger.account.term is some(term) and term.is_paid and term.refunded_at is not none {
+    paid_period(ledger) == ledger.earlier_period
+  }
+}
+
+spec fn latest_time(notices: [Notice], now: Moment) -> Moment {
+  min(notices.last()?.at else now, now)
+}
+
+spec fn paid_period(ledger: Ledger) -> Period? {
+  if ledger.account.term is some(term) and term.is_paid {
+    Period { until: term.until, is_canceled: term.is_canceled, year_paid_at: term.year_paid_at }
+  } else {
+    none
+  }
+}
+
+// One of these payments bought the period. If any has time left at `at`, it's the furthest.
+spec fn is_period_of(period: Period?, notices: [Notice], at: Moment) -> Bool {
+  (if period is some(known) {
+    any payment in notices { paid_until(payment) == known.until }
+  })
+    and if furthest_payment(notices) is some(payment)
+        and paid_until(payment) is some(until)
+        and at < until {
+          period is some(known)
+            and known.until == until
+            and known.year_paid_at
+              == if plan_in(payment)?.interval == :year { payment.at } else { none }
+        }
+}
+
+proof fn the_ledger_knows_the_latest_payment(notices: [Notice], now: Moment) {
+  spec ledger = replayed(notices, now)
+
+  claim ledger.payment == refundable(notices, now)
+  claim is_settled(ledger)
+
+  if notices.size > 0 {
+    the_ledger_knows_the_latest_payment(notices[..notices.size - 1], now)
+  }
+}
+
+proof fn the_latest_payment_goes_last(notices: [Notice], now: Moment) {
+  require is_in_turn(notices)
+
+  claim every each in notices {
+    if paid_until(each) is not none and each.at <= now {
+      latest_payment(notices, now) is some(latest) and may_precede(each, latest)
+    }
   }
 
   if notices.size > 0 {
-    the_period_is_the_furthest_payments(notices[..notices.size - 1], now)
+    the_latest_payment_goes_last(notices[..notices.size - 1], now)
   }
+}
+
+proof fn what_a_refund_would_leave(notices: [Notice], now: Moment) {
+  require is_in_turn(notices), notices.size > 0
+
+  spec before = notices[..notices.size - 1]
+  spec last = notices[notices.size - 1]
+  spec left = left_by_refund(notices, now)
+
+  claim if last.at > now or is_copy_of(last, refundable(before, now)) {
+    left == left_by_refund(before, now)
+  } else if paid_until(last) is none {
+    left == left_by_refund(before, now) + [last]
+  } else if ends_year(last, furthest_payment(in_effect(before, now))) {
+    left.size == 0
+  } else {
+    left == in_effect(before, now)
+  }
+
+  // A second copy of a payment ends no year.
+  claim not (is_copy_of(last, refundable(before, now))
+    and ends_year(last, furthest_payment(in_effect(before, now))))
+  claim if latest_payment(notices, now) is some(latest) {
+    not ends_year(latest, furthest_payment(in_effect(notices, now)))
+      and not ends_year(latest, furthest_payment(left))
+  }
+
+  the_latest_payment_goes_last(before, now)
+  prove every each in before { may_precede(each, last) }
+  if last.at <= now and not is_copy_of(last, refundable(before, now)) {
+    prove every each in before { not is_copy_of(each, payment_in(last)) }
+    prove without(in_effect(before, now), payment_in(last)) == in_effect(before, now)
+    prove paid_until(last) is none or refundable(notices, now) == payment_in(last)
+    prove paid_until(last) is none
+      or without(in_effect(before, now) + [last], payment_in(last)) == in_effect(before, now)
+  }
+
+  if before.size > 0 { what_a_refund_would_leave(before, now) }
 }
