@@ -66,6 +66,18 @@ fn Term.is_ended_early_by(self, plan: Plan, at: Moment, until: Moment) -> Bool {
 }
 
 pub fn Ledger.apply(edit self, event: Event, at: Moment) {
+  // A refund changes no plan or trial, and settles no failure. Without a payment left to give back,
+  // it changes nothing.
+  claim if event is :refunded {
+    @account.term?.plan == (old @account).term?.plan
+      and @account.failed_at == (old @account).failed_at
+  }
+
+  claim if event is :refunded
+      and not ((old @account).term is some(was) and was.is_paid and was.refunded_at is none) {
+    self == old self
+  }
+
   match event {
     :trial(plan, until) => {
       is_paid_up = @account.term is some(term) and term.is_paid and at < term.until

@@ -2,8 +2,9 @@
 part book_promises
 
 import ./history {
-  History, in_effect, is_active, is_gone, is_in_turn, is_latest_plan, is_monthly_payment_since,
-  is_owed_grace, is_refunded, may_precede, pays_for, plan_in, stands,
+  History, has_kept_payment, in_effect, is_active, is_gone, is_in_turn, is_latest_plan,
+  is_monthly_payment_since, is_owed_grace, is_refunded, is_unpaid_since, may_precede, pays_for,
+  plan_in, stands,
 }
 import ./notice { Notice }
 
@@ -33,7 +34,9 @@ pub spec fn are_dealt_out(notices: [Notice], people: [Person]) -> Bool {
 }
 
 pub spec fn Person.has_true_history(self, grace: Duration) -> Bool {
-  history.is_history_of(@history, @notices, grace) and is_in_turn(@notices)
+  history.is_history_of(@history, @notices, grace)
+    and is_in_turn(@notices)
+    and notice.is_in_order(@notices)
 }
 
 pub fn Book.new(take notices: List<Notice>, grace: Duration) -> Book {
@@ -52,6 +55,7 @@ fn people_in(ordered: [Notice], grace: Duration) -> List<Person> {
     }
   }
 
+  proved require notice.is_in_order(ordered)
   claim is_in_customer_order(result) and are_dealt_out(ordered, result)
   claim every person in result { person.has_true_history(grace) }
 
@@ -89,7 +93,9 @@ pub proof fn order_and_repeats_are_ignored(
 }
 
 fn Person.new(notices: [Notice], grace: Duration) -> Person {
-  proved require history.is_sorted_by_time(notices), is_in_turn(notices)
+  proved require history.is_sorted_by_time(notices),
+    is_in_turn(notices),
+    notice.is_in_order(notices)
   claim notices.size > 0 and result.customer == notices[0].customer and result.notices == notices
   claim result.has_true_history(grace)
 

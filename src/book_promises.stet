@@ -56,7 +56,7 @@ pub proof fn only_a_monthly_payment_shortens_a_period(
 }
 
 // They stay through the grace period too, however many payments fail, if no cancellation is in
-// effect and they haven't started a trial or moved to a free plan since.
+// effect and they haven't been refunded, started a trial or moved to a free plan since.
 pub proof fn grace_is_given(notices: List<Notice>, grace: Duration, payment: Notice, now: Moment) {
   require notices.has(payment), pays_for(payment, now, grace)
 
@@ -153,4 +153,101 @@ pub proof fn canceling_ends_with_the_paid_period(
       )
     }
   }
+}
+
+// Once a payment has been refunded, it never again makes anyone count, whatever else arrives.
+pub proof fn a_refunded_payment_never_counts(notices: List<Notice>, grace: Duration, now: Moment) {
+  require grace >= 0s
+
+  claim if Book.new(notices, grace) returns book {
+    every person in book.people {
+      is_gone(person.history, now) or has_kept_payment(person.notices, now, grace)
+    }
+  }
+
+  if Book.new(notices, grace) returns book {
+    prove every person in book.people {
+      is_gone(person.history, now) or has_kept_payment(person.notices, now, grace)
+    } by {
+      history.a_refunded_payment_never_counts(person.history, person.notices, grace, now)
+    }
+  }
+}
+
+// Until they pay again, someone who was refunded has only the time of their other payments.
+pub proof fn no_grace_follows_a_refund(
+  notices: List<Notice>,
+  grace: Duration,
+  refund: Notice,
+  now: Moment,
+) {
+  require is_unpaid_since(refund, notices, now)
+
+  claim if Book.new(notices, grace) returns book {
+    book.find(refund.customer) is some(person)
+      and (is_gone(person.history, now) or has_kept_payment(person.notices, now, 0s))
+  }
+
+  if Book.new(notices, grace) returns book {
+    if book.find(refund.customer) is some(person) {
+      history.no_grace_follows_a_refund(person.history, person.notices, grace, refund, now)
+    }
+  }
+}
+
+// Adding a refund to a file, or any other notice, changes nobody's revenue before its own time.
+pub proof fn a_notice_changes_no_earlier_revenue(
+  notices: List<Notice>,
+  added: Notice,
+  longer: List<Notice>,
+  grace: Duration,
+  customer: Text,
+  now: Moment,
+) {
+  require longer == notices + [added], now < added.at
+
+  claim if Book.new(notices, grace) returns before {
+    if Book.new(longer, grace) returns after {
+      after.revenue_of(customer, now) == before.revenue_of(customer, now)
+    }
+  }
+
+  if Book.new(notices, grace) returns before {
+    if Book.new(longer, grace) returns after {
+      revenue_comes_from_their_notices(before, notices, customer, now)
+      revenue_comes_from_their_notices(after, longer, customer, now)
+      history.later_notices_change_nothing(
+        before.notices_of(customer),
+        after.notices_of(customer),
+        now,
+      )
+    }
+  }
+}
+
+spec fn Book.revenue_of(self, customer: Str, now: Moment) -> Int {
+  if @find(customer) is some(person) { person.history.revenue_at(now) } else { 0 }
+}
+
+spec fn Book.notices_of(self, customer: Str) -> [Notice] {
+  person = @find(customer) else return []
+  person.notices
+}
+
+proof fn revenue_comes_from_their_notices(
+  book: Book,
+  notices: [Notice],
+  customer: Text,
+  now: Moment,
+) {
+  require are_dealt_out(notices, book.people)
+  require every person in book.people { person.has_true_history(book.grace) }
+
+  spec own = book.notices_of(customer)
+
+  claim notice.is_in_order(own)
+  claim every each in own { each.customer == customer and notices.has(each) }
+  claim every each in notices { each.customer != customer or own.has(each) }
+  claim book.revenue_of(customer, now)
+    == history.replayed(own, now).account.revenue(now, book.grace)
 }

@@ -42,6 +42,12 @@ pub fn in_order(take notices: List<Notice>) -> List<Notice> {
   ordered
 }
 
+pub spec fn is_in_order(notices: [Notice]) -> Bool {
+  every later in 0..notices.size {
+    every earlier in 0..later { notices[earlier].sort_key() < notices[later].sort_key() }
+  }
+}
+
 // This has to take in every field, so that no tie is left for the order of the file to settle.
 fn Notice.sort_key(self) -> (Str, Moment, EventKey, Str, Str) {
   (@customer, @at, @event.sort_key(), @name, @email)

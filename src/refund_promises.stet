@@ -1,0 +1,123 @@
+// What a history promises about refunds. Nothing here runs.
+part of history
+
+// Whoever counts has a payment for that time which hasn't been given back.
+pub proof fn a_refunded_payment_never_counts(
+  history: History,
+  notices: [Notice],
+  grace: Duration,
+  now: Moment,
+) {
+  require is_history_of(history, notices, grace), is_in_turn(notices), grace >= 0s
+
+  claim is_gone(history, now) or has_kept_payment(notices, now, grace)
+
+  revenue_needs_a_payment(history, notices, grace, now)
+  no_refund_is_forgotten(notices, now)
+}
+
+pub spec fn has_kept_payment(notices: [Notice], now: Moment, extra: Duration) -> Bool {
+  any payment in notices {
+    pays_for(payment, now, extra) and not is_refunded(payment, notices, now)
+  }
+}
+
+pub proof fn no_grace_follows_a_refund(
+  history: History,
+  notices: [Notice],
+  grace: Duration,
+  refund: Notice,
+  now: Moment,
+) {
+  require is_history_of(history, notices, grace), is_in_turn(notices)
+  require every each in notices { each.customer == refund.customer }
+  require is_unpaid_since(refund, notices, now)
+
+  claim is_gone(history, now) or has_kept_payment(notices, now, 0s)
+
+  only_a_payment_restores_grace(notices, refund, now)
+  no_payment_is_invented(notices, now)
+  no_refund_is_forgotten(notices, now)
+}
+
+// True if this is a refund that has been made by `now`, and its customer hasn't paid since.
+pub spec fn is_unpaid_since(refund: Notice, notices: [Notice], now: Moment) -> Bool {
+  notices.has(refund)
+    and refund.event is :refunded
+    and refund.at <= now
+    and every later in notices {
+      if later.customer == refund.customer and refund.at < later.at <= now {
+        paid_until(later) is none
+      }
+    }
+}
+
+// Two lists with the same notices up to `now` lead to the same ledger then.
+pub proof fn later_notices_change_nothing(one: [Notice], other: [Notice], now: Moment) {
+  require notice.is_in_order(one), notice.is_in_order(other)
+  require every each in one { each.at > now or other.has(each) },
+    every each in other { each.at > now or one.has(each) }
+
+  claim replayed(one, now) == replayed(other, now)
+  decreases one.size + other.size
+
+  if one.last() is some(last) and last.at > now {
+    later_notices_change_nothing(one[..one.size - 1], other, now)
+  } else if other.last() is some(last) and last.at > now {
+    later_notices_change_nothing(one, other[..other.size - 1], now)
+  } else if one.size > 0 and other.size > 0 {
+    prove other.has(one[one.size - 1]) and one.has(other[other.size - 1])
+    prove one[one.size - 1] == other[other.size - 1]
+    later_notices_change_nothing(one[..one.size - 1], other[..other.size - 1], now)
+  }
+}
+
+proof fn no_refund_is_forgotten(notices: [Notice], now: Moment) {
+  require is_in_turn(notices)
+
+  claim every payment in in_effect(notices, now) { not is_refunded(payment, notices, now) }
+
+  prove every payment in in_effect(notices, now) {
+    every refund in notices { refund.at > now or not gives_back(refund, payment, notices) }
+  } by {
+    a_refund_sets_its_payment_aside(notices, refund, payment, now)
+  }
+}
+
+proof fn a_refund_sets_its_payment_aside(
+  notices: [Notice],
+  refund: Notice,
+  payment: Notice,
+  now: Moment,
+) {
+  require is_in_turn(notices)
+
+  claim if notices.has(refund) and refund.at <= now and gives_back(refund, payment, notices) {
+    not in_effect(notices, now).has(payment)
+  }
+
+  if notices.size > 0
+      and notices.has(refund)
+      and refund.at <= now
+      and gives_back(refund, payment, notices) {
+    (before, last) = (notices[..notices.size - 1], notices[notices.size - 1])
+    a_refund_sets_its_payment_aside(before, refund, payment, now)
+    the_latest_payment_goes_last(before, now)
+    prove every each in before { may_precede(each, last) }
+    prove gives_back(refund, payment, before)
+    prove if last == refund and before.has(payment) { is_copy_of(payment, refundable(before, now)) }
+  }
+}
+
+proof fn only_a_payment_restores_grace(notices: [Notice], refund: Notice, now: Moment) {
+  require is_in_turn(notices), every each in notices { each.customer == refund.customer }
+
+  claim if is_unpaid_since(refund, notices, now)
+      and replayed(notices, now).account.term is some(term) {
+    not term.is_paid or term.refunded_at is not none
+  }
+
+  if notices.size > 0 {
+    only_a_payment_restores_grace(notices[..notices.size - 1], refund, now)
+  }
+}
