@@ -61,7 +61,6 @@ fn people_in(ordered: [Notice], grace: Duration) -> List<Person> {
 
   var people = List<Person>(), first = 0
   for index, each in ordered {
-    invariant 0 <= first <= index and (index < ordered.size or first == index)
     invariant index == ordered.size
       or every at in first..index { ordered[at].customer == ordered[index].customer }
     invariant index == ordered.size

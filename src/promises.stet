@@ -511,7 +511,6 @@ proof fn the_period_is_the_furthest_payments(notices: [Notice], now: Moment) {
     the_period_is_the_furthest_payments(before, now)
     the_ledger_knows_the_latest_payment(before, now)
     what_a_refund_would_leave(notices, now)
-    prove before.size == 0 or latest_time(before, now) <= latest
     if last.at <= now {
       a_notice_keeps_both_periods_true(
         replayed(before, now),

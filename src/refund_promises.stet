@@ -66,7 +66,6 @@ pub proof fn later_notices_change_nothing(one: [Notice], other: [Notice], now: M
   } else if other.last() is some(last) and last.at > now {
     later_notices_change_nothing(one, other[..other.size - 1], now)
   } else if one.size > 0 and other.size > 0 {
-    prove other.has(one[one.size - 1]) and one.has(other[other.size - 1])
     prove one[one.size - 1] == other[other.size - 1]
     later_notices_change_nothing(one[..one.size - 1], other[..other.size - 1], now)
   }
@@ -103,8 +102,6 @@ proof fn a_refund_sets_its_payment_aside(
     (before, last) = (notices[..notices.size - 1], notices[notices.size - 1])
     a_refund_sets_its_payment_aside(before, refund, payment, now)
     the_latest_payment_goes_last(before, now)
-    prove every each in before { may_precede(each, last) }
-    prove gives_back(refund, payment, before)
     prove if last == refund and before.has(payment) { is_copy_of(payment, refundable(before, now)) }
   }
 }
