@@ -57,12 +57,18 @@ fn main() {
   wait_for(terminal, edit screen, "Opening")
 
   // The sample comes to well under a million a month, so the total then starts with this price.
+  paid_at = Clock.now()
   io.append_lines(
     "notices.jsonl",
     `{"customer":"whale","type":"paid","cents":90000000000,"per":"month",`
-      + "\"at\":\"{time.format(Clock.now())}\",\"until\":\"9999-01-01T00:00:00Z\"}\n",
+      + "\"at\":\"{time.format(paid_at)}\",\"until\":\"9999-01-01T00:00:00Z\"}\n",
   )
   wait_for(terminal, edit screen, " $900,")
+  io.append_lines(
+    "notices.jsonl",
+    `{"customer":"whale","type":"refunded",` + "\"at\":\"{time.format(paid_at + 1s)}\"}\n",
+  )
+  wait_for(terminal, edit screen, "-$900,000,000.00")
 
   terminal.add("[m".bytes)
   wait_for(terminal, edit screen, "Retention")
