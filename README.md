@@ -93,8 +93,9 @@ A customer has one plan at a time, and a later notice's plan replaces the one be
 | `failed` | | A payment failed. It stays open until one succeeds. |
 | `canceled` | | They leave when their paid period ends, or at once if it already has. |
 | `resumed` | | They took back a cancellation before the period ended. |
+| `refunded` | | Their latest payment of more than $0, at or before this time, was given back in full. |
 
-Someone whose paid period ends without a renewal or a cancellation still counts until the grace period is over. A yearly plan counts as a twelfth of its price, to the nearest cent. NOTES.md has the finer rules.
+Someone whose paid period ends without a renewal, a cancellation or a refund still counts until the grace period is over. A yearly plan counts as a twelfth of its price, to the nearest cent. NOTES.md has the finer rules.
 
 ### From a year to a month
 A `paid` notice for a monthly plan, at more than $0, ends a year early when both of these are true:
@@ -102,9 +103,16 @@ A `paid` notice for a monthly plan, at more than $0, ends a year early when both
 - The paid period was bought, or last extended, by a payment for a yearly plan.
 - The monthly notice's `until` is before that period's end, and more than 31 days after that yearly payment's `at`.
 
-The paid period then ends at that `until`. It's a new period like any other: it undoes an earlier cancellation, and is followed by grace unless they cancel again. The rest of the year never comes back, and earlier revenue stays as it was. Nothing else shortens a period, not even a `changed` notice.
+The paid period then ends at that `until`. It's a new period like any other: it undoes an earlier cancellation, and is followed by grace unless they cancel again. The rest of the year never comes back, and earlier revenue stays as it was. Nothing else but a refund shortens a period, not even a `changed` notice.
 
 The rule has a limit. The notices can't say whether the unused year was credited, so it's dropped even if it wasn't. And a monthly payment whose `until` is within those 31 days may be a late charge for the month before the year began, so it only sets the plan. Someone who really does switch that soon, and pays nothing more, counts at the monthly price for the rest of the year.
+
+### Refunds
+From a refund on, the time that its payment bought no longer counts, and no grace period follows. Usually the customer leaves at once, as a departure whose cause is "refunded". If an earlier payment still has time left, as when an early renewal or the charge for an upgrade is refunded, they leave when that runs out. A year that was ended early doesn't come back.
+
+Revenue before the refund stays as it was, and a later payment counts as any other does. A refund goes after the customer's other notices at the same instant. It changes no plan or trial, and settles no failed payment. It changes no figure if they've never paid, or if their latest payment has already been refunded.
+
+The notice has a limit: it can't name an older payment, or a part of one. So a second refund doesn't reach the payment before, and a notice for a partial refund would take back the whole payment.
 
 ## What's proved
 The proofs start from the notices that were read from the file, and stop at the numbers that the screens and the exports are given. They hold for any notices, in any order.
@@ -112,10 +120,13 @@ The proofs start from the notices that were read from the file, and stop at the 
 **Who counts**
 - Each notice goes to its own customer. Nobody is lost, made up or in the book twice.
 - Any two lists that have the same notices, however they're shuffled or repeated, give exactly the same people and histories.
-- A customer is active at every moment that they've paid for, even if they cancel, unless a monthly payment has since ended a year early by the rule above. If they've never canceled and haven't started a trial or moved to a free plan since, they're active through the grace period too.
+- A customer is active at every moment that they've paid for, even if they cancel, unless that very payment has been refunded, or a monthly payment has since ended a year early by the rule above. If they've never canceled and haven't been refunded, started a trial or moved to a free plan since, they're active through the grace period too.
 - Once a year has been ended early, only that monthly payment and later ones can keep someone active. The lines here then go by the notices from that payment on, so an earlier cancellation doesn't cost them their grace.
 - Nobody is revenue before a payment of their own, or after its grace period. Here and in the rest of this list, a notice of $0 isn't a payment.
-- Someone who cancels is gone when the time that they had paid for ends, unless they've since resumed during a paid period, paid for more or ended a year early. A failed payment, a change of plan, a trial or a notice that's still to come can't keep them.
+- Someone who cancels is gone when the time that they had paid for ends, unless they've since resumed during a paid period, paid for more without getting it back, or ended a year early. A failed payment, a change of plan, a trial or a notice that's still to come can't keep them.
+- Once a payment has been refunded, its time and its grace never count again: anyone who is revenue has a payment for that moment which hasn't been refunded. Until they pay again, they get no grace at all.
+- Adding a refund to a file, or any other notice, changes nobody's revenue before its own time.
+- A refund changes no plan or trial, and settles no failed payment. It changes nothing in the account of someone who has never paid, or hasn't paid since their last refund.
 - A subscriber counts at the price in their latest `paid` or `changed` notice. That price applies to all the time that they have left, even if they paid for it at another. A yearly price is converted to the nearest cent.
 
 **The numbers**
@@ -137,7 +148,7 @@ Most of this is compared with a slow model of the business, which lives through 
 
 - Reading the file's lines as notices, and which name and address a person goes by.
 - Who is in each group to watch and at what price, that a list's rows name the right people, and the order of the lists.
-- The finer rules, such as which of two payments or plans at one instant goes last, and that resuming or renewing brings back the grace period.
+- The finer rules, such as which of two payments or plans at one instant goes last, that resuming or renewing brings back the grace period, and which cause a departure is given.
 - What's drawn. The amounts on the dashboard, in the trend, in the lists and in the histories are read back off the screen, added up and compared with the model's, and so are the grid's counts. A history names each deadline that passed, even one that falls on a notice.
 - What the exports print, which is read back and compared with the model's, how they make a name safe, and their exit codes.
 - The keys, which month stays chosen, who is selected as a list changes, and following the file and the clock.
