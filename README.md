@@ -118,16 +118,24 @@ The notice has a limit: it can't name an older payment, or a part of one. So a s
 The proofs start from the notices that were read from the file, and stop at the numbers that the screens and the exports are given. They hold for any notices, in any order.
 
 **Who counts**
-- Each notice goes to its own customer. Nobody is lost, made up or in the book twice.
-- Any two lists that have the same notices, however they're shuffled or repeated, give exactly the same people and histories.
-- A customer is active at every moment that they've paid for, even if they cancel, unless that very payment has been refunded, or a monthly payment has since ended a year early by the rule above. If they've never canceled and haven't been refunded, started a trial or moved to a free plan since, they're active through the grace period too.
-- Once a year has been ended early, only that monthly payment and later ones can keep someone active. The lines here then go by the notices from that payment on, so an earlier cancellation doesn't cost them their grace.
-- Nobody is revenue before a payment of their own, or after its grace period. Here and in the rest of this list, a notice of $0 isn't a payment.
+
+Here a payment is a `paid` notice for more than $0. Someone who is active counts at their plan's price, which may be $0.
+
+- Each notice goes to its own customer. Nobody is lost, made up or counted twice.
+- Shuffling or repeating the notices gives exactly the same people and histories.
+- A customer is active at every moment that they've paid for, even if they cancel, unless that very payment has been refunded, or a monthly payment has since ended a year early.
+- They're active through the grace period too, if they've never canceled, and haven't been refunded, started a trial or moved to a free plan since paying.
+- Once a monthly payment has ended a year early, no earlier payment keeps them active, and no earlier cancellation costs them their grace.
+- Nobody is revenue before a payment of their own, or after its grace period.
 - Someone who cancels is gone when the time that they had paid for ends, unless they've since resumed during a paid period, paid for more without getting it back, or ended a year early. A failed payment, a change of plan, a trial or a notice that's still to come can't keep them.
-- Once a payment has been refunded, its time and its grace never count again: anyone who is revenue has a payment for that moment which hasn't been refunded. Until they pay again, they get no grace at all.
-- Adding a refund to a file, or any other notice, changes nobody's revenue before its own time.
-- A refund changes no plan or trial, and settles no failed payment. It changes nothing in the account of someone who has never paid, or hasn't paid since their last refund.
-- A subscriber counts at the price in their latest `paid` or `changed` notice. That price applies to all the time that they have left, even if they paid for it at another. A yearly price is converted to the nearest cent.
+- An active customer counts at the price in their latest `paid` or `changed` notice, for all the time that they have left, even if they paid for it at another price. A yearly price is converted to the nearest cent.
+- Adding a notice to a file, even a refund, changes nobody's revenue before that notice's time.
+
+**Refunds**
+- A refunded payment's time never counts again: anyone who is revenue is within the period, or the grace, of a payment that hasn't been refunded.
+- After a refund, they get no grace until they pay again.
+- A refund changes no plan or trial, and settles no failed payment. So a refunded payment's price still applies to any time that's left from an earlier one, even for someone who was on a free plan until that payment.
+- A refund changes no figure for someone who has never paid, or hasn't paid since their last refund.
 
 **The numbers**
 - In every month, opening revenue plus the five kinds of change equals closing revenue, to the cent, and that closing is the next month's opening. The two totals are worked out separately from the changes.
@@ -140,8 +148,10 @@ The proofs start from the notices that were read from the file, and stop at the 
 - The trend and `--months` are given every month, with the same opening, five totals, closing and subscribers as the dashboard has for it. The counts and amounts that go into churn and retention are right, and a share is rounded to the nearest tenth of a percent, with halves going up. Which is divided by which is only tested.
 
 **Follow-ups**
-- A change in the file or the clock never passes the selection, or an open history, to another person. The failed payment that's offered for marking is that of whoever is open, or else selected. That f saves just that one, and that only a move selects someone, is only tested.
-- Saving a mark only succeeds once the file's update has, and the marks that it returns have that change. The key that marks a payment changes no total.
+- A change in the file or the clock never passes the selection, or an open history, to another person.
+- The failed payment that's offered for marking belongs to the person whose history is open, or else to the one who is selected. That it's their latest failure, and that f saves just that one, is only tested.
+- Saving a mark reports success only after the file of marks has been written. What's written there is only tested.
+- Marking a payment changes no total.
 
 ## What's only tested
 Most of this is compared with a slow model of the business, which lives through generated notices in order. Those fall at midnight, in the afternoon and at a day's last instant, around year ends and leap days, and have awkward names and addresses.
@@ -151,7 +161,7 @@ Most of this is compared with a slow model of the business, which lives through 
 - The finer rules, such as which of two payments or plans at one instant goes last, that resuming or renewing brings back the grace period, and which cause a departure is given.
 - What's drawn. The amounts on the dashboard, in the trend, in the lists and in the histories are read back off the screen, added up and compared with the model's, and so are the grid's counts. A history names each deadline that passed, even one that falls on a notice.
 - What the exports print, which is read back and compared with the model's, how they make a name safe, and their exit codes.
-- The keys, which month stays chosen, who is selected as a list changes, and following the file and the clock.
+- The keys, which month stays chosen, that a selection is kept while its row is listed, that only a move selects someone, and following the file and the clock.
 - That the marks on the screen are those on the disk, and what's written there, including on a failing disk, through a power cut and from two copies at once.
 
 ## What's checked as it runs
