@@ -24,3 +24,46 @@ Each was seen, and the worst is first. Times are midnight UTC unless given, and 
 7. **A field that a notice doesn't need can get it skipped.** A refund of Ann's year with `"cents":-29000` is an unreadable line, so she still counts at $24.17. So is a cancellation whose `plan` is an object. README.md says that "other fields are ignored". Should that cover these?
 8. **A retry undoes a cancellation.** A renewal fails on 1 December, they cancel on 2 December, and the retry succeeds on 3 December, until 1 January. They still count on 7 January, in a grace period.
 9. **Two smaller ones from NOTES.md.** Marking a failure in one file of notices also marks it in another that has the same id and time. An edit that keeps the file's size and time of modification leaves the old totals on the screen.
+
+## 7 January 2027, at 6a57d7e
+Two bugs were found. Both are about free plans, and give wrong revenue with no warning. Times are midnight UTC, November and December are in 2026, and grace is 7 days.
+
+### Bug 1: a $0 notice's `until` can hide someone who has paid
+A customer gets a free plan and pays for a year at the same instant. One checkout could write that, and so could a file whose times are only dates.
+
+```json
+{"customer":"c1","at":"2026-11-02T00:00:00Z","type":"paid","cents":0,"per":"month","until":"2099-01-01T00:00:00Z"}
+{"customer":"c1","at":"2026-11-02T00:00:00Z","type":"paid","cents":29000,"per":"year","until":"2027-11-02T00:00:00Z"}
+```
+
+- **Right answer:** a signup of $24.17 on 2 November, and $24.17 a month now. NOTES.md says that a $0 notice's `until` "is ignored", and README.md that it "buys no time". So it can't be "the longer period" that goes last at one instant, and it isn't the dearer plan either.
+- **What it did:** the headline and `--months` say $0.00, with no subscriber and no signup, and the grid is empty. With that ignored `until` changed to 2 December 2026, or to 2 November 2027, it gives the right answer. One second past the latter gives $0.00 again.
+
+### Bug 2: leaving a free plan can be a return with nothing paid
+A subscriber's month ends, and they move to a free plan. Three days later they pick a priced plan, and their card fails.
+
+```json
+{"customer":"c1","at":"2026-11-01T00:00:00Z","type":"paid","cents":2900,"per":"month","until":"2026-12-01T00:00:00Z"}
+{"customer":"c1","at":"2026-12-01T00:00:00Z","type":"paid","cents":0,"per":"month","until":"2027-01-01T00:00:00Z"}
+{"customer":"c1","at":"2026-12-04T00:00:00Z","type":"changed","cents":7900,"per":"month"}
+{"customer":"c1","at":"2026-12-04T00:00:00Z","type":"failed"}
+```
+
+- **Right answer:** December has one change, the departure of $29.00 on 1 December. NOTES.md says that "someone who leaves a free plan is revenue only once they've paid, and only for the period that they paid for", and that "a free plan has no grace period".
+- **What it did:** `--changes 2026-12` also lists a return of $79.00 on 4 December, and a second departure, of $79.00, on 8 December. With the dates moved so that today is between the two, the headline counts the $79.00. The same happens without the failure, or if a `changed` notice makes the plan free. If they pick the priced plan on 9 December, the answer is right.
+
+### What was tried
+All of it was on the built program, and away from what the last review covered. Only the first found a bug.
+
+- **Rules that meet:** free plans with grace, trials and same-instant payments, judged by the words of NOTES.md and not by a model.
+- **Follow-ups:** failures with fractions of a second, offsets, ancient dates and odd ids, marked and then seen after a restart. Bursts of keys that cross screens. An `XDG_STATE_HOME` that's empty, relative, a file, or removed while in use.
+- **Command line:** odd file names, standard input, no environment, no terminal, repeated options, and 65,535 days of grace.
+- **Screens:** long lists and histories scrolled to the end, amounts over a million, `NO_COLOR`, escape codes in plans and addresses, and skipped lines of 100,000 characters.
+- **Signals and the clock:** the terminal is put back after Ctrl-C, SIGINT, SIGTERM and SIGHUP. Four deadlines that passed while the program was stopped all took effect.
+- **A busy file:** with three notices arriving each second, keys were answered at once for 5,000 customers, and in under 2 s for 100,000.
+
+### For the owner to decide
+Each was seen, follows NOTES.md, and gives no warning. The last review's nine still stand.
+
+1. **A $0 invoice for a trial makes the trial's plan free.** A trial of $29 a month runs from 22 December until 5 January, with a `paid` notice for $0 at its start. On 7 January it's gone from "On trial", though its first payment could still come. While such a trial runs, it shows $0.00 at stake. Should a $0 notice leave a trial's plan alone?
+2. **A trial that starts just before a paid period ends is lost whole.** Someone has paid until 1 December and canceled. On 30 November they're given a trial until 30 January, to win them back. On 7 January they aren't under "On trial". Should the rest of the trial count?
