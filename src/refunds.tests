@@ -1,16 +1,15 @@
-// The owner's examples of refunds. Each adds a few notices to the winter's.
+// The owner's examples of refunds. Each adds a few notices to the winter's, or has only Ann's.
 import time { YearMonth }
+import ./ann { december, november }
 import ./book { Book }
 import ./desks { Desk }
 import ./exports { changes_csv, months_csv }
-import ./helpers { monthly, week, yearly }
-import ./notice { Notice }
+import ./helpers { changed, monthly, week, yearly }
+import ./notice { Event, Notice }
 import ./report { Figure }
 import ./winter { midnight, pays, person, today }
 
 const october = YearMonth { year: 2026, month: 10 }
-const november = YearMonth { year: 2026, month: 11 }
-const december = YearMonth { year: 2026, month: 12 }
 const january = YearMonth { year: 2027, month: 1 }
 
 fn refund(customer: Str, date: Str) -> List<Notice> { person(customer, "", [(date, :refunded)]) }
@@ -128,4 +127,56 @@ test "after an early renewal is refunded, they leave when the period before it e
   expect desk.shows("Cy Monthly 20 Jan refunded -$29.00")
   desk.press("\r")
   expect desk.shows("Paid period ended departure -$29.00 6 Jan 2027 00:00 Payment refunded")
+}
+
+fn refunded_upgrade() -> List<Notice> {
+  ann.notices([
+    ("2026-10-10", :paid(yearly(29_000), midnight("2027-10-10"))),
+    ("2026-12-01", :paid(yearly(79_000), midnight("2027-12-01"))),
+    ("2026-12-02", :refunded),
+  ])
+}
+
+test "refunding an upgrade puts the old price back" {
+  expect ann.changes(refunded_upgrade(), december)
+    == ["2026-12-01 upgrade 41.66", "2026-12-02 downgrade -41.66"]
+
+  var desk = ann.desk(refunded_upgrade())
+  expect desk.shows("$24.17 a month")
+  desk.open(:current)
+  expect desk.shows("Ann Yearly paid until 10 Oct 2027 $24.17")
+}
+
+test "a refund that puts a free plan back is the cause of a departure" {
+  notices = refunded_upgrade() + ann.notices([("2026-11-01", changed(0))])
+  expect ann.changes(notices, november) == ["2026-11-01 departure -24.17"]
+  expect ann.changes(notices, december)
+    == ["2026-12-01 return 65.83", "2026-12-02 departure -65.83"]
+
+  var desk = ann.desk(notices)
+  expect desk.shows("$0.00 a month")
+  desk.press("[")
+  desk.open(:changes(:departure))
+  expect desk.shows("Ann Monthly 2 Dec refunded -$65.83")
+}
+
+test "a change of plan between a payment and its refund stands" {
+  notices = refunded_upgrade() + ann.at_hour(12, "2026-12-01", :changed(yearly(49_000)))
+  expect ann.changes(notices, december)
+    == ["2026-12-01 upgrade 41.66", "2026-12-01T12:00:00Z downgrade -25.00"]
+  expect ann.desk(notices).shows("$40.83 a month")
+}
+
+test "a refund isn't the cause when they move to a free plan themselves" {
+  (events, row): (List<(Str, Event)>, Str) = each(
+    ([("2026-12-02", changed(0))], "2 Dec $65.83 to $0.00"),
+    (
+      [("2026-11-01", changed(0)), ("2026-12-03", changed(900)), ("2026-12-04", changed(0))],
+      "4 Dec $9.00 to $0.00",
+    ),
+  )
+  var desk = ann.desk(refunded_upgrade() + ann.notices(events))
+  desk.press("[")
+  desk.open(:changes(:departure))
+  expect desk.shows(row)
 }
