@@ -75,7 +75,8 @@ pub proof fn grace_is_given(notices: List<Notice>, grace: Duration, payment: Not
   }
 }
 
-// Whoever counts does so at the price in their own latest payment or change of plan.
+// Whoever counts does so at the price in their own latest payment or change of plan, and never at
+// that of a payment that has been refunded.
 pub proof fn the_latest_plan_applies(
   notices: List<Notice>,
   grace: Duration,
@@ -86,7 +87,7 @@ pub proof fn the_latest_plan_applies(
     if book.find(customer) is some(person) {
       is_gone(person.history, now) or any latest in notices {
         latest.customer == customer
-          and is_latest_plan(latest, notices, now)
+          and is_latest_plan(latest, person.notices, now)
           and person.history.revenue_at(now) == plan_in(latest)?.monthly_cents()
       }
     }

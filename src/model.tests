@@ -182,6 +182,7 @@ type Subscriber {
   is_canceled: Bool = false,
   canceled_on: Int? = none,      // Unless they've resumed since. A payment leaves this alone.
   receipts: List<Receipt> = [],  // Those that are neither refunded nor given up with a year.
+  choices: List<Choice> = [],    // Each plan that they've been given, less the refunded ones.
   is_refunded: Bool = false,
   failed_on: Int? = none,
   revenue: Int = 0,
@@ -190,18 +191,23 @@ type Subscriber {
 
 type Stage = stranger | trying | paying
 data Receipt { paid_on: Int, price: Price, until: Int }
+data Choice { price: Price, receipt: Receipt? }
 
 fn Subscriber.act(edit self, action: Action, tick: Int) {
   is_paid_up = @stage is :paying and tick < @until
   match action {
     :trial(price, days) => if not is_paid_up {
       (@stage, @until, @is_canceled) = (:trying, tick + days * ticks_per_day, false)
-      (@price, @is_refunded) = (monthly_price(price), false)
+      @is_refunded = false
+      @choose(price)
     }
     :failed => @failed_on = tick
-    :paid(:free, _) => (@price, @failed_on) = (0, none)
+    :paid(:free, _) => {
+      @failed_on = none
+      @choose(:free)
+    }
     :paid(price, days) => {
-      (@price, @failed_on) = (monthly_price(price), none)
+      @failed_on = none
       until = tick + days * ticks_per_day
       ends_year = price is :basic | :pro
         and @year_paid_on is some(paid_on)
@@ -212,19 +218,27 @@ fn Subscriber.act(edit self, action: Action, tick: Int) {
       }
 
       if ends_year { @receipts.clear() }
-      @receipts.push_unique(Receipt { paid_on: tick, price, until })
+      receipt = Receipt { paid_on: tick, price, until }
+      @receipts.push_unique(receipt)
+      @choose(price, receipt)
       @is_refunded = false
     }
-    :changed(price) => if @stage is not :stranger { @price = monthly_price(price) }
+    :changed(price) => if @stage is not :stranger { @choose(price) }
     :resumed => if tick < @until { (@is_canceled, @canceled_on) = (false, none) }
     :canceled => (@is_canceled, @canceled_on) = (true, tick)
     :refunded => if @stage is :paying and not @is_refunded { @give_back(tick) }
   }
 }
 
-// Works the period out afresh from the other payments.
+fn Subscriber.choose(edit self, price: Price, receipt: Receipt? = none) {
+  @choices.push(Choice { price, receipt })
+  @price = monthly_price(price)
+}
+
+// Works the period out afresh from the other payments, and the plan from the other notices.
 fn Subscriber.give_back(edit self, tick: Int) {
-  _ = @receipts.pop()
+  refunded = @receipts.pop() else panic("they've paid")
+  @choices.retain(choice => choice.receipt != refunded)
   (@is_refunded, @until, @year_paid_on) = (true, tick, none)
   for receipt in @receipts {
     if receipt.until > @until {
@@ -233,6 +247,8 @@ fn Subscriber.give_back(edit self, tick: Int) {
       @is_canceled = @canceled_on is some(canceled_on) and receipt.paid_on <= canceled_on
     }
   }
+
+  if tick < @until { @price = monthly_price(@choices[@choices.size - 1].price) }
 }
 
 fn Subscriber.has_time_left(self, tick: Int, grace: Int) -> Bool {

@@ -240,14 +240,15 @@ pub proof fn revenue_needs_a_payment(
   no_payment_is_invented(notices, now)
 }
 
-// A subscriber's plan is the one in their latest payment or change of plan.
+// A subscriber's plan is the one in their latest payment or change of plan, passing over any
+// payment that has been refunded.
 pub proof fn the_latest_plan_applies(
   history: History,
   notices: [Notice],
   grace: Duration,
   now: Moment,
 ) {
-  require is_history_of(history, notices, grace)
+  require is_history_of(history, notices, grace), is_in_turn(notices)
 
   claim is_gone(history, now) or any latest in notices {
     is_latest_plan(latest, notices, now)
@@ -257,10 +258,10 @@ pub proof fn the_latest_plan_applies(
   no_plan_is_forgotten(notices, now)
 }
 
-// No later notice of this customer's has set a plan by `now`.
+// This notice hasn't been refunded by `now`, and any later one that set a plan has.
 pub spec fn is_latest_plan(latest: Notice, notices: [Notice], now: Moment) -> Bool {
-  latest.at <= now and every later in notices {
-    if later.customer == latest.customer and latest.at < later.at <= now { plan_in(later) is none }
+  latest.at <= now and not is_refunded(latest, notices, now) and every later in notices {
+    if latest.at < later.at <= now { plan_in(later) is none or is_refunded(later, notices, now) }
   }
 }
 
