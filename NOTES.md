@@ -2,7 +2,6 @@
 
 ## Open questions
 - **Should a refund cost someone the grace after time that an earlier payment bought?** If an early renewal, an upgrade's charge or a double charge is refunded, they keep that earlier time. "No grace period follows" is taken to cover it too, so if their next payment is even an hour late, that's a departure ("refunded") and a return.
-- **Should refunding an upgrade's charge put the old price back?** A refund changes no plan, so the time that's left counts at the new price until a `changed` notice says otherwise, even if the old plan was free.
 
 ## Rules that must always hold
 1. In every month, opening revenue plus all the listed changes equals closing revenue, to the cent, and that closing is the next month's opening. This month closes now.
@@ -15,7 +14,7 @@
 8. A year that was ended early never again keeps someone active, in whatever order and however often the notices arrive.
 9. A follow-up is only ever marked, or unmarked, for the person who was selected or opened.
 10. Every change up to now is in exactly one month.
-11. Once a payment has been refunded, it never again makes someone count as revenue.
+11. From its refund on, neither a payment's time nor its price adds to revenue.
 12. A refund changes no revenue before its own time.
 13. The rules for refunds change no figure in a file that has none.
 
@@ -27,9 +26,10 @@
 - Ending a year early gives up all the time that was paid for before, whichever payments it came from. A month that's paid at the same instant as a longer year doesn't end it, since the longer period goes last.
 - Of two payments at one instant, a refund is of the one that goes last. `paid` notices with the same time, price and `until` are one payment, whatever names or address they give, and are refunded together.
 - If a refund leaves time that was paid for earlier, that period is as it was before the payment: a year can still be ended early, and a cancellation that the payment undid stands again, unless they've resumed since. Only a cancellation puts them under "Leaving".
+- Someone whose refund puts a free plan back still has their earlier period, as after any move to a free plan.
 - A refund doesn't bring back a year or a trial that the payment ended, or a failure that it settled.
 - After a refund, any payment of more than $0 brings back the grace period. Resuming doesn't.
-- A departure's cause is "refunded" if the refund took away paid time or grace, even if they leave later. Someone who had already left, or is on a free plan, keeps that standing.
+- A departure's cause is "refunded" if the refund took away paid time or grace, even if they leave later, or if it put them back on a free plan. Someone who had already left, or was already on a free plan, keeps that standing.
 - A `paid` notice for $0 sets the plan and settles a failed payment, and its `until` is ignored. So someone who leaves a free plan is revenue only once they've paid, and only for the period that they paid for.
 - The grace period starts when the paid period ends, whether a payment failed or no notice came at all, so retries don't prolong it.
 - A free plan has no grace period, since no payment is due.

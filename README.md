@@ -108,9 +108,9 @@ The paid period then ends at that `until`. It's a new period like any other: it 
 The rule has a limit. The notices can't say whether the unused year was credited, so it's dropped even if it wasn't. And a monthly payment whose `until` is within those 31 days may be a late charge for the month before the year began, so it only sets the plan. Someone who really does switch that soon, and pays nothing more, counts at the monthly price for the rest of the year.
 
 ### Refunds
-From a refund on, the time that its payment bought no longer counts, and no grace period follows. Usually the customer leaves at once, as a departure whose cause is "refunded". If an earlier payment still has time left, as when an early renewal or the charge for an upgrade is refunded, they leave when that runs out. A year that was ended early doesn't come back.
+From a refund on, the time that its payment bought no longer counts, and no grace period follows. Usually the customer leaves at once, as a departure whose cause is "refunded". If an earlier payment still has time left, as when an early renewal or the charge for an upgrade is refunded, they leave when that runs out. From the refund on, their plan is the one that they'd have without the refunded payment, so a `changed` notice stands, whether it came before or after. Going back to a free plan is a departure whose cause is "refunded". A year that was ended early doesn't come back.
 
-Revenue before the refund stays as it was, and a later payment counts as any other does. A refund goes after the customer's other notices at the same instant. It changes no plan or trial, and settles no failed payment. It changes no figure if they've never paid, or if their latest payment has already been refunded.
+Revenue before the refund stays as it was, and a later payment counts as any other does. A refund goes after the customer's other notices at the same instant. It changes no trial, and settles no failed payment. It changes no figure if they've never paid, or if their latest payment has already been refunded.
 
 The notice has a limit: it can't name an older payment, or a part of one. So a second refund doesn't reach the payment before, and a notice for a partial refund would take back the whole payment.
 

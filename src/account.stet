@@ -15,6 +15,7 @@ pub data Term {
   year_paid_at: Moment? = none,  // If a yearly payment bought the period, or last extended it.
   refunded_at: Moment? = none,   // If their latest payment has been given back.
   is_cut_short: Bool = false,    // That refund took away time that hadn't run out.
+  is_made_free: Bool = false,    // That refund put them back on a free plan.
 }
 
 // `failed_at` is the time of the last failed payment, unless a payment has succeeded since.
@@ -31,7 +32,7 @@ pub data Ledger {
 // Notices that agree on these are about the same payment, whatever names they give.
 pub data Payment { at: Moment, until: Moment, cents: Cents, interval: Interval }
 
-pub data Period { until: Moment, is_canceled: Bool, year_paid_at: Moment? }
+pub data Period { plan: Plan, until: Moment, is_canceled: Bool, year_paid_at: Moment? }
 
 pub table Status | is_paying: Bool {
   prospect       | false  // Has never had a trial or paid.
@@ -66,10 +67,11 @@ fn Term.is_ended_early_by(self, plan: Plan, at: Moment, until: Moment) -> Bool {
 }
 
 pub fn Ledger.apply(edit self, event: Event, at: Moment) {
-  // A refund changes no plan or trial, and settles no failure. Without a payment left to give back,
-  // it changes nothing.
+  // A refund settles no failure, and only changes the plan of time that's left. Without a payment
+  // left to give back, as during a trial, it changes nothing.
   claim if event is :refunded {
-    @account.term?.plan == (old @account).term?.plan
+    (@account.term?.plan == (old @account).term?.plan
+        or (@account.term is some(left) and left.is_paid and at < left.until))
       and @account.failed_at == (old @account).failed_at
   }
 
@@ -86,9 +88,9 @@ pub fn Ledger.apply(edit self, event: Event, at: Moment) {
     :failed => @account.failed_at = at
     :paid(plan, until) => {
       @account.failed_at = none
-      if plan.is_free() { @account.change_plan(plan) } else { @pay(plan, at, until) }
+      if plan.is_free() { @change_plan(plan) } else { @pay(plan, at, until) }
     }
-    :changed(plan) => @account.change_plan(plan)
+    :changed(plan) => @change_plan(plan)
     // Once the period is over, only a payment brings someone back.
     :resumed => if @account.term is some(term) and at < term.until { @set_canceled(false) }
     :canceled => @set_canceled(true)
@@ -103,7 +105,12 @@ fn Ledger.pay(edit self, plan: Plan, at: Moment, until: Moment) {
   kept: Period? = if @account.term is some(term)
       and term.is_paid
       and not term.is_ended_early_by(plan, at, until) {
-    Period { until: term.until, is_canceled: term.is_canceled, year_paid_at: term.year_paid_at }
+    Period {
+      plan: term.plan,
+      until: term.until,
+      is_canceled: term.is_canceled,
+      year_paid_at: term.year_paid_at,
+    }
   } else {
     none
   }
@@ -114,11 +121,22 @@ fn Ledger.pay(edit self, plan: Plan, at: Moment, until: Moment) {
   // A charge inside a period that's already paid for, as for an upgrade, buys no time. So it
   // neither moves the end of the period nor undoes a cancellation.
   if kept is not none and edit @account.term is some(term) and until <= term.until {
-    (term.plan, term.refunded_at, term.is_cut_short) = (plan, none, false)
+    term = Term {
+      plan,
+      until: term.until,
+      is_paid: true,
+      is_canceled: term.is_canceled,
+      year_paid_at: term.year_paid_at,
+    }
   } else {
     year_paid_at = if plan.interval is :year { at } else { none }
     @account.term = Term { plan, until, is_paid: true, year_paid_at }
   }
+}
+
+fn Ledger.change_plan(edit self, plan: Plan) {
+  if edit @account.term is some(term) { term.plan = plan }
+  if edit @earlier_period is some(period) { period.plan = plan }
 }
 
 fn Ledger.set_canceled(edit self, is_canceled: Bool) {
@@ -132,6 +150,8 @@ fn Ledger.refund(edit self, at: Moment) {
 
   paid_until = term.until
   if @earlier_period is some(period) and at < period.until {
+    term.is_made_free = period.plan.is_free() and not term.plan.is_free()
+    term.plan = period.plan
     term.until = period.until
     term.is_canceled = period.is_canceled
     term.year_paid_at = period.year_paid_at
@@ -140,10 +160,6 @@ fn Ledger.refund(edit self, at: Moment) {
   }
 
   (term.refunded_at, term.is_cut_short) = (at, term.until < paid_until)
-}
-
-fn Account.change_plan(edit self, plan: Plan) {
-  if edit @term is some(term) { term.plan = plan }
 }
 
 pub fn Account.status(self, now: Moment, grace: Duration) -> Status {

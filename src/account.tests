@@ -90,10 +90,10 @@ test "a refund ends the period at once, and only a payment brings them back" {
   expect account_after(events + [(11, event), (12, changed(900))]).on(day(12)) == (:refunded, 0)
 }
 
-test "a refunded renewal or upgrade leaves the earlier time at the new price, with no grace" {
+test "a refunded renewal or upgrade leaves the earlier time at its own price, with no grace" {
   (payment, event) = (paid(2900, each(25, 30, 60)), each(Event.refunded, Event.resumed))
   account = account_after([(0, paid(900, 30)), (20, payment), (21, :refunded), (22, event)])
-  expect account.on(day(30) - 1us) == (:active, 2900) and account.on(day(30)) == (:refunded, 0)
+  expect account.on(day(30) - 1us) == (:active, 900) and account.on(day(30)) == (:refunded, 0)
 }
 
 test "a refund passes over a payment of nothing" {

@@ -20,6 +20,7 @@ pub fn desk(given: List<Notice>) -> Desk { Desk.new(given, today()) }
 
 // What --changes lists, without her id and name, or a time that's midnight.
 pub fn changes(given: List<Notice>, month: YearMonth) -> List<Text> {
-  changes_csv(Book.new(given, week), today(), month).lines()[1..]
+  changes_csv(Book.new(given, week), today(), month)
+    .lines()[1..]
     .map(line => line.replace("T00:00:00Z", "").replace(",c1,Ann,", " ").replace(",", " "))
 }

@@ -66,7 +66,7 @@ test "a payment that's delivered again under another name is refunded with it" {
   (name, plan, revenue) = each(
     ("Ann Lee", monthly(900), 0),
     ("", Plan { ..monthly(900), name: "" }, 0),
-    ("", monthly(500), 900),  // At another price it's another payment, whose time is left.
+    ("", monthly(500), 500),  // At another price it's another payment, whose time is left.
   )
   again = Notice { customer: "ann", at: day(0), event: :paid(plan, day(30)), name }
   notices = notices_of("ann", [(0, paid(900, 30)), (5, :refunded)]) + [again]

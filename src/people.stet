@@ -112,6 +112,10 @@ pub fn follow_up_mark(state: App, payment: FailedPayment) -> (Text, Style) {
 
 fn cause(history: History, index: Size) -> Text {
   step = history.steps[index]
+  if step.account.term is some(term) and term.is_made_free and term.refunded_at == step.at {
+    return "refunded"
+  }
+
   match step.status {
     :canceled => "canceled"
     :refunded => "refunded"

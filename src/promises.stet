@@ -567,7 +567,12 @@ spec fn latest_time(notices: [Notice], now: Moment) -> Moment {
 
 spec fn paid_period(ledger: Ledger) -> Period? {
   if ledger.account.term is some(term) and term.is_paid {
-    Period { until: term.until, is_canceled: term.is_canceled, year_paid_at: term.year_paid_at }
+    Period {
+      plan: term.plan,
+      until: term.until,
+      is_canceled: term.is_canceled,
+      year_paid_at: term.year_paid_at,
+    }
   } else {
     none
   }
