@@ -6,6 +6,7 @@ import ./follow_ups { FollowUps }
 import ./helpers { day, week, words }
 import ./notice { Notice, NoticeFile }
 import ./people
+import ./report { Figure }
 import ./view
 
 pub const up = "\x1b[A"
@@ -34,6 +35,11 @@ pub fn Desk.press(edit self, keys: Str) {
       FollowUps { done: if is_done { Set.of([payment]) } else { Set() } }
     })
   })
+}
+
+pub fn Desk.open(edit self, figure: Figure) {
+  @state.open_figure(figure)
+  @press("")
 }
 
 pub fn Desk.set_notices(edit self, notices: List<Notice>) {

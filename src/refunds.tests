@@ -6,7 +6,6 @@ import ./desks { Desk }
 import ./exports { changes_csv, months_csv }
 import ./helpers { changed, monthly, week, yearly }
 import ./notice { Event, Notice }
-import ./report { Figure }
 import ./winter { midnight, pays, person, today }
 
 const october = YearMonth { year: 2026, month: 10 }
@@ -15,11 +14,6 @@ const january = YearMonth { year: 2027, month: 1 }
 fn refund(customer: Str, date: Str) -> List<Notice> { person(customer, "", [(date, :refunded)]) }
 
 fn desk_with(added: List<Notice>) -> Desk { Desk.new(added + winter.notices(), today()) }
-
-fn Desk.open(edit self, figure: Figure) {
-  @state.open_figure(figure)
-  @press("")
-}
 
 // The lines of --months, without the header.
 fn months_with(added: List<Notice>) -> List<Text> {
