@@ -1,5 +1,5 @@
 import random
-import ./helpers { Story, changed, day, monthly, notices_of, paid, trial, week }
+import ./helpers { Bill, Story, changed, day, monthly, notices_of, paid, trial, week }
 import ./notice { Event }
 import ./plan { Plan }
 
@@ -12,6 +12,25 @@ test "duplicate or shuffled notices make the same book" (story: Story, seed: u32
 
   rng.shuffle(edit jumbled)
   expect Book.new(jumbled, story.grace()) == Book.new(notices, story.grace())
+}
+
+test "the end of a period that costs $0 changes nobody's history or name" (
+  story: Story,
+  bills: List<Bill>,
+  seed: u32,
+) {
+  notices = story.with_year(bills).crowded().notices()
+  var rng = random.new(seed), moved = notices
+  for edit each in moved {
+    if each.event is :paid(plan, _) and plan.cents == 0 {
+      lengths = [1us, 20 * 24h, 36_500 * 24h]
+      each.event = :paid(plan, each.at + lengths[rng.below(lengths.size)])
+    }
+  }
+
+  (one, other) = (Book.new(notices, story.grace()), Book.new(moved, story.grace()))
+  expect one.people.map(person => (person.name, person.email, person.history))
+    == other.people.map(person => (person.name, person.email, person.history))
 }
 
 test "notices of one instant are settled the same way in either order" {

@@ -282,6 +282,7 @@ fn turn_of(action: Action) -> (Int, Int, Int) {
   match action {
     :trial(price, days) => (0, days, monthly_price(price))
     :failed => (1, 0, 0)
+    :paid(:free, _) => (2, 0, 0)
     :paid(price, days) => (2, days, monthly_price(price))
     :changed(price) => (3, 0, monthly_price(price))
     :resumed => (4, 0, 0)
