@@ -17,10 +17,11 @@
 11. From its refund on, neither a payment's time nor its price adds to revenue.
 12. A refund changes no revenue before its own time.
 13. The rules for refunds change no figure in a file that has none.
+14. In a `paid` notice for $0 that can be read, the `until` changes no figure.
 
 ## Other rules
 - A notice is known by what it says, and not by an id. Two that differ in their time or their price are both applied.
-- Notices of one customer at one instant are applied in the order trial, failed, paid, changed, resumed, canceled, refunded, and make at most one change. Of two payments or two trials the longer period goes last, and then the dearer plan does, as it does of two changes.
+- Notices of one customer at one instant are applied in the order trial, failed, paid at $0, paid at more, changed, resumed, canceled, refunded, and make at most one change. Of two payments or two trials the longer period goes last, and then the dearer plan does, as it does of two changes.
 - A notice that's dated in the future takes effect when its time comes, except that its name and address are used at once.
 - A payment that extends the paid period undoes a cancellation, even if it's a retry. So does one that ends a year early. Any other, such as the charge for an upgrade, sets the plan and leaves the period and the cancellation alone.
 - Ending a year early gives up all the time that was paid for before, whichever payments it came from. A month that's paid at the same instant as a longer year doesn't end it, since the longer period goes last.

@@ -49,8 +49,10 @@ pub spec fn is_in_order(notices: [Notice]) -> Bool {
 }
 
 // This has to take in every field, so that no tie is left for the order of the file to settle.
-fn Notice.sort_key(self) -> (Str, Moment, EventKey, Str, Str) {
-  (@customer, @at, @event.sort_key(), @name, @email)
+// A $0 notice's `until` means nothing, so it comes last, where it can't decide anything else.
+fn Notice.sort_key(self) -> (Str, Moment, EventKey, Str, Str, Moment) {
+  until = if @event is :paid(_, end) { end } else { @at }
+  (@customer, @at, @event.sort_key(), @name, @email, until)
 }
 
 proof fn keys_never_tie(a: Notice, b: Notice) {
@@ -72,19 +74,21 @@ pub proof fn order_and_repeats_are_ignored(some_order: List<Notice>, another: Li
 
 type EventKey = (Int, Moment, (Int, Int, Int, Str))
 
-// Of two notices at one instant, the later one here has the last word: a payment settles a failure,
-// a cancellation stands, a refund takes back a payment, and of two plans the dearer one wins.
+// Of two notices at one instant, the later one here has the last word: a payment settles a failure
+// and replaces a free plan, a cancellation stands, a refund takes back a payment, and of two plans
+// the dearer one wins.
 fn Event.sort_key(self) -> EventKey {
   no_time = Moment.epoch()
   no_plan: (Int, Int, Int, Str) = (0, 0, 0, "")
   match self {
     :trial(plan, until) => (0, until, plan.sort_key())
     :failed => (1, no_time, no_plan)
-    :paid(plan, until) => (2, until, plan.sort_key())
-    :changed(plan) => (3, no_time, plan.sort_key())
-    :resumed => (4, no_time, no_plan)
-    :canceled => (5, no_time, no_plan)
-    :refunded => (6, no_time, no_plan)
+    :paid(plan, _) if plan.is_free() => (2, no_time, plan.sort_key())
+    :paid(plan, until) => (3, until, plan.sort_key())
+    :changed(plan) => (4, no_time, plan.sort_key())
+    :resumed => (5, no_time, no_plan)
+    :canceled => (6, no_time, no_plan)
+    :refunded => (7, no_time, no_plan)
   }
 }
 

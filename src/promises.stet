@@ -13,13 +13,15 @@ pub spec fn is_in_turn(notices: [Notice]) -> Bool {
   }
 }
 
-// Within an instant, cancellations and then refunds come last. Of two payments the longer goes
-// last, and then the dearer.
+// Within an instant, cancellations and then refunds come last. A notice for $0 goes before any
+// payment. Of two payments the longer goes last, and then the dearer.
 pub spec fn may_precede(first: Notice, second: Notice) -> Bool {
   if first.at != second.at { return first.at < second.at }
   match (first.event, second.event) {
     (:refunded, next) => next is :refunded
     (:canceled, next) => next is :canceled | :refunded
+    (:paid(plan, _), :paid(next_plan, _)) if plan.cents == 0 or next_plan.cents == 0 =>
+      plan.cents == 0
     (:paid(plan, until), :paid(next_plan, next_until)) => (
       until,
       plan.monthly_cents(),
