@@ -1,6 +1,7 @@
 // The owner's examples of free plans, and of notices for $0.
-import ./ann { november }
-import ./helpers { yearly }
+import ./ann { december, november }
+import ./helpers { changed, yearly }
+import ./notice { Notice }
 import ./winter { midnight, pays }
 
 test "a notice for $0 doesn't hide a payment at the same instant" {
@@ -14,4 +15,44 @@ test "a notice for $0 doesn't hide a payment at the same instant" {
   expect desk.shows("$24.17 a month") and desk.shows("Nov 2026 1 1 1 1")
   desk.open(:joined(november))
   expect desk.shows("Ann Yearly paid until 2 Nov 2027 $24.17")
+}
+
+fn paid_for_november() -> List<Notice> { ann.notices([("2026-11-01", pays(2900, "2026-12-01"))]) }
+
+test "leaving a free plan after the paid period is only a return once they pay" {
+  notices = paid_for_november() + ann.notices([
+    ("2026-12-01", each(pays(0, "2027-01-01"), changed(0))),
+    ("2026-12-04", changed(7900)),
+    ("2026-12-04", :failed),
+  ])
+  expect ann.changes(notices, december) == ["2026-12-01 departure -29.00"]
+  expect ann.changes(notices + ann.notices([("2026-12-06", pays(7900, "2027-01-06"))]), december)
+    == ["2026-12-01 departure -29.00", "2026-12-06 return 79.00"]
+
+  var desk = ann.desk(notices)
+  desk.set_time(midnight("2026-12-05"))
+  expect desk.shows("In grace period 0 ")
+  desk.open(:watch(:failures))
+  expect desk.shows("Ann Monthly left without paying $79.00 4 Dec to do")
+}
+
+fn leaves_free_plan_on(date: Str) -> List<Notice> {
+  paid_for_november() + ann.notices([("2026-11-10", changed(0)), (date, changed(7900))])
+}
+
+test "leaving a free plan just as the paid period ends is no return" {
+  notices = leaves_free_plan_on("2026-12-01")
+  expect ann.changes(notices, december).is_empty()
+
+  var desk = ann.desk(notices)
+  desk.open(:joined(november))
+  desk.press("\r")
+  expect desk.shows("1 Dec 2026 00:00 Changed to Monthly $79.00/month. Paid period ended")
+}
+
+test "leaving a free plan during the paid period is a return, and is followed by grace" {
+  notices = leaves_free_plan_on("2026-11-20")
+  expect ann.changes(notices, november)[1..]
+    == ["2026-11-10 departure -29.00", "2026-11-20 return 79.00"]
+  expect ann.changes(notices, december) == ["2026-12-08 departure -79.00"]
 }
