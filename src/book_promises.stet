@@ -126,6 +126,31 @@ pub proof fn revenue_needs_a_payment(notices: List<Notice>, grace: Duration, now
   }
 }
 
+// Nobody who has gone, or whose paid period has ended on a free plan, counts again until they pay.
+pub proof fn only_a_payment_brings_someone_back(
+  notices: List<Notice>,
+  grace: Duration,
+  customer: Text,
+  then: Moment,
+  now: Moment,
+) {
+  require grace >= 0s, then < now
+
+  claim if Book.new(notices, grace) returns book {
+    if book.find(customer) is some(person)
+        and (is_gone(person.history, then) or is_ending_on_a_free_plan(person.history, then))
+        and has_no_payment_between(person.notices, then, now) {
+      is_gone(person.history, now)
+    }
+  }
+
+  if Book.new(notices, grace) returns book {
+    if book.find(customer) is some(person) and has_no_payment_between(person.notices, then, now) {
+      history.only_a_payment_brings_someone_back(person.history, person.notices, grace, then, now)
+    }
+  }
+}
+
 // Someone who cancels stays no longer than they had paid for, unless they take it back or end a
 // year early. A failed payment, a change of plan, a trial or a notice that's still to come makes no
 // difference.

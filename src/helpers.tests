@@ -131,6 +131,31 @@ pub fn Story.crowded(self) -> Story {
   Story { ..self, drafts }
 }
 
+// Few stories have several notices around the end of one period. In this one Ann pays for the first
+// two days, and every notice is hers, falls within six days and lasts three at most. Half of its
+// prices are free, and it has fewer payments, since each one starts things afresh.
+pub fn Story.hurried(self) -> Story {
+  first = Draft {
+    customer: :ann,
+    when: When { day: 0, hour: :midnight },
+    action: :paid(:pro, 2),
+    contact: :absent,
+  }
+
+  drafts = @drafts.map(draft => {
+    action: Action = match draft.action {
+      :trial(price, days) => :trial(price, days % 3 + 1)
+      :paid(price, days) => :paid(if days % 2 == 0 { :free } else { price }, days % 3 + 1)
+      :changed(:annual | :vast) => :changed(:free)
+      else => draft.action
+    }
+
+    Draft { ..draft, customer: :ann, when: When { ..draft.when, day: draft.when.day % 6 }, action }
+  })
+
+  Story { ..self, drafts: [first] + drafts }
+}
+
 // One customer's notices, each given with its day.
 pub fn notices_of(customer: Str, events: [(Int, Event)]) -> List<Notice> {
   events.map(((number, event)) => Notice { customer, at: day(number), event })

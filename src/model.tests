@@ -184,6 +184,7 @@ type Subscriber {
   receipts: List<Receipt> = [],  // Those that are neither refunded nor given up with a year.
   choices: List<Choice> = [],    // Each plan that they've been given, less the refunded ones.
   is_refunded: Bool = false,
+  must_pay_first: Bool = false,  // They've left a free plan since their paid period ended.
   failed_on: Int? = none,
   revenue: Int = 0,
   signup: YearMonth? = none,
@@ -199,12 +200,12 @@ fn Subscriber.act(edit self, action: Action, tick: Int) {
     :trial(price, days) => if not is_paid_up {
       (@stage, @until, @is_canceled) = (:trying, tick + days * ticks_per_day, false)
       @is_refunded = false
-      @choose(price)
+      @choose(price, tick)
     }
     :failed => @failed_on = tick
     :paid(:free, _) => {
       @failed_on = none
-      @choose(:free)
+      @choose(:free, tick)
     }
     :paid(price, days) => {
       @failed_on = none
@@ -220,17 +221,18 @@ fn Subscriber.act(edit self, action: Action, tick: Int) {
       if ends_year { @receipts.clear() }
       receipt = Receipt { paid_on: tick, price, until }
       @receipts.push_unique(receipt)
-      @choose(price, receipt)
+      @choose(price, tick, receipt)
       @is_refunded = false
     }
-    :changed(price) => if @stage is not :stranger { @choose(price) }
+    :changed(price) => if @stage is not :stranger { @choose(price, tick) }
     :resumed => if tick < @until { (@is_canceled, @canceled_on) = (false, none) }
     :canceled => (@is_canceled, @canceled_on) = (true, tick)
     :refunded => if @stage is :paying and not @is_refunded { @give_back(tick) }
   }
 }
 
-fn Subscriber.choose(edit self, price: Price, receipt: Receipt? = none) {
+fn Subscriber.choose(edit self, price: Price, tick: Int, receipt: Receipt? = none) {
+  @must_pay_first = @stage is :paying and tick >= @until and (@must_pay_first or @price == 0)
   @choices.push(Choice { price, receipt })
   @price = monthly_price(price)
 }
@@ -256,7 +258,7 @@ fn Subscriber.has_time_left(self, tick: Int, grace: Int) -> Bool {
 }
 
 fn Subscriber.is_subscriber(self, tick: Int, grace: Int) -> Bool {
-  @stage is :paying and @has_time_left(tick, grace)
+  @stage is :paying and @has_time_left(tick, grace) and not @must_pay_first
 }
 
 fn Subscriber.is_watched(self, watch: Watch, tick: Int, grace: Int) -> Bool {

@@ -242,6 +242,33 @@ pub proof fn revenue_needs_a_payment(
   no_payment_is_invented(notices, now)
 }
 
+// Whoever has gone stays gone until they pay. That includes someone who is on a free plan as their
+// paid period ends, whatever plan they pick next.
+pub proof fn only_a_payment_brings_someone_back(
+  history: History,
+  notices: [Notice],
+  grace: Duration,
+  then: Moment,
+  now: Moment,
+) {
+  require is_history_of(history, notices, grace), is_in_turn(notices), grace >= 0s
+  require then < now, has_no_payment_between(notices, then, now)
+
+  claim if is_gone(history, then) or is_ending_on_a_free_plan(history, then) { is_gone(history, now) }
+}
+
+pub spec fn has_no_payment_between(notices: [Notice], then: Moment, now: Moment) -> Bool {
+  every each in notices { not (then < each.at <= now and paid_until(each) is not none) }
+}
+
+// They're on a free plan, and their paid period has no instant after this one.
+pub spec fn is_ending_on_a_free_plan(history: History, now: Moment) -> Bool {
+  history.step_at(now) is some(step)
+    and step.account.term is some(term)
+    and term.plan.cents == 0
+    and term.until <= now + 1us
+}
+
 // A subscriber's plan is the one in their latest payment or change of plan, passing over any
 // payment that has been refunded.
 pub proof fn the_latest_plan_applies(

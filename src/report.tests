@@ -101,6 +101,11 @@ test "a refund leaves what the model's does, among payments that overlap and rep
   expect_the_models_numbers(story.with_year(bills.first_items(3)).crowded())
 }
 
+test "grace is the model's, whatever arrives around the end of a period" (story: Story) {
+  set_time_limit(120s)
+  expect_the_models_numbers(story.hurried())
+}
+
 fn expect_the_models_numbers(story: Story) {
   book = book_of(story)
   var business = Model.new(story)
