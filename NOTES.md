@@ -18,6 +18,7 @@
 12. A refund changes no revenue before its own time.
 13. The rules for refunds change no figure in a file that has none.
 14. In a `paid` notice for $0 that can be read, the `until` changes no figure.
+15. Once their paid period is over, nobody goes from a free plan to being revenue without a payment.
 
 ## Other rules
 - A notice is known by what it says, and not by an id. Two that differ in their time or their price are both applied.
@@ -31,9 +32,9 @@
 - A refund doesn't bring back a year or a trial that the payment ended, or a failure that it settled.
 - After a refund, any payment of more than $0 brings back the grace period. Resuming doesn't.
 - A departure's cause is "refunded" if the refund took away paid time or grace, even if they leave later, or if it put them back on a free plan. Someone who had already left, or was already on a free plan, keeps that standing.
-- A `paid` notice for $0 sets the plan and settles a failed payment, and its `until` is ignored. So someone who leaves a free plan is revenue only once they've paid, and only for the period that they paid for.
+- A `paid` notice for $0 sets the plan and settles a failed payment, and its `until` is ignored.
 - The grace period starts when the paid period ends, whether a payment failed or no notice came at all, so retries don't prolong it.
-- A free plan has no grace period, since no payment is due.
+- A free plan has no grace period, since no payment is due. Going back to a priced plan before the paid period ends counts at once, and is followed by grace. At or after that end, they're shown as having left without paying until they pay, even if the free plan and the priced one came at the same instant.
 - A trial notice is ignored during a paid period. At any other time it starts a trial, and so ends a grace period.
 - A trial that has ended stays under "On trial" for a grace period, while its first payment may still arrive.
 - Changes are named by monthly revenue. So moving to a discounted yearly plan is a downgrade, moving to a free plan is a departure, and a payment after the grace period is a return.

@@ -12,6 +12,7 @@ pub data Term {
   until: Moment,
   is_paid: Bool,  // False for a trial, and once a refund has left them no paid time.
   is_canceled: Bool = false,
+  has_left_free: Bool = false,   // They left a free plan at or after the end of the paid period.
   year_paid_at: Moment? = none,  // If a yearly payment bought the period, or last extended it.
   refunded_at: Moment? = none,   // If their latest payment has been given back.
   is_cut_short: Bool = false,    // That refund took away time that hadn't run out.
@@ -49,9 +50,14 @@ pub table Status | is_paying: Bool {
 }
 
 // When the customer is gone, unless another notice comes first. Someone who has canceled, or is on
-// a free plan, owes nothing more, so there's no payment to wait for. Nor is there after a refund.
+// a free plan, owes nothing more, so there's no payment to wait for. Leaving that plan once the
+// paid period is over doesn't start a wait, and there's none after a refund.
 pub fn Term.ends_at(self, grace: Duration) -> Moment {
-  if @is_canceled or @plan.is_free() or @refunded_at is not none { @until } else { @until + grace }
+  if @is_canceled or @plan.is_free() or @has_left_free or @refunded_at is not none {
+    @until
+  } else {
+    @until + grace
+  }
 }
 
 // The moments at which the clock alone can change things. They may be the same.
@@ -88,9 +94,9 @@ pub fn Ledger.apply(edit self, event: Event, at: Moment) {
     :failed => @account.failed_at = at
     :paid(plan, until) => {
       @account.failed_at = none
-      if plan.is_free() { @change_plan(plan) } else { @pay(plan, at, until) }
+      if plan.is_free() { @change_plan(plan, at) } else { @pay(plan, at, until) }
     }
-    :changed(plan) => @change_plan(plan)
+    :changed(plan) => @change_plan(plan, at)
     // Once the period is over, only a payment brings someone back.
     :resumed => if @account.term is some(term) and at < term.until { @set_canceled(false) }
     :canceled => @set_canceled(true)
@@ -134,8 +140,13 @@ fn Ledger.pay(edit self, plan: Plan, at: Moment, until: Moment) {
   }
 }
 
-fn Ledger.change_plan(edit self, plan: Plan) {
-  if edit @account.term is some(term) { term.plan = plan }
+fn Ledger.change_plan(edit self, plan: Plan, at: Moment) {
+  edit term = @account.term else return
+  if term.is_paid and term.until <= at and term.plan.is_free() and not plan.is_free() {
+    term.has_left_free = true
+  }
+
+  term.plan = plan
   if edit @earlier_period is some(period) { period.plan = plan }
 }
 
@@ -187,7 +198,8 @@ fn Term.final_status(self, grace: Duration) -> Status {
     return if @is_canceled { :canceled } else { :free }
   }
 
-  has_lost_grace = @refunded_at is some(at) and not @is_canceled and at <= @until + grace
+  has_lost_grace =
+    @refunded_at is some(at) and not @is_canceled and not @has_left_free and at <= @until + grace
   if @is_cut_short or has_lost_grace {
     :refunded
   } else if @is_canceled {
@@ -203,11 +215,14 @@ pub fn Account.revenue(self, now: Moment, grace: Duration) -> Cents {
     == if @term is some(known)
         and known.is_paid
         and (now < known.until
-          or (not known.is_canceled and known.refunded_at is none and now < known.until + grace)) {
-            known.plan.monthly_cents()
-          } else {
-            0
-          }
+          or (not known.is_canceled
+            and not known.has_left_free
+            and known.refunded_at is none
+            and now < known.until + grace)) {
+              known.plan.monthly_cents()
+            } else {
+              0
+            }
 
   term = @term else return 0
   if @status(now, grace).is_paying { term.plan.monthly_cents() } else { 0 }

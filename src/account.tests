@@ -150,3 +150,13 @@ test "someone who cancels, and is refunded a charge that bought no time, leaves 
   account = account_after([(0, paid(900, 30)), (4, paid(900, 30)), (5, :canceled), (6, :refunded)])
   expect account.on(day(29)) == (:leaving, 900) and account.on(day(30)) == (:canceled, 0)
 }
+
+test "someone who left a free plan too late had no grace for a refund to take" {
+  events: List<(Int, Event)> = [(0, paid(900, 30)), (10, changed(0)), (31, changed(900))]
+  expect account_after(events + each([], [(32, Event.refunded)])).on(day(32)) == (:lapsed, 0)
+}
+
+test "someone who leaves a free plan after their trial still has time to pay" {
+  account = account_after([(0, trial(900, 14)), (1, changed(0)), (15, changed(900))])
+  expect account.on(day(15)) == (:trial_due, 0)
+}

@@ -254,7 +254,9 @@ pub proof fn only_a_payment_brings_someone_back(
   require is_history_of(history, notices, grace), is_in_turn(notices), grace >= 0s
   require then < now, has_no_payment_between(notices, then, now)
 
-  claim if is_gone(history, then) or is_ending_on_a_free_plan(history, then) { is_gone(history, now) }
+  claim if is_gone(history, then) or is_ending_on_a_free_plan(history, then) {
+    is_gone(history, now)
+  }
 }
 
 pub spec fn has_no_payment_between(notices: [Notice], then: Moment, now: Moment) -> Bool {
