@@ -174,3 +174,30 @@ test "a refund isn't the cause when they move to a free plan themselves" {
   desk.open(:changes(:departure))
   expect desk.shows(row)
 }
+
+fn refunded_double_charge() -> List<Notice> {
+  ann.notices([
+    ("2026-11-01", pays(2900, "2026-12-01")),
+    ("2026-11-02", pays(2900, "2026-12-01")),
+    ("2026-11-03", :refunded),
+  ])
+}
+
+test "after a double charge is refunded, a late renewal is still in time" {
+  notices = refunded_double_charge() + ann.at_hour(1, "2026-12-01", pays(2900, "2027-01-01"))
+  expect ann.changes(notices, december).is_empty()
+}
+
+test "after a double charge is refunded, they leave as they would have without it" {
+  (added, change, row) = each(
+    (List<Notice>(), "2026-12-08 departure -29.00", "8 Dec payment never came"),
+    (ann.notices([("2026-11-20", :canceled)]), "2026-12-01 departure -29.00", "1 Dec canceled"),
+  )
+  notices = refunded_double_charge() + added
+  expect ann.changes(notices, december) == [change]
+
+  var desk = ann.desk(notices)
+  desk.press("[")
+  desk.open(:changes(:departure))
+  expect desk.shows(row)
+}
