@@ -1,5 +1,5 @@
 import random
-import ./helpers { Bill, Story, changed, day, monthly, notices_of, paid, trial, week }
+import ./helpers { Bill, Days, Price, Story, changed, day, monthly, notices_of, paid, plan_at, ticks_per_day, trial, week }
 import ./notice { Event }
 import ./plan { Plan }
 
@@ -32,6 +32,31 @@ test "the end of a period that costs $0 changes nobody's history or name" (
   expect one.people.map(person => (person.name, person.email, person.history))
     == other.people.map(person => (person.name, person.email, person.history))
 }
+
+test "a refund that leaves time is as if that payment had never been made" (
+  story: Story,
+  price: Price,
+  days: Days,
+) {
+  // Her first payment lasts for two days. The second is made, and refunded, within them.
+  (paid_at, refunded_at) = (story.moment(1), story.moment(4))
+  payment = Notice { customer: "ann", at: paid_at, event: :paid(plan_at(price), paid_at + days * 24h) }
+  refund = Notice { customer: "ann", at: refunded_at, event: :refunded }
+  if not is_payment(payment.event) { return }
+
+  // Another refund, or a payment in between, would change which payment is given back.
+  rest = story.hurried().notices().filter(each => {
+    each.event is not :refunded and not (is_payment(each.event) and paid_at <= each.at <= refunded_at)
+  })
+
+  without = Book.new(rest, story.grace())
+  refunded = Book.new(rest + [payment, refund], story.grace())
+  for tick in 4..20 * ticks_per_day {
+    expect refunded.revenue_at(story.moment(tick)) == without.revenue_at(story.moment(tick))
+  }
+}
+
+fn is_payment(event: Event) -> Bool { event is :paid(plan, _) and plan.cents > 0 }
 
 test "notices of one instant are settled the same way in either order" {
   (first, second, status, revenue, has_failure) = each(

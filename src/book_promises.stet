@@ -56,7 +56,8 @@ pub proof fn only_a_monthly_payment_shortens_a_period(
 }
 
 // They stay through the grace period too, however many payments fail, if no cancellation is in
-// effect and they haven't been refunded, started a trial or moved to a free plan since.
+// effect and they haven't started a trial or moved to a free plan since. Nor does it matter if a
+// later payment was refunded while this one had time left.
 pub proof fn grace_is_given(notices: List<Notice>, grace: Duration, payment: Notice, now: Moment) {
   require notices.has(payment), pays_for(payment, now, grace)
 
@@ -200,8 +201,9 @@ pub proof fn a_refunded_payment_never_counts(notices: List<Notice>, grace: Durat
   }
 }
 
-// Until they pay again, someone who was refunded has only the time of their other payments.
-pub proof fn no_grace_follows_a_refund(
+// Until they pay again, someone who was refunded has only the time and the grace of a payment that
+// still had time left at the refund.
+pub proof fn only_time_that_is_left_outlasts_a_refund(
   notices: List<Notice>,
   grace: Duration,
   refund: Notice,
@@ -211,12 +213,12 @@ pub proof fn no_grace_follows_a_refund(
 
   claim if Book.new(notices, grace) returns book {
     book.find(refund.customer) is some(person)
-      and (is_gone(person.history, now) or has_kept_payment(person.notices, now, 0s))
+      and (is_gone(person.history, now) or has_time_from_before_refund(person.notices, now, grace))
   }
 
   if Book.new(notices, grace) returns book {
     if book.find(refund.customer) is some(person) {
-      history.no_grace_follows_a_refund(person.history, person.notices, grace, refund, now)
+      history.only_time_that_is_left_outlasts_a_refund(person.history, person.notices, grace, refund, now)
     }
   }
 }

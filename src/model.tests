@@ -184,6 +184,7 @@ type Subscriber {
   receipts: List<Receipt> = [],  // Those that are neither refunded nor given up with a year.
   choices: List<Choice> = [],    // Each plan that they've been given, less the refunded ones.
   is_refunded: Bool = false,
+  has_lost_grace: Bool = false,  // That refund found no earlier payment with time left.
   must_pay_first: Bool = false,  // They've left a free plan since their paid period ended.
   failed_on: Int? = none,
   revenue: Int = 0,
@@ -199,7 +200,7 @@ fn Subscriber.act(edit self, action: Action, tick: Int) {
   match action {
     :trial(price, days) => if not is_paid_up {
       (@stage, @until, @is_canceled) = (:trying, tick + days * ticks_per_day, false)
-      @is_refunded = false
+      (@is_refunded, @has_lost_grace) = (false, false)
       @choose(price, tick)
     }
     :failed => @failed_on = tick
@@ -222,7 +223,7 @@ fn Subscriber.act(edit self, action: Action, tick: Int) {
       receipt = Receipt { paid_on: tick, price, until }
       @receipts.push_unique(receipt)
       @choose(price, tick, receipt)
-      @is_refunded = false
+      (@is_refunded, @has_lost_grace) = (false, false)
     }
     :changed(price) => if @stage is not :stranger { @choose(price, tick) }
     :resumed => if tick < @until { (@is_canceled, @canceled_on) = (false, none) }
@@ -250,11 +251,12 @@ fn Subscriber.give_back(edit self, tick: Int) {
     }
   }
 
+  @has_lost_grace = @until == tick
   if tick < @until { @price = monthly_price(@choices[@choices.size - 1].price) }
 }
 
 fn Subscriber.has_time_left(self, tick: Int, grace: Int) -> Bool {
-  tick < @until or (not @is_canceled and not @is_refunded and @price > 0 and tick < @until + grace)
+  tick < @until or (not @is_canceled and not @has_lost_grace and @price > 0 and tick < @until + grace)
 }
 
 fn Subscriber.is_subscriber(self, tick: Int, grace: Int) -> Bool {

@@ -201,7 +201,8 @@ pub spec fn is_monthly_payment_since(each: Notice, earlier: Notice, now: Moment)
   each != earlier and is_monthly_payment(each) and earlier.at <= each.at <= now
 }
 
-// Only a cancellation, a refund, a new trial or a move to a free plan cuts a grace period short.
+// Only a cancellation, a new trial or a move to a free plan cuts a payment's grace short, or a
+// refund that comes once its time has run out.
 pub proof fn grace_is_given(
   history: History,
   notices: [Notice],
@@ -222,7 +223,9 @@ pub spec fn is_owed_grace(payment: Notice, notices: [Notice], now: Moment) -> Bo
 }
 
 spec fn cuts_grace_short(each: Notice, payment: Notice, now: Moment) -> Bool {
-  owes_nothing = each.event is :trial(_, _) | :refunded or plan_in(each)?.cents == 0
+  owes_nothing = each.event is :trial(_, _)
+    or plan_in(each)?.cents == 0
+    or (each.event is :refunded and not pays_for(payment, each.at, 0s))
   each.at <= now and (each.event is :canceled or (owes_nothing and payment.at <= each.at))
 }
 

@@ -22,7 +22,7 @@ pub spec fn has_kept_payment(notices: [Notice], now: Moment, extra: Duration) ->
   }
 }
 
-pub proof fn no_grace_follows_a_refund(
+pub proof fn only_time_that_is_left_outlasts_a_refund(
   history: History,
   notices: [Notice],
   grace: Duration,
@@ -33,11 +33,23 @@ pub proof fn no_grace_follows_a_refund(
   require every each in notices { each.customer == refund.customer }
   require is_unpaid_since(refund, notices, now)
 
-  claim is_gone(history, now) or has_kept_payment(notices, now, 0s)
+  claim is_gone(history, now) or has_time_from_before_refund(notices, now, grace)
 
   only_a_payment_restores_grace(notices, refund, now)
   no_payment_is_invented(notices, now)
   no_refund_is_forgotten(notices, now)
+}
+
+// They have a payment for `now` that hasn't been given back, and that still had time left when
+// their latest payment was. Any further refund has nothing to give back.
+pub spec fn has_time_from_before_refund(notices: [Notice], now: Moment, grace: Duration) -> Bool {
+  any payment in notices {
+    pays_for(payment, now, grace)
+      and not is_refunded(payment, notices, now)
+      and any refund in notices {
+        is_unpaid_since(refund, notices, now) and pays_for(payment, refund.at, 0s)
+      }
+  }
 }
 
 // True if this is a refund that has been made by `now`, and its customer hasn't paid since.
