@@ -1,7 +1,7 @@
 # Notes
 
 ## Open questions
-- **Should a refund cost someone the grace after time that an earlier payment bought?** If an early renewal, an upgrade's charge or a double charge is refunded, they keep that earlier time. "No grace period follows" is taken to cover it too, so if their next payment is even an hour late, that's a departure ("refunded") and a return.
+None.
 
 ## Rules that must always hold
 1. In every month, opening revenue plus all the listed changes equals closing revenue, to the cent, and that closing is the next month's opening. This month closes now.
@@ -30,8 +30,7 @@
 - If a refund leaves time that was paid for earlier, that period is as it was before the payment: a year can still be ended early, and a cancellation that the payment undid stands again, unless they've resumed since. Only a cancellation puts them under "Leaving".
 - Someone whose refund puts a free plan back still has their earlier period, as after any move to a free plan.
 - A refund doesn't bring back a year or a trial that the payment ended, or a failure that it settled.
-- After a refund, any payment of more than $0 brings back the grace period. Resuming doesn't.
-- A departure's cause is "refunded" if the refund took away paid time or grace, even if they leave later, or if it put them back on a free plan. Someone who had already left, or was already on a free plan, keeps that standing.
+- A departure's cause is "refunded" if the refund took away paid time or grace, even if they leave later, or if it put them back on a free plan. So someone who never renews after a refunded early renewal is "refunded", and after a refunded double charge it's "payment never came". Someone who had already left, or was already on a free plan, keeps that standing.
 - A `paid` notice for $0 sets the plan and settles a failed payment, and its `until` is ignored.
 - The grace period starts when the paid period ends, whether a payment failed or no notice came at all, so retries don't prolong it.
 - A free plan has no grace period, since no payment is due. Going back to a priced plan before the paid period ends counts at once, and is followed by grace. At or after that end, they're shown as having left without paying until they pay, even if the free plan and the priced one came at the same instant.

@@ -95,7 +95,7 @@ A customer has one plan at a time, and a later notice's plan replaces the one be
 | `resumed` | | They took back a cancellation before the period ended. |
 | `refunded` | | Their latest payment of more than $0, at or before this time, was given back in full. |
 
-Someone whose paid period ends without a renewal, a cancellation or a refund still counts until the grace period is over. A yearly plan counts as a twelfth of its price, to the nearest cent. NOTES.md has the finer rules.
+Someone whose paid period ends without a renewal or a cancellation still counts until the grace period is over. A yearly plan counts as a twelfth of its price, to the nearest cent. NOTES.md has the finer rules.
 
 ### From a year to a month
 A `paid` notice for a monthly plan, at more than $0, ends a year early when both of these are true:
@@ -108,7 +108,7 @@ The paid period then ends at that `until`. It's a new period like any other: it 
 The rule has a limit. The notices can't say whether the unused year was credited, so it's dropped even if it wasn't. And a monthly payment whose `until` is within those 31 days may be a late charge for the month before the year began, so it only sets the plan. Someone who really does switch that soon, and pays nothing more, counts at the monthly price for the rest of the year.
 
 ### Refunds
-From a refund on, the time that its payment bought no longer counts, and no grace period follows. Usually the customer leaves at once, as a departure whose cause is "refunded". If an earlier payment still has time left, as when an early renewal or the charge for an upgrade is refunded, they leave when that runs out. From the refund on, their plan is the one that they'd have without the refunded payment, so a `changed` notice stands, whether it came before or after. Going back to a free plan is a departure whose cause is "refunded". A year that was ended early doesn't come back.
+From a refund on, the time that its payment bought no longer counts. Usually the customer leaves at once, with no grace, as a departure whose cause is "refunded". If an earlier payment still has time left, as when an early renewal or the charge for an upgrade is refunded, they keep that time, and the grace that it would have had. From the refund on, their plan is the one that they'd have without the refunded payment, so a `changed` notice stands, whether it came before or after. Going back to a free plan is a departure whose cause is "refunded". A year that was ended early doesn't come back.
 
 Revenue before the refund stays as it was, and a later payment counts as any other does. A refund goes after the customer's other notices at the same instant. It changes no trial, and settles no failed payment. It changes no figure if they've never paid, or if their latest payment has already been refunded.
 

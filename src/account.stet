@@ -50,15 +50,17 @@ pub table Status | is_paying: Bool {
 }
 
 // When the customer is gone, unless another notice comes first. Someone who has canceled, or is on
-// a free plan, owes nothing more, so there's no payment to wait for. Leaving that plan once the
-// paid period is over doesn't start a wait, and there's none after a refund.
+// a free plan, owes nothing more, so there's no payment to wait for. Nor is there if they leave
+// that plan once the paid period is over, or after a refund that leaves no time.
 pub fn Term.ends_at(self, grace: Duration) -> Moment {
-  if @is_canceled or @plan.is_free() or @has_left_free or @refunded_at is not none {
+  if @is_canceled or @plan.is_free() or @has_left_free or @is_wholly_refunded() {
     @until
   } else {
     @until + grace
   }
 }
+
+fn Term.is_wholly_refunded(self) -> Bool { not @is_paid and @refunded_at is not none }
 
 // The moments at which the clock alone can change things. They may be the same.
 pub fn Term.deadlines(self, grace: Duration) -> [Moment; 2] { [@until, @ends_at(grace)] }
@@ -198,8 +200,11 @@ fn Term.final_status(self, grace: Duration) -> Status {
     return if @is_canceled { :canceled } else { :free }
   }
 
-  has_lost_grace =
-    @refunded_at is some(at) and not @is_canceled and not @has_left_free and at <= @until + grace
+  has_lost_grace = not @is_paid
+    and @refunded_at is some(at)
+    and not @is_canceled
+    and not @has_left_free
+    and at <= @until + grace
   if @is_cut_short or has_lost_grace {
     :refunded
   } else if @is_canceled {
@@ -215,14 +220,11 @@ pub fn Account.revenue(self, now: Moment, grace: Duration) -> Cents {
     == if @term is some(known)
         and known.is_paid
         and (now < known.until
-          or (not known.is_canceled
-            and not known.has_left_free
-            and known.refunded_at is none
-            and now < known.until + grace)) {
-              known.plan.monthly_cents()
-            } else {
-              0
-            }
+          or (not known.is_canceled and not known.has_left_free and now < known.until + grace)) {
+            known.plan.monthly_cents()
+          } else {
+            0
+          }
 
   term = @term else return 0
   if @status(now, grace).is_paying { term.plan.monthly_cents() } else { 0 }

@@ -90,10 +90,23 @@ test "a refund ends the period at once, and only a payment brings them back" {
   expect account_after(events + [(11, event), (12, changed(900))]).on(day(12)) == (:refunded, 0)
 }
 
-test "a refunded renewal or upgrade leaves the earlier time at its own price, with no grace" {
-  (payment, event) = (paid(2900, each(25, 30, 60)), each(Event.refunded, Event.resumed))
+test "a refunded renewal or upgrade leaves the earlier time at its own price, with its grace" {
+  (until, standing) = each((25, Status.lapsed), (30, Status.lapsed), (60, Status.refunded))
+  (payment, event) = (paid(2900, until), each(Event.refunded, Event.resumed))
   account = account_after([(0, paid(900, 30)), (20, payment), (21, :refunded), (22, event)])
-  expect account.on(day(30) - 1us) == (:active, 900) and account.on(day(30)) == (:refunded, 0)
+  expect account.on(day(30) - 1us) == (:active, 900)
+  expect account.on(day(37) - 1us) == (:overdue, 900) and account.on(day(37)) == (standing, 0)
+}
+
+test "a refund leaves no grace if the earlier time has just run out" {
+  account = account_after([(0, paid(900, 30)), (20, paid(900, 60)), (30, :refunded)])
+  expect account.on(day(30)) == (:refunded, 0)
+}
+
+test "a second refund doesn't take the grace that the first one left" {
+  account =
+    account_after([(0, paid(900, 30)), (20, paid(900, 60)), (21, :refunded), (32, :refunded)])
+  expect account.on(day(32)) == (:overdue, 900)
 }
 
 test "a refund passes over a payment of nothing" {
@@ -114,7 +127,8 @@ test "any payment after a refund is followed by grace" {
 }
 
 test "a cancellation that a refunded renewal undid stands again, unless they've resumed" {
-  (event, expected) = each((Event.failed, Status.leaving), (Event.resumed, Status.active))
+  (event, expected, end) =
+    each((Event.failed, Status.leaving, 30), (Event.resumed, Status.active, 37))
   account = account_after([
     (0, paid(900, 30)),
     (5, :canceled),
@@ -122,7 +136,8 @@ test "a cancellation that a refunded renewal undid stands again, unless they've 
     (21, event),
     (22, :refunded),
   ])
-  expect account.on(day(29)) == (expected, 900) and account.on(day(30)) == (:refunded, 0)
+  expect account.on(day(29)) == (expected, 900)
+  expect account.revenue(day(end) - 1us, week) == 900 and account.on(day(end)) == (:refunded, 0)
 }
 
 test "a refund neither ends a trial nor brings one back" {

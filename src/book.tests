@@ -1,5 +1,8 @@
 import random
-import ./helpers { Bill, Days, Price, Story, changed, day, monthly, notices_of, paid, plan_at, ticks_per_day, trial, week }
+import ./helpers {
+  Bill, Days, Price, Story, changed, day, monthly, notices_of, paid, plan_at, ticks_per_day, trial,
+  week,
+}
 import ./notice { Event }
 import ./plan { Plan }
 
@@ -40,13 +43,19 @@ test "a refund that leaves time is as if that payment had never been made" (
 ) {
   // Her first payment lasts for two days. The second is made, and refunded, within them.
   (paid_at, refunded_at) = (story.moment(1), story.moment(4))
-  payment = Notice { customer: "ann", at: paid_at, event: :paid(plan_at(price), paid_at + days * 24h) }
+  payment = Notice {
+    customer: "ann",
+    at: paid_at,
+    event: :paid(plan_at(price), paid_at + days * 24h),
+  }
+
   refund = Notice { customer: "ann", at: refunded_at, event: :refunded }
   if not is_payment(payment.event) { return }
 
   // Another refund, or a payment in between, would change which payment is given back.
   rest = story.hurried().notices().filter(each => {
-    each.event is not :refunded and not (is_payment(each.event) and paid_at <= each.at <= refunded_at)
+    each.event is not :refunded
+      and not (is_payment(each.event) and paid_at <= each.at <= refunded_at)
   })
 
   without = Book.new(rest, story.grace())

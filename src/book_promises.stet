@@ -218,7 +218,9 @@ pub proof fn only_time_that_is_left_outlasts_a_refund(
 
   if Book.new(notices, grace) returns book {
     if book.find(refund.customer) is some(person) {
-      history.only_time_that_is_left_outlasts_a_refund(person.history, person.notices, grace, refund, now)
+      history.only_time_that_is_left_outlasts_a_refund(
+        person.history, person.notices, grace, refund, now,
+      )
     }
   }
 }

@@ -256,7 +256,8 @@ fn Subscriber.give_back(edit self, tick: Int) {
 }
 
 fn Subscriber.has_time_left(self, tick: Int, grace: Int) -> Bool {
-  tick < @until or (not @is_canceled and not @has_lost_grace and @price > 0 and tick < @until + grace)
+  tick < @until
+    or (not @is_canceled and not @has_lost_grace and @price > 0 and tick < @until + grace)
 }
 
 fn Subscriber.is_subscriber(self, tick: Int, grace: Int) -> Bool {

@@ -109,18 +109,19 @@ test "a refund that's dated in the future waits for its time" {
   expect desk.shows("$58.00 a month")
 }
 
-test "after an early renewal is refunded, they leave when the period before it ends" {
+test "after an early renewal is refunded, they leave after the period before it and its grace" {
   var desk = desk_with(person("c3", "Cy", [
     ("2027-01-05", pays(2900, "2027-02-20")),
     ("2027-01-06", :refunded),
   ]))
   desk.open(:current)
   expect desk.shows("Cy Monthly paid until 20 Jan 2027 $29.00")
-  desk.set_time(midnight("2027-01-20"))
+  desk.set_time(midnight("2027-01-27"))
   desk.open(:changes(:departure))
-  expect desk.shows("Cy Monthly 20 Jan refunded -$29.00")
+  expect desk.shows("Cy Monthly 27 Jan refunded -$29.00")
   desk.press("\r")
-  expect desk.shows("Paid period ended departure -$29.00 6 Jan 2027 00:00 Payment refunded")
+  expect desk.shows("27 Jan 2027 00:00 Time to pay ran out departure -$29.00")
+  expect desk.shows("20 Jan 2027 00:00 Renewal fell due 6 Jan 2027 00:00 Payment refunded")
 }
 
 fn refunded_upgrade() -> List<Notice> {

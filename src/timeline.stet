@@ -1,7 +1,7 @@
 // The screen with one person's history: each notice, each deadline, and what they did to revenue.
 import extra/term_ui as ui
 import extra/tui { Style }
-import ./account { Status, Term }
+import ./account { Term }
 import ./app { App }
 import ./book { Person }
 import ./dashboard { change_style }
@@ -73,17 +73,18 @@ fn what_happened(person: Person, step: Step, grace: Duration) -> Text {
   var events = notices_at(person, step.at).map(each => describe(each.event))
   events.dedup()  // Two notices may differ only in a name or an address.
   if step.account.term is some(term) and term.deadlines(grace).has(step.at) {
-    events.push(describe_deadline(term, step.status))
+    events.push(describe_deadline(term, step))
   }
 
   events.join(". ")
 }
 
-fn describe_deadline(term: Term, leads_to: Status) -> Text {
-  match leads_to {
+fn describe_deadline(term: Term, step: Step) -> Text {
+  match step.status {
     :trial_due => "Trial ended"
     :trial_expired => "Trial expired without a payment"
     :overdue => "Renewal fell due"
+    :refunded if step.at > term.until => "Time to pay ran out"
     :canceled | :free | :refunded => "Paid period ended"
     :lapsed if term.has_left_free => "Paid period ended"
     :lapsed => "Time to pay ran out"
