@@ -1,6 +1,6 @@
 // The owner's examples of free plans, and of notices for $0.
 import ./ann { december, november }
-import ./helpers { changed, yearly }
+import ./helpers { changed, monthly, yearly }
 import ./notice { Notice }
 import ./winter { midnight, pays }
 
@@ -55,4 +55,38 @@ test "leaving a free plan during the paid period is a return, and is followed by
   expect ann.changes(notices, november)[1..]
     == ["2026-11-10 departure -29.00", "2026-11-20 return 79.00"]
   expect ann.changes(notices, december) == ["2026-12-08 departure -79.00"]
+}
+
+fn trial_with_invoice(on: Str) -> List<Notice> {
+  ann.notices([
+    ("2026-12-22", :trial(monthly(2900), midnight("2027-01-05"))),
+    (on, pays(0, "2027-02-05")),
+  ])
+}
+
+test "a trial keeps its price and its grace after an invoice for $0" {
+  var desk = ann.desk(ann.notices([
+    ("2026-12-22", :trial(monthly(2900), midnight("2027-01-05"))),
+    ("2026-12-22", pays(0, "2027-01-05")),
+  ]))
+  expect desk.shows("$0.00 a month") and desk.shows("On trial 1 $29.00")
+  desk.open(:watch(:trials))
+  expect desk.shows("Ann Monthly first payment due by 12 Jan 2027 $29.00")
+  desk.set_time(midnight("2027-01-12") - 1us)
+  expect desk.shows("1 in all: $29.00")
+  desk.set_time(midnight("2027-01-12"))
+  expect desk.shows("0 in all: $0.00")
+}
+
+test "an invoice for $0 during a trial settles a failed payment" {
+  desk = ann.desk(trial_with_invoice("2027-01-04") + ann.notices([("2027-01-03", :failed)]))
+  expect desk.shows("On trial 1 $29.00") and desk.shows("Failed payments 0 ")
+}
+
+test "a trial becomes free by a change of plan, or by an invoice for $0 once it has ended" {
+  notices = each(
+    trial_with_invoice("2026-12-22") + ann.notices([("2026-12-23", changed(0))]),
+    trial_with_invoice("2027-01-05"),
+  )
+  expect ann.desk(notices).shows("On trial 0 $0.00")
 }
