@@ -3,9 +3,9 @@ part book_promises
 
 import ./history {
   History, has_kept_payment, has_no_payment_between, has_time_from_before_refund, in_effect,
-  is_active, is_ending_on_a_free_plan, is_gone, is_in_turn, is_latest_plan,
+  is_active, is_ending_on_a_free_plan, is_gone, is_in_turn, is_latest_choice, is_latest_plan,
   is_monthly_payment_since, is_owed_grace, is_refunded, is_unpaid_since, may_precede, pays_for,
-  plan_in, stands,
+  plan_in, stands, trial_plan,
 }
 import ./notice { Notice }
 

@@ -102,6 +102,22 @@ pub proof fn the_latest_plan_applies(
   }
 }
 
+// No invoice changes the plan of a trial that's running. It's from their own latest trial or change
+// of plan.
+pub proof fn a_trial_keeps_its_plan(notices: List<Notice>, grace: Duration, customer: Text, now: Moment) {
+  claim if Book.new(notices, grace) returns book {
+    if book.find(customer) is some(person) and trial_plan(person.history, now) is some(plan) {
+      is_latest_choice(plan, person.notices, now)
+    }
+  }
+
+  if Book.new(notices, grace) returns book {
+    if book.find(customer) is some(person) {
+      history.a_trial_keeps_its_plan(person.history, person.notices, grace, now)
+    }
+  }
+}
+
 // Nobody counts without a payment of their own that's still in effect, or after the grace that
 // follows its period. So a year that was ended early never keeps anyone again.
 pub proof fn revenue_needs_a_payment(notices: List<Notice>, grace: Duration, now: Moment) {

@@ -206,7 +206,8 @@ fn Subscriber.act(edit self, action: Action, tick: Int) {
     :failed => @failed_on = tick
     :paid(:free, _) => {
       @failed_on = none
-      @choose(:free, tick)
+      is_on_trial = @stage is :trying and tick < @until
+      if not is_on_trial { @choose(:free, tick) }
     }
     :paid(price, days) => {
       @failed_on = none

@@ -303,6 +303,30 @@ pub spec fn plan_in(each: Notice) -> Plan? {
   if each.event is :paid(plan, _) | :changed(plan) { plan } else { none }
 }
 
+// While a trial runs, its plan is the one in their latest trial or change of plan.
+pub proof fn a_trial_keeps_its_plan(history: History, notices: [Notice], grace: Duration, now: Moment) {
+  require is_history_of(history, notices, grace)
+
+  claim if trial_plan(history, now) is some(plan) { is_latest_choice(plan, notices, now) }
+}
+
+pub spec fn trial_plan(history: History, now: Moment) -> Plan? {
+  step = try history.step_at(now)
+  if step.status is :trialing { step.account.term?.plan } else { none }
+}
+
+pub spec fn is_latest_choice(plan: Plan, notices: [Notice], now: Moment) -> Bool {
+  any latest in notices {
+    latest.at <= now and choice_in(latest) == plan and every later in notices {
+      if latest.at < later.at <= now { choice_in(later) is none }
+    }
+  }
+}
+
+spec fn choice_in(each: Notice) -> Plan? {
+  if each.event is :trial(plan, _) | :changed(plan) { plan } else { none }
+}
+
 // Once someone has canceled, they get what they had paid for by then, and no grace.
 pub proof fn canceling_ends_with_the_paid_period(
   history: History,
