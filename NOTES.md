@@ -31,7 +31,7 @@ None.
 - Someone whose refund puts a free plan back still has their earlier period, as after any move to a free plan.
 - A refund doesn't bring back a year or a trial that the payment ended, or a failure that it settled.
 - A departure's cause is "refunded" if the refund took away paid time or grace, even if they leave later, or if it put them back on a free plan. So someone who never renews after a refunded early renewal is "refunded", and after a refunded double charge it's "payment never came". Someone who had already left, or was already on a free plan, keeps that standing.
-- A `paid` notice for $0 sets the plan and settles a failed payment, and its `until` is ignored.
+- A `paid` notice for $0 always settles a failed payment, and its `until` is ignored. It leaves a trial's plan alone even if the trial has been canceled, but a trial notice that was ignored protects nothing.
 - The grace period starts when the paid period ends, whether a payment failed or no notice came at all, so retries don't prolong it.
 - A free plan has no grace period, since no payment is due. Going back to a priced plan before the paid period ends counts at once, and is followed by grace. At or after that end, they're shown as having left without paying until they pay, even if the free plan and the priced one came at the same instant.
 - A trial notice is ignored during a paid period. At any other time it starts a trial, and so ends a grace period.

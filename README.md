@@ -88,7 +88,7 @@ A customer has one plan at a time, and a later notice's plan replaces the one be
 | `type` | Also needs | What it means |
 |-|-|-|
 | `trial` | a price, `until` | They're on trial until then. A trial becomes revenue at its first payment. |
-| `paid` | a price, `until` | They've paid up to then, and that's their plan now. Every renewal needs one. At a price of 0 it changes the plan, and buys no time. |
+| `paid` | a price, `until` | They've paid up to then, and that's their plan now. Every renewal needs one. At a price of 0 it buys no time, and changes the plan unless they're on trial. |
 | `changed` | a price | Their plan is this from now on. |
 | `failed` | | A payment failed. It stays open until one succeeds. |
 | `canceled` | | They leave when their paid period ends, or at once if it already has. |
@@ -96,6 +96,11 @@ A customer has one plan at a time, and a later notice's plan replaces the one be
 | `refunded` | | Their latest payment of more than $0, at or before this time, was given back in full. |
 
 Someone whose paid period ends without a renewal or a cancellation still counts until the grace period is over. A yearly plan counts as a twelfth of its price, to the nearest cent. NOTES.md has the finer rules.
+
+### Free plans and trials
+A free plan has no grace period. At or after the end of the paid period, someone who leaves a free plan is revenue only once they pay.
+
+From a trial's first instant until just before its end, a `paid` notice for $0 leaves its plan alone, and still settles a failed payment. That rule has a limit: the notice can't say whether a move to a free plan was meant, so during a trial that takes a `changed` notice.
 
 ### From a year to a month
 A `paid` notice for a monthly plan, at more than $0, ends a year early when both of these are true:

@@ -96,7 +96,14 @@ pub fn Ledger.apply(edit self, event: Event, at: Moment) {
     :failed => @account.failed_at = at
     :paid(plan, until) => {
       @account.failed_at = none
-      if plan.is_free() { @change_plan(plan, at) } else { @pay(plan, at, until) }
+
+      // A trial is often invoiced at $0, which is no move to a free plan.
+      is_on_trial = @account.term is some(term) and not term.is_paid and at < term.until
+      if not plan.is_free() {
+        @pay(plan, at, until)
+      } else if not is_on_trial {
+        @change_plan(plan, at)
+      }
     }
     :changed(plan) => @change_plan(plan, at)
     // Once the period is over, only a payment brings someone back.

@@ -104,7 +104,12 @@ pub proof fn the_latest_plan_applies(
 
 // No invoice changes the plan of a trial that's running. It's from their own latest trial or change
 // of plan.
-pub proof fn a_trial_keeps_its_plan(notices: List<Notice>, grace: Duration, customer: Text, now: Moment) {
+pub proof fn a_trial_keeps_its_plan(
+  notices: List<Notice>,
+  grace: Duration,
+  customer: Text,
+  now: Moment,
+) {
   claim if Book.new(notices, grace) returns book {
     if book.find(customer) is some(person) and trial_plan(person.history, now) is some(plan) {
       is_latest_choice(plan, person.notices, now)

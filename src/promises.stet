@@ -304,7 +304,12 @@ pub spec fn plan_in(each: Notice) -> Plan? {
 }
 
 // While a trial runs, its plan is the one in their latest trial or change of plan.
-pub proof fn a_trial_keeps_its_plan(history: History, notices: [Notice], grace: Duration, now: Moment) {
+pub proof fn a_trial_keeps_its_plan(
+  history: History,
+  notices: [Notice],
+  grace: Duration,
+  now: Moment,
+) {
   require is_history_of(history, notices, grace)
 
   claim if trial_plan(history, now) is some(plan) { is_latest_choice(plan, notices, now) }
