@@ -230,7 +230,7 @@ pub proof fn only_time_that_is_left_outlasts_a_refund(
   refund: Notice,
   now: Moment,
 ) {
-  require is_unpaid_since(refund, notices, now)
+  require is_unpaid_since(refund, notices, now), grace >= 0s
 
   claim if Book.new(notices, grace) returns book {
     book.find(refund.customer) is some(person)

@@ -260,6 +260,8 @@ pub proof fn only_a_payment_brings_someone_back(
   claim if is_gone(history, then) or is_ending_on_a_free_plan(history, then) {
     is_gone(history, now)
   }
+
+  no_departure_is_forgotten(notices, grace, then, now)
 }
 
 pub spec fn has_no_payment_between(notices: [Notice], then: Moment, now: Moment) -> Bool {
@@ -290,6 +292,16 @@ pub proof fn the_latest_plan_applies(
   }
 
   no_plan_is_forgotten(notices, now)
+  no_refund_is_forgotten(notices, now)
+  prove every earlier in in_effect(notices, now) {
+    every later in notices {
+      if earlier.at < later.at <= now {
+        in_effect(notices, now).has(later) or is_refunded(later, notices, now)
+      }
+    }
+  } by {
+    later_notices_are_in_effect(notices, earlier, later, now)
+  }
 }
 
 // This notice hasn't been refunded by `now`, and any later one that set a plan has.
@@ -313,6 +325,8 @@ pub proof fn a_trial_keeps_its_plan(
   require is_history_of(history, notices, grace)
 
   claim if trial_plan(history, now) is some(plan) { is_latest_choice(plan, notices, now) }
+
+  no_trial_plan_is_forgotten(notices, now)
 }
 
 pub spec fn trial_plan(history: History, now: Moment) -> Plan? {
@@ -441,9 +455,7 @@ proof fn no_cancellation_is_forgotten(notices: [Notice], cancellation: Notice, n
 
   claim if stands(cancellation, in_effect(notices, now), now)
       and ledger.account.term is some(term) {
-    not term.is_paid
-      or term.is_canceled
-      or (term.refunded_at is not none and term.until <= latest_time(notices, now))
+    not term.is_paid or term.is_canceled
   }
 
   claim if stands(cancellation, left_by_refund(notices, now), now)
@@ -469,6 +481,7 @@ proof fn no_cancellation_is_forgotten(notices: [Notice], cancellation: Notice, n
         if last.event is :refunded {
           prove in_effect(notices, now) == left + [last]
           prove stands(cancellation, left, now)
+          a_second_refund_takes_nothing(before, now)
         } else {
           prove not ends_year(last, furthest_payment(counted))
           prove in_effect(notices, now) == counted + [last]
@@ -516,15 +529,161 @@ proof fn a_cancellation_stood_before(
 }
 
 proof fn no_plan_is_forgotten(notices: [Notice], now: Moment) {
-  require is_sorted_by_time(notices)
+  require is_in_turn(notices)
 
-  claim if replayed(notices, now).account.term is some(term) and term.is_paid {
-    any latest in notices {
-      is_latest_plan(latest, notices, now) and plan_in(latest) == term.plan
+  claim has_true_plans(
+    replayed(notices, now),
+    in_effect(notices, now),
+    left_by_refund(notices, now),
+    latest_time(notices, now),
+  )
+
+  if notices.size > 0 {
+    (before, last) = (notices[..notices.size - 1], notices[notices.size - 1])
+    no_plan_is_forgotten(before, now)
+    a_refund_adds_no_time(before, now)
+    the_period_is_the_furthest_payments(before, now)
+    the_ledger_knows_the_latest_payment(before, now)
+    what_a_refund_would_leave(notices, now)
+    prove before.size == 0 or latest_time(before, now) <= latest_time(notices, now)
+    if last.at <= now {
+      prove every each in before { each.at <= last.at }
+      a_notice_keeps_both_plans_true(
+        replayed(before, now),
+        in_effect(before, now),
+        left_by_refund(before, now),
+        last,
+      )
     }
   }
+}
 
-  if notices.size > 0 { no_plan_is_forgotten(notices[..notices.size - 1], now) }
+proof fn a_notice_keeps_both_plans_true(
+  ledger: Ledger,
+  counted: [Notice],
+  left: [Notice],
+  next: Notice,
+) {
+  require has_true_plans(ledger, counted, left, next.at)
+  require is_period_of(paid_period(ledger), counted, next.at)
+  require is_settled(ledger), is_within_paid_period(ledger, next.at)
+  require every each in counted { each.at <= next.at }, every each in left { each.at <= next.at }
+
+  spec after = applied(ledger, next)
+
+  claim if next.event is :refunded {
+    has_true_plans(after, left + [next], left + [next], next.at)
+  } else if paid_until(next) is none {
+    has_true_plans(after, counted + [next], left + [next], next.at)
+  } else if is_copy_of(next, ledger.payment) {
+    has_true_plans(after, counted + [next], left, next.at)
+  } else if ends_year(next, furthest_payment(counted)) {
+    has_true_plans(after, [next], [], next.at)
+  } else {
+    has_true_plans(after, counted + [next], counted, next.at)
+  }
+
+  if paid_period(ledger) is some(period) { a_later_plan_wins(period.plan, counted, next) }
+
+  if ledger.earlier_period is some(period) { a_later_plan_wins(period.plan, left, next) }
+  if plan_in(next) is some(plan) {
+    a_later_plan_wins(plan, counted, next)
+    a_later_plan_wins(plan, left, next)
+    prove is_last_plan(plan, [next])
+  }
+}
+
+proof fn a_later_plan_wins(plan: Plan, notices: [Notice], next: Notice) {
+  require every each in notices { each.at <= next.at }
+
+  claim if plan_in(next) == plan or (plan_in(next) is none and is_last_plan(plan, notices)) {
+    is_last_plan(plan, notices + [next])
+  }
+}
+
+// The earlier period's plan only matters while it has time left, or once a refund has put it back.
+spec fn has_true_plans(ledger: Ledger, counted: [Notice], left: [Notice], at: Moment) -> Bool {
+  is_put_back = ledger.account.term is some(term) and term.is_paid and term.refunded_at is not none
+  (if paid_period(ledger) is some(period) { is_last_plan(period.plan, counted) })
+    and if ledger.earlier_period is some(period) and (at < period.until or is_put_back) {
+      is_last_plan(period.plan, left)
+    }
+}
+
+spec fn is_last_plan(plan: Plan, notices: [Notice]) -> Bool {
+  any latest in notices {
+    plan_in(latest) == plan
+      and every later in notices { later.at <= latest.at or plan_in(later) is none }
+  }
+}
+
+proof fn a_refund_adds_no_time(notices: [Notice], now: Moment) {
+  require is_in_turn(notices)
+
+  claim is_within_paid_period(replayed(notices, now), latest_time(notices, now))
+
+  the_period_is_the_furthest_payments(notices, now)
+}
+
+// Any time that a refund would leave after `at` is part of the paid period.
+spec fn is_within_paid_period(ledger: Ledger, at: Moment) -> Bool {
+  if ledger.earlier_period is some(earlier) and at < earlier.until {
+    paid_period(ledger) is some(period) and earlier.until <= period.until
+  }
+}
+
+// After a notice that's in effect, only a refund sets another aside.
+proof fn later_notices_are_in_effect(
+  notices: [Notice],
+  earlier: Notice,
+  later: Notice,
+  now: Moment,
+) {
+  require is_in_turn(notices)
+
+  claim if in_effect(notices, now).has(earlier)
+      and notices.has(later)
+      and earlier.at < later.at <= now {
+    in_effect(notices, now).has(later) or is_refunded(later, notices, now)
+  }
+
+  if notices.size > 0 {
+    later_notices_are_in_effect(notices[..notices.size - 1], earlier, later, now)
+    the_latest_payment_goes_last(notices[..notices.size - 1], now)
+  }
+}
+
+proof fn no_trial_plan_is_forgotten(notices: [Notice], now: Moment) {
+  require is_sorted_by_time(notices)
+
+  claim if replayed(notices, now).account.term is some(term)
+      and not term.is_paid
+      and now < term.until {
+    is_latest_choice(term.plan, notices, now)
+  }
+
+  if notices.size > 0 { no_trial_plan_is_forgotten(notices[..notices.size - 1], now) }
+}
+
+proof fn no_departure_is_forgotten(notices: [Notice], grace: Duration, then: Moment, now: Moment) {
+  require is_in_turn(notices), grace >= 0s, then < now, has_no_payment_between(notices, then, now)
+
+  claim if notices.last() is some(last) and last.at <= then {
+    replayed(notices, then) == replayed(notices, now)
+  }
+
+  claim if has_ended_by(replayed(notices, then).account, then + 1us, grace) {
+    has_ended_by(replayed(notices, now).account, then + 1us, grace)
+  }
+
+  if notices.size > 0 {
+    no_departure_is_forgotten(notices[..notices.size - 1], grace, then, now)
+    a_refund_adds_no_time(notices[..notices.size - 1], now)
+  }
+}
+
+spec fn has_ended_by(account: Account, at: Moment, grace: Duration) -> Bool {
+  if account.term is some(term) and term.is_paid { term.ends_at(grace) <= at }
 }
 
 proof fn no_grace_is_forgotten(notices: [Notice], payment: Notice, now: Moment) {
@@ -543,9 +702,10 @@ proof fn no_grace_is_forgotten(notices: [Notice], payment: Notice, now: Moment) 
       and term.is_paid
       and term.until >= until
       and term.plan.cents > 0
-      and term.refunded_at is none
+      and not term.has_left_free
   }
 
+  no_plan_is_forgotten(notices, now)
   if notices.size > 0 {
     (before, last) = (notices[..notices.size - 1], notices[notices.size - 1])
     no_grace_is_forgotten(before, payment, now)
@@ -664,6 +824,19 @@ proof fn the_ledger_knows_the_latest_payment(notices: [Notice], now: Moment) {
 
   if notices.size > 0 {
     the_ledger_knows_the_latest_payment(notices[..notices.size - 1], now)
+  }
+}
+
+proof fn a_second_refund_takes_nothing(notices: [Notice], now: Moment) {
+  require is_in_turn(notices)
+
+  claim if replayed(notices, now).account.term is some(term) and term.refunded_at is not none {
+    left_by_refund(notices, now) == in_effect(notices, now)
+  }
+
+  if notices.size > 0 {
+    a_second_refund_takes_nothing(notices[..notices.size - 1], now)
+    what_a_refund_would_leave(notices, now)
   }
 }
 

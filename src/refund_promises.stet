@@ -29,15 +29,26 @@ pub proof fn only_time_that_is_left_outlasts_a_refund(
   refund: Notice,
   now: Moment,
 ) {
-  require is_history_of(history, notices, grace), is_in_turn(notices)
+  require is_history_of(history, notices, grace), is_in_turn(notices), grace >= 0s
   require every each in notices { each.customer == refund.customer }
   require is_unpaid_since(refund, notices, now)
 
   claim is_gone(history, now) or has_time_from_before_refund(notices, now, grace)
 
-  only_a_payment_restores_grace(notices, refund, now)
+  a_refund_stands_until_they_pay(notices, refund, now)
+  a_refund_left_time(notices, now)
   no_payment_is_invented(notices, now)
   no_refund_is_forgotten(notices, now)
+  if replayed(notices, now).account.term is some(term) and not is_gone(history, now) {
+    prove term.is_paid and now < term.until + grace
+    prove every payment in in_effect(notices, now) {
+      if paid_until(payment) == term.until {
+        pays_for(payment, now, grace) and any first in notices {
+          is_unpaid_since(first, notices, now) and pays_for(payment, first.at, 0s)
+        }
+      }
+    }
+  }
 }
 
 // They have a payment for `now` that hasn't been given back, and that still had time left when
@@ -118,7 +129,7 @@ proof fn a_refund_sets_its_payment_aside(
   }
 }
 
-proof fn only_a_payment_restores_grace(notices: [Notice], refund: Notice, now: Moment) {
+proof fn a_refund_stands_until_they_pay(notices: [Notice], refund: Notice, now: Moment) {
   require is_in_turn(notices), every each in notices { each.customer == refund.customer }
 
   claim if is_unpaid_since(refund, notices, now)
@@ -127,6 +138,20 @@ proof fn only_a_payment_restores_grace(notices: [Notice], refund: Notice, now: M
   }
 
   if notices.size > 0 {
-    only_a_payment_restores_grace(notices[..notices.size - 1], refund, now)
+    a_refund_stands_until_they_pay(notices[..notices.size - 1], refund, now)
   }
+}
+
+proof fn a_refund_left_time(notices: [Notice], now: Moment) {
+  require is_in_turn(notices)
+
+  claim if replayed(notices, now).account.term is some(term)
+      and term.is_paid
+      and term.refunded_at is not none {
+    any refund in notices {
+      is_unpaid_since(refund, notices, now) and refund.at < term.until
+    }
+  }
+
+  if notices.size > 0 { a_refund_left_time(notices[..notices.size - 1], now) }
 }
