@@ -96,7 +96,6 @@ pub proof fn the_latest_plan_applies(
 
   if Book.new(notices, grace) returns book {
     if book.find(customer) is some(person) {
-      prove every each in notices { each.customer != customer or person.notices.has(each) }
       history.the_latest_plan_applies(person.history, person.notices, grace, now)
     }
   }

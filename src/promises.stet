@@ -545,7 +545,6 @@ proof fn no_plan_is_forgotten(notices: [Notice], now: Moment) {
     the_period_is_the_furthest_payments(before, now)
     the_ledger_knows_the_latest_payment(before, now)
     what_a_refund_would_leave(notices, now)
-    prove before.size == 0 or latest_time(before, now) <= latest_time(notices, now)
     if last.at <= now {
       prove every each in before { each.at <= last.at }
       a_notice_keeps_both_plans_true(
@@ -583,14 +582,7 @@ proof fn a_notice_keeps_both_plans_true(
     has_true_plans(after, counted + [next], counted, next.at)
   }
 
-  if paid_period(ledger) is some(period) { a_later_plan_wins(period.plan, counted, next) }
-
   if ledger.earlier_period is some(period) { a_later_plan_wins(period.plan, left, next) }
-  if plan_in(next) is some(plan) {
-    a_later_plan_wins(plan, counted, next)
-    a_later_plan_wins(plan, left, next)
-    prove is_last_plan(plan, [next])
-  }
 }
 
 proof fn a_later_plan_wins(plan: Plan, notices: [Notice], next: Notice) {

@@ -39,16 +39,6 @@ pub proof fn only_time_that_is_left_outlasts_a_refund(
   a_refund_left_time(notices, now)
   no_payment_is_invented(notices, now)
   no_refund_is_forgotten(notices, now)
-  if replayed(notices, now).account.term is some(term) and not is_gone(history, now) {
-    prove term.is_paid and now < term.until + grace
-    prove every payment in in_effect(notices, now) {
-      if paid_until(payment) == term.until {
-        pays_for(payment, now, grace) and any first in notices {
-          is_unpaid_since(first, notices, now) and pays_for(payment, first.at, 0s)
-        }
-      }
-    }
-  }
 }
 
 // They have a payment for `now` that hasn't been given back, and that still had time left when
