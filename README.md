@@ -129,17 +129,19 @@ Here a payment is a `paid` notice for more than $0. Someone who is active counts
 - Each notice goes to its own customer. Nobody is lost, made up or counted twice.
 - Shuffling or repeating the notices gives exactly the same people and histories.
 - A customer is active at every moment that they've paid for, even if they cancel, unless that very payment has been refunded, or a monthly payment has since ended a year early.
-- They're active through the grace period too, if they've never canceled, and haven't been refunded, started a trial or moved to a free plan since paying.
+- They're active through the grace period too, if they've never canceled, and haven't started a trial or moved to a free plan since paying. A refund only costs them that if it's of that very payment, or comes once its period is over.
 - Once a monthly payment has ended a year early, no earlier payment keeps them active, and no earlier cancellation costs them their grace.
 - Nobody is revenue before a payment of their own, or after its grace period.
+- Someone who has gone doesn't count again until they pay. Nor does someone who is on a free plan when their paid period ends, whatever plan they pick next.
 - Someone who cancels is gone when the time that they had paid for ends, unless they've since resumed during a paid period, paid for more without getting it back, or ended a year early. A failed payment, a change of plan, a trial or a notice that's still to come can't keep them.
-- An active customer counts at the price in their latest `paid` or `changed` notice, for all the time that they have left, even if they paid for it at another price. A yearly price is converted to the nearest cent.
+- An active customer counts at the price in their latest `paid` or `changed` notice, passing over any payment that has been refunded. That's so for all the time that they have left, even if they paid for it at another price. A yearly price is converted to the nearest cent.
+- While a trial runs, its plan is the one in their latest `trial` or `changed` notice, and never that of a `paid` notice for $0.
 - Adding a notice to a file, even a refund, changes nobody's revenue before that notice's time.
 
 **Refunds**
-- A refunded payment's time never counts again: anyone who is revenue is within the period, or the grace, of a payment that hasn't been refunded.
-- After a refund, they get no grace until they pay again.
-- A refund changes no plan or trial, and settles no failed payment. So a refunded payment's price still applies to any time that's left from an earlier one, even for someone who was on a free plan until that payment.
+- Neither a refunded payment's time nor its price counts again. Anyone who is revenue is within the period, or the grace, of a payment that hasn't been refunded, and their price is from a notice that hasn't been.
+- After a refund, and until they pay again, they only count for a payment that still had time left when it came, and for that payment's grace.
+- A refund changes no trial, and settles no failed payment. It only changes the plan if it leaves paid time.
 - A refund changes no figure for someone who has never paid, or hasn't paid since their last refund.
 
 **The numbers**
@@ -163,6 +165,8 @@ Most of this is compared with a slow model of the business, which lives through 
 
 - Reading the file's lines as notices, and which name and address a person goes by.
 - Who is in each group to watch and at what price, that a list's rows name the right people, and the order of the lists.
+- That a $0 notice's `until` changes no figure, that it can't hide a payment at the same instant, and that it settles a failed payment.
+- That a refund which leaves paid time gives the same revenue from then on as if the payment had never been made.
 - The finer rules, such as which of two payments or plans at one instant goes last, that resuming or renewing brings back the grace period, and which cause a departure is given.
 - What's drawn. The amounts on the dashboard, in the trend, in the lists and in the histories are read back off the screen, added up and compared with the model's, and so are the grid's counts. A history names each deadline that passed, even one that falls on a notice.
 - What the exports print, which is read back and compared with the model's, how they make a name safe, and their exit codes.
