@@ -17,10 +17,8 @@ test "a notice for $0 doesn't hide a payment at the same instant" {
   expect desk.shows("Ann Yearly paid until 2 Nov 2027 $24.17")
 }
 
-fn paid_for_november() -> List<Notice> { ann.notices([("2026-11-01", pays(2900, "2026-12-01"))]) }
-
 test "leaving a free plan after the paid period is only a return once they pay" {
-  notices = paid_for_november() + ann.notices([
+  notices = ann.her_month() + ann.notices([
     ("2026-12-01", each(pays(0, "2027-01-01"), changed(0))),
     ("2026-12-04", changed(7900)),
     ("2026-12-04", :failed),
@@ -37,7 +35,7 @@ test "leaving a free plan after the paid period is only a return once they pay" 
 }
 
 fn leaves_free_plan_on(date: Str) -> List<Notice> {
-  paid_for_november() + ann.notices([("2026-11-10", changed(0)), (date, changed(7900))])
+  ann.her_month() + ann.notices([("2026-11-10", changed(0)), (date, changed(7900))])
 }
 
 test "leaving a free plan just as the paid period ends is no return" {
@@ -89,4 +87,15 @@ test "a trial becomes free by a change of plan, or by an invoice for $0 once it 
     trial_with_invoice("2027-01-05"),
   )
   expect ann.desk(notices).shows("On trial 0 $0.00")
+}
+
+test "a free plan and a priced one at the same instant end a grace period" {
+  notices = ann.her_month()
+    + ann.notices([("2026-12-03", pays(0, "2027-01-03")), ("2026-12-03", changed(7900))])
+  expect ann.changes(notices, december) == ["2026-12-03 departure -29.00"]
+
+  var desk = ann.december_departures(notices)
+  expect desk.shows("3 Dec payment never came -$29.00")
+  desk.press("\r")
+  expect desk.shows("$0.00 a month, left without paying")
 }

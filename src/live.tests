@@ -8,6 +8,8 @@ import server/scenarios {
 }
 import ./helpers { words }
 import ./main as program
+import ./notice { Notice }
+import ./winter { midnight, today }
 
 const marks_file = "home/.local/state/ticker/follow-ups.json"
 
@@ -130,6 +132,25 @@ test "two copies mark payments at once, and both marks outlast a power cut" with
     later = start_ticker(notices)
     wait_for(later, "Failed payments 2 $0.00")
     quit(later)
+  })
+}
+
+test "another file shares the mark of a failure with the same id and time" with scenarios {
+  on_a_machine(() => {
+    move_clock(today() - Clock.now())
+    failure = Notice { customer: "c1", at: midnight("2027-01-03"), event: :failed, name: "Ann" }
+    first = start_ticker(failure.to_line())
+    first.type_text("pf")
+    wait_for(first, "Ann never subscribed $0.00 3 Jan done")
+    quit(first)
+
+    (delay, mark) = each((0s, "done"), (1s, "to do"))
+    write_file("other.jsonl", Notice { ..failure, at: failure.at + delay, name: "Bob" }.to_line())
+    second = start_command("other.jsonl", has_terminal: true)
+    wait_for(second, "Opening")
+    second.type_text("p")
+    wait_for(second, "Bob never subscribed $0.00 3 Jan {mark}")
+    quit(second)
   })
 }
 

@@ -125,8 +125,7 @@ test "after an early renewal is refunded, they leave after the period before it 
 }
 
 fn refunded_upgrade() -> List<Notice> {
-  ann.notices([
-    ("2026-10-10", :paid(yearly(29_000), midnight("2027-10-10"))),
+  ann.her_year() + ann.notices([
     ("2026-12-01", :paid(yearly(79_000), midnight("2027-12-01"))),
     ("2026-12-02", :refunded),
   ])
@@ -170,18 +169,12 @@ test "a refund isn't the cause when they move to a free plan themselves" {
       "4 Dec $9.00 to $0.00",
     ),
   )
-  var desk = ann.desk(refunded_upgrade() + ann.notices(events))
-  desk.press("[")
-  desk.open(:changes(:departure))
-  expect desk.shows(row)
+  expect ann.december_departures(refunded_upgrade() + ann.notices(events)).shows(row)
 }
 
 fn refunded_double_charge() -> List<Notice> {
-  ann.notices([
-    ("2026-11-01", pays(2900, "2026-12-01")),
-    ("2026-11-02", pays(2900, "2026-12-01")),
-    ("2026-11-03", :refunded),
-  ])
+  ann.her_month()
+    + ann.notices([("2026-11-02", pays(2900, "2026-12-01")), ("2026-11-03", :refunded)])
 }
 
 test "after a double charge is refunded, a late renewal is still in time" {
@@ -196,9 +189,24 @@ test "after a double charge is refunded, they leave as they would have without i
   )
   notices = refunded_double_charge() + added
   expect ann.changes(notices, december) == [change]
+  expect ann.december_departures(notices).shows(row)
+}
 
-  var desk = ann.desk(notices)
-  desk.press("[")
+fn desk_with_refund_of(cents: Int) -> Desk {
+  line = `{"customer":"c1","at":"2027-01-05T00:00:00Z","type":"refunded",` + "\"cents\":{cents}}"
+  var desk = ann.desk([])
+  desk.state.set_notices(notice.parse_file("{ann.her_year()[0].to_line()}\n{line}"), today())
+  desk.press("")
+  desk
+}
+
+test "a refund with a bad price is skipped, though it needs no price" {
+  desk = desk_with_refund_of(-29_000)
+  expect desk.shows("$24.17 a month") and desk.shows("The totals leave out 1 line that")
+}
+
+test "a refund of part of a payment takes back all of it" {
+  var desk = desk_with_refund_of(500)
   desk.open(:changes(:departure))
-  expect desk.shows(row)
+  expect desk.shows("Ann Yearly 5 Jan refunded -$24.17") and not desk.shows("leave out")
 }

@@ -1,7 +1,8 @@
 // A Session runs the view with no terminal.
 import extra/tui
+import ./ann
 import ./helpers { Story, When, changed, day, notices_of, paid, trial, week, words, yearly }
-import ./notice { NoticeFile }
+import ./notice { Notice, NoticeFile }
 
 // A small business on 10 March 1970.
 fn example() -> App {
@@ -159,6 +160,15 @@ test "a history shows a notice from the future, but doesn't count it" {
   shown = words(screen(edit state, "\r\r"))
   expect shown.contains("$9.00 a month, paid until 1 Feb 1970 21 Jan 1970 00:00 Changed to")
   expect shown.contains("still to come") and not shown.contains("departure")
+}
+
+test "a notice from the future gives its name and address at once" {
+  change = ann.notices([("2027-02-01", changed(7900))])[0]
+  named = Notice { ..change, name: "Ann Lee", email: "lee@example.com" }
+  var desk = ann.desk(ann.her_year() + [named])
+  desk.press("\r")
+  expect desk.shows("Paying now")
+  expect desk.shows("Ann Lee Yearly paid until 10 Oct 2027 $24.17 lee@example.com c1")
 }
 
 test "f marks a failed payment as followed up, and takes the mark back" {
