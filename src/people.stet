@@ -88,7 +88,7 @@ fn cell(state: App, row: Row, column: Size) {
     (0, _) => ui.label(person.name)
     (1, _) => {
       then = person.history.step_at(report.time_of(state.figure, row))
-      ui.label(then?.account.term?.plan.name else "")
+      ui.label(then?.account.term?.period.plan.name else "")
     }
     (2, none) => ui.label(wording.standing(step, report.book.grace))
     (2, some(at)) => ui.label("{day_and_month(at).pad_start(6)} {cause(person.history, index)}")
@@ -112,7 +112,11 @@ pub fn follow_up_mark(state: App, payment: FailedPayment) -> (Text, Style) {
 
 fn cause(history: History, index: Size) -> Text {
   step = history.steps[index]
-  if step.account.term is some(term) and term.is_made_free and term.refunded_at == step.at {
+  if step.account.term is some(term)
+      and term.refund is some(refund)
+      and refund.at == step.at
+      and refund.price > 0
+      and term.period.plan.is_free() {
     return "refunded"
   }
 

@@ -143,7 +143,7 @@ pub spec fn is_active(history: History, now: Moment) -> Bool {
   history.step_at(now) is some(step)
     and step.status.is_paying
     and step.account.term is some(term)
-    and history.revenue_at(now) == term.plan.monthly_cents()
+    and history.revenue_at(now) == term.period.plan.monthly_cents()
 }
 
 // They aren't shown as a subscriber, and count for nothing.
@@ -272,8 +272,8 @@ pub spec fn has_no_payment_between(notices: [Notice], then: Moment, now: Moment)
 pub spec fn is_ending_on_a_free_plan(history: History, now: Moment) -> Bool {
   history.step_at(now) is some(step)
     and step.account.term is some(term)
-    and term.plan.cents == 0
-    and term.until <= now + 1us
+    and term.period.plan.cents == 0
+    and term.period.until <= now + 1us
 }
 
 // A subscriber's plan is the one in their latest payment or change of plan, passing over any
@@ -331,7 +331,7 @@ pub proof fn a_trial_keeps_its_plan(
 
 pub spec fn trial_plan(history: History, now: Moment) -> Plan? {
   step = try history.step_at(now)
-  if step.status is :trialing { step.account.term?.plan } else { none }
+  if step.status is :trialing { step.account.term?.period.plan } else { none }
 }
 
 pub spec fn is_latest_choice(plan: Plan, notices: [Notice], now: Moment) -> Bool {
@@ -430,7 +430,9 @@ proof fn no_payment_is_forgotten(notices: [Notice], now: Moment) {
 
   claim every payment in in_effect(notices, now) {
     if paid_until(payment) is some(until) and now < until {
-      replayed(notices, now).account.term is some(term) and term.is_paid and term.until >= until
+      replayed(notices, now).account.term is some(term)
+        and term.kind is :paid
+        and term.period.until >= until
     }
   }
 
@@ -440,8 +442,8 @@ proof fn no_payment_is_forgotten(notices: [Notice], now: Moment) {
 proof fn no_payment_is_invented(notices: [Notice], now: Moment) {
   require is_in_turn(notices)
 
-  claim if replayed(notices, now).account.term is some(term) and term.is_paid {
-    any payment in in_effect(notices, now) { paid_until(payment) == term.until }
+  claim if replayed(notices, now).account.term is some(term) and term.kind is :paid {
+    any payment in in_effect(notices, now) { paid_until(payment) == term.period.until }
   }
 
   the_period_is_the_furthest_payments(notices, now)
@@ -455,7 +457,7 @@ proof fn no_cancellation_is_forgotten(notices: [Notice], cancellation: Notice, n
 
   claim if stands(cancellation, in_effect(notices, now), now)
       and ledger.account.term is some(term) {
-    not term.is_paid or term.is_canceled
+    term.kind is not :paid or term.period.is_canceled
   }
 
   claim if stands(cancellation, left_by_refund(notices, now), now)
@@ -595,7 +597,7 @@ proof fn a_later_plan_wins(plan: Plan, notices: [Notice], next: Notice) {
 
 // The earlier period's plan only matters while it has time left, or once a refund has put it back.
 spec fn has_true_plans(ledger: Ledger, counted: [Notice], left: [Notice], at: Moment) -> Bool {
-  is_put_back = ledger.account.term is some(term) and term.is_paid and term.refunded_at is not none
+  is_put_back = ledger.account.term is some(term) and term.kind is :paid and term.refund is not none
   (if paid_period(ledger) is some(period) { is_last_plan(period.plan, counted) })
     and if ledger.earlier_period is some(period) and (at < period.until or is_put_back) {
       is_last_plan(period.plan, left)
@@ -649,9 +651,9 @@ proof fn no_trial_plan_is_forgotten(notices: [Notice], now: Moment) {
   require is_sorted_by_time(notices)
 
   claim if replayed(notices, now).account.term is some(term)
-      and not term.is_paid
-      and now < term.until {
-    is_latest_choice(term.plan, notices, now)
+      and term.kind is :trial
+      and now < term.period.until {
+    is_latest_choice(term.period.plan, notices, now)
   }
 
   if notices.size > 0 { no_trial_plan_is_forgotten(notices[..notices.size - 1], now) }
@@ -675,7 +677,7 @@ proof fn no_departure_is_forgotten(notices: [Notice], grace: Duration, then: Mom
 }
 
 spec fn has_ended_by(account: Account, at: Moment, grace: Duration) -> Bool {
-  if account.term is some(term) and term.is_paid { term.ends_at(grace) <= at }
+  if account.term is some(term) and term.kind is :paid { term.ends_at(grace) <= at }
 }
 
 proof fn no_grace_is_forgotten(notices: [Notice], payment: Notice, now: Moment) {
@@ -684,17 +686,19 @@ proof fn no_grace_is_forgotten(notices: [Notice], payment: Notice, now: Moment) 
   spec counted = in_effect(notices, now)
   spec is_uncut = every each in counted { not cuts_grace_short(each, payment, now) }
 
-  claim if is_uncut and replayed(notices, now).account.term is some(term) { not term.is_canceled }
+  claim if is_uncut and replayed(notices, now).account.term is some(term) {
+    not term.period.is_canceled
+  }
+
   claim if is_uncut and replayed(notices, now).earlier_period is some(period) {
     not period.is_canceled
   }
 
   claim if is_uncut and counted.has(payment) and paid_until(payment) is some(until) {
     replayed(notices, now).account.term is some(term)
-      and term.is_paid
-      and term.until >= until
-      and term.plan.cents > 0
-      and not term.has_left_free
+      and term.kind is :paid
+      and term.period.until >= until
+      and term.period.plan.cents > 0
   }
 
   no_plan_is_forgotten(notices, now)
@@ -771,7 +775,7 @@ proof fn a_notice_keeps_both_periods_true(
 
 // Once its latest payment has been refunded, another refund has nothing to take.
 spec fn is_settled(ledger: Ledger) -> Bool {
-  if ledger.account.term is some(term) and term.is_paid and term.refunded_at is not none {
+  if ledger.account.term is some(term) and term.kind is :paid and term.refund is not none {
     paid_period(ledger) == ledger.earlier_period
   }
 }
@@ -781,16 +785,7 @@ spec fn latest_time(notices: [Notice], now: Moment) -> Moment {
 }
 
 spec fn paid_period(ledger: Ledger) -> Period? {
-  if ledger.account.term is some(term) and term.is_paid {
-    Period {
-      plan: term.plan,
-      until: term.until,
-      is_canceled: term.is_canceled,
-      year_paid_at: term.year_paid_at,
-    }
-  } else {
-    none
-  }
+  if ledger.account.term is some(term) and term.kind is :paid { term.period } else { none }
 }
 
 // One of these payments bought the period. If any has time left at `at`, it's the furthest.
@@ -822,7 +817,7 @@ proof fn the_ledger_knows_the_latest_payment(notices: [Notice], now: Moment) {
 proof fn a_second_refund_takes_nothing(notices: [Notice], now: Moment) {
   require is_in_turn(notices)
 
-  claim if replayed(notices, now).account.term is some(term) and term.refunded_at is not none {
+  claim if replayed(notices, now).account.term is some(term) and term.refund is not none {
     left_by_refund(notices, now) == in_effect(notices, now)
   }
 

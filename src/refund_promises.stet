@@ -124,7 +124,7 @@ proof fn a_refund_stands_until_they_pay(notices: [Notice], refund: Notice, now: 
 
   claim if is_unpaid_since(refund, notices, now)
       and replayed(notices, now).account.term is some(term) {
-    not term.is_paid or term.refunded_at is not none
+    term.kind is not :paid or term.refund is not none
   }
 
   if notices.size > 0 {
@@ -136,10 +136,10 @@ proof fn a_refund_left_time(notices: [Notice], now: Moment) {
   require is_in_turn(notices)
 
   claim if replayed(notices, now).account.term is some(term)
-      and term.is_paid
-      and term.refunded_at is not none {
+      and term.kind is :paid
+      and term.refund is not none {
     any refund in notices {
-      is_unpaid_since(refund, notices, now) and refund.at < term.until
+      is_unpaid_since(refund, notices, now) and refund.at < term.period.until
     }
   }
 

@@ -263,7 +263,7 @@ fn watched_rows(book: Book, watch: Watch, now: Moment) -> List<Row> {
 
     term = step.account.term
     deadline = term?.ends_at(book.grace) else now
-    rows.push((deadline, Row { person: index, cents: term?.plan.monthly_cents() else 0 }))
+    rows.push((deadline, Row { person: index, cents: term?.period.plan.monthly_cents() else 0 }))
   }
 
   rows.sort_by(((deadline, _)) => (deadline <= now, (deadline - now).abs()))

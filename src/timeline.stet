@@ -84,9 +84,9 @@ fn describe_deadline(term: Term, step: Step) -> Text {
     :trial_due => "Trial ended"
     :trial_expired => "Trial expired without a payment"
     :overdue => "Renewal fell due"
-    :refunded if step.at > term.until => "Time to pay ran out"
+    :refunded if step.at > term.period.until => "Time to pay ran out"
     :canceled | :free | :refunded => "Paid period ended"
-    :lapsed if term.has_left_free => "Paid period ended"
+    :lapsed if term.kind is :closed => "Paid period ended"
     :lapsed => "Time to pay ran out"
     :prospect | :trialing | :active | :leaving => panic("no deadline leads to this")
   }

@@ -43,10 +43,10 @@ pub fn contact(person: Person) -> Text {
 // Where someone stands, with the next date that matters.
 pub fn standing(step: Step, grace: Duration) -> Text {
   term = step.account.term else return "never subscribed"
-  (until, end) = (full_date(term.until), full_date(term.ends_at(grace)))
+  (until, end) = (full_date(term.period.until), full_date(term.ends_at(grace)))
   match step.status {
     :prospect => panic("a prospect has no term")
-    :trialing => if term.is_canceled {
+    :trialing => if term.period.is_canceled {
       "trial canceled, ends {until}"
     } else {
       "on trial until {until}"
