@@ -47,9 +47,21 @@ pub table Status | is_paying: Bool {
   leaving        | true  // Has canceled, and the paid period isn't over.
   overdue        | true  // Is in the grace period.
   canceled       | false
-  lapsed         | false  // The grace period ran out.
+  lapsed         | false  // Has left without paying.
   free           | false  // Has moved to a free plan, and the paid period is over.
   refunded       | false  // A refund took away their paid time or their grace.
+}
+
+// Why someone left, and how they stand if that ended their term.
+pub table Cause              | status: Status {
+  trial_expired              | :trial_expired
+  new_trial                  | :trialing
+  canceled                   | :canceled
+  free_plan                  | :free
+  left_free_plan             | :lapsed  // They picked a priced plan too late to be given grace.
+  grace_ran_out              | :lapsed
+  refunded                   | :refunded
+  grace_ran_out_after_refund | :refunded  // But for the refund, it would have run out later.
 }
 
 // When the customer is gone, unless another notice comes first. Someone who has canceled, or is on
@@ -172,7 +184,7 @@ fn Ledger.refund(edit self, at: Moment) {
 
 pub fn Account.status(self, now: Moment, grace: Duration) -> Status {
   term = @term else return :prospect
-  if term.has_ended(now, grace) { return term.final_status(grace) }
+  if term.has_ended(now, grace) { return term.cause_of_end(grace).status }
   status_of(term.kind is :paid, now < term.period.until, term.period.is_canceled)
 }
 
@@ -184,20 +196,37 @@ table status_of(is_paid: Bool, is_running: Bool, is_canceled: Bool) -> Status {
   true  | false | _     => :overdue
 }
 
-// A refund is only why someone left if it cost them paid time or grace.
-fn Term.final_status(self, grace: Duration) -> Status {
+// Why they left, for someone whose revenue or term ended at `at`. It's none if they only changed
+// plan.
+pub fn Account.cause_of_leaving(self, at: Moment, grace: Duration) -> Cause? {
+  term = try @term
+  if term.has_ended(at, grace) { return term.cause_of_end(grace) }
+  if @has_running(:trial, at) { return :new_trial }
+
+  refund = try term.refund
+  puts_free_plan_back = refund.at == at and refund.price > 0 and term.period.plan.is_free()
+  if puts_free_plan_back { :refunded } else { none }
+}
+
+// A refund is only the cause if it cost them paid time or grace.
+fn Term.cause_of_end(self, grace: Duration) -> Cause {
+  is_canceled = @period.is_canceled
   if @kind is :trial { return :trial_expired }
   if @period.plan.is_free() {
-    return if @period.is_canceled { :canceled } else { :free }
+    return if is_canceled { :canceled } else { :free_plan }
   }
 
-  if @refund is some(refund) and @period.until < refund.paid_until { return :refunded }
-  if @period.is_canceled { return :canceled }
-  if @refund is some(refund) and @period.until <= refund.at <= @period.until + grace {
-    return :refunded
-  }
+  took_time = @refund is some(refund) and @period.until < refund.paid_until
+  took_grace = @refund is some(refund)
+    and not is_canceled
+    and @period.until <= refund.at <= @period.until + grace
+  if took_time and @period.until < @ends_at(grace) { return :grace_ran_out_after_refund }
+  if took_time or took_grace { return :refunded }
+  if is_canceled { return :canceled }
 
-  :lapsed
+  // A refund also closes a term whose grace had already run out.
+  had_lapsed = @refund is some(refund) and @period.until + grace < refund.at
+  if @kind is :closed and not had_lapsed { :left_free_plan } else { :grace_ran_out }
 }
 
 // What this customer adds to monthly revenue.

@@ -91,7 +91,10 @@ fn cell(state: App, row: Row, column: Size) {
       ui.label(then?.account.term?.period.plan.name else "")
     }
     (2, none) => ui.label(wording.standing(step, report.book.grace))
-    (2, some(at)) => ui.label("{day_and_month(at).pad_start(6)} {cause(person.history, index)}")
+    (2, some(at)) => {
+      why = cause(person.history, index, report.book.grace)
+      ui.label("{day_and_month(at).pad_start(6)} {why}")
+    }
     (3, none) => ui.label(dollars(row.cents), align: :right)
     (3, some(_)) =>
       ui.label(signed_dollars(row.cents), style: change_style(row.cents), align: :right)
@@ -110,22 +113,15 @@ pub fn follow_up_mark(state: App, payment: FailedPayment) -> (Text, Style) {
   }
 }
 
-fn cause(history: History, index: Size) -> Text {
+fn cause(history: History, index: Size, grace: Duration) -> Text {
   step = history.steps[index]
-  if step.account.term is some(term)
-      and term.refund is some(refund)
-      and refund.at == step.at
-      and refund.price > 0
-      and term.period.plan.is_free() {
-    return "refunded"
-  }
-
-  match step.status {
-    :canceled => "canceled"
-    :refunded => "refunded"
-    :lapsed => "payment never came"
-    :trialing => "went back on trial"
-    else => "{dollars(history.revenue_before(index))} to {dollars(step.revenue)}"
+  match step.account.cause_of_leaving(step.at, grace) {
+    some(:canceled) => "canceled"
+    some(:refunded | :grace_ran_out_after_refund) => "refunded"
+    some(:grace_ran_out | :left_free_plan) => "payment never came"
+    some(:new_trial) => "went back on trial"
+    some(:free_plan | :trial_expired) | none =>
+      "{dollars(history.revenue_before(index))} to {dollars(step.revenue)}"
   }
 }
 

@@ -1,7 +1,6 @@
 // The screen with one person's history: each notice, each deadline, and what they did to revenue.
 import extra/term_ui as ui
 import extra/tui { Style }
-import ./account { Term }
 import ./app { App }
 import ./book { Person }
 import ./dashboard { change_style }
@@ -73,22 +72,21 @@ fn what_happened(person: Person, step: Step, grace: Duration) -> Text {
   var events = notices_at(person, step.at).map(each => describe(each.event))
   events.dedup()  // Two notices may differ only in a name or an address.
   if step.account.term is some(term) and term.deadlines(grace).has(step.at) {
-    events.push(describe_deadline(term, step))
+    events.push(describe_deadline(step, grace))
   }
 
   events.join(". ")
 }
 
-fn describe_deadline(term: Term, step: Step) -> Text {
-  match step.status {
-    :trial_due => "Trial ended"
-    :trial_expired => "Trial expired without a payment"
-    :overdue => "Renewal fell due"
-    :refunded if step.at > term.period.until => "Time to pay ran out"
-    :canceled | :free | :refunded => "Paid period ended"
-    :lapsed if term.kind is :closed => "Paid period ended"
-    :lapsed => "Time to pay ran out"
-    :prospect | :trialing | :active | :leaving => panic("no deadline leads to this")
+fn describe_deadline(step: Step, grace: Duration) -> Text {
+  if step.status is :trial_due { return "Trial ended" }
+  if step.status is :overdue { return "Renewal fell due" }
+
+  match step.account.cause_of_leaving(step.at, grace) {
+    some(:trial_expired) => "Trial expired without a payment"
+    some(:canceled | :free_plan | :left_free_plan | :refunded) => "Paid period ended"
+    some(:grace_ran_out | :grace_ran_out_after_refund) => "Time to pay ran out"
+    some(:new_trial) | none => panic("any other deadline ends the term")
   }
 }
 

@@ -18,6 +18,18 @@ test "a change of plan as a canceled period ends doesn't hide why they left" {
   expect line_at(notices, week, day(30)) == "Changed to Monthly $29.00/month. Paid period ended"
 }
 
+test "a history says whether it was the period or its grace that ran out" {
+  refunded_renewal: List<(Int, Event)> = [(20, paid(900, 60)), (21, :refunded)]
+  (events, grace, number, line): (List<(Int, Event)>, Duration, Int, Str) = each(
+    ([], 0s, 30, "Time to pay ran out"),
+    (refunded_renewal, week, 37, "Time to pay ran out"),
+    (refunded_renewal, 0s, 30, "Paid period ended"),
+    ([(10, changed(0))], week, 30, "Paid period ended"),
+  )
+  notices = notices_of("ann", [(0, paid(900, 30))] + events)
+  expect line_at(notices, grace, day(number)) == line
+}
+
 test "a deadline that a payment meets on the dot isn't mentioned" {
   number = each(30, 37)
   notices = notices_of("ann", [(0, paid(900, 30)), (number, paid(900, 60))])
