@@ -18,8 +18,8 @@ pub data Period {
 // refund leaves nothing, or when they leave a free plan at or after the end of the period.
 pub type TermKind = trial | paid | closed
 
-// `paid_until` and `price` are what the period had just before the refund.
-pub data Refund { at: Moment, paid_until: Moment, price: Cents }
+// `paid_until` and `was_free` are about the period as it stood just before the refund.
+pub data Refund { at: Moment, paid_until: Moment, was_free: Bool }
 
 // The latest trial or paid period, which may be over. `refund` is that of their latest payment.
 pub data Term { kind: TermKind, period: Period, refund: Refund? = none }
@@ -174,7 +174,7 @@ fn Ledger.refund(edit self, at: Moment) {
   edit term = @account.term else return
   if term.kind is not :paid or term.refund is not none { return }
 
-  term.refund = Refund { at, paid_until: term.period.until, price: term.period.plan.cents }
+  term.refund = Refund { at, paid_until: term.period.until, was_free: term.period.plan.is_free() }
   if @earlier_period is some(earlier) and at < earlier.until {
     term.period = earlier
   } else {
@@ -204,7 +204,7 @@ pub fn Account.cause_of_leaving(self, at: Moment, grace: Duration) -> Cause? {
   if @has_running(:trial, at) { return :new_trial }
 
   refund = try term.refund
-  puts_free_plan_back = refund.at == at and refund.price > 0 and term.period.plan.is_free()
+  puts_free_plan_back = refund.at == at and not refund.was_free and term.period.plan.is_free()
   if puts_free_plan_back { :refunded } else { none }
 }
 

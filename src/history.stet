@@ -34,6 +34,7 @@ pub fn History.new(notices: [Notice], grace: Duration) -> History {
   claim is_history_of(result, notices, grace)
 
   var steps = List<Step>(), ledger = Ledger {}
+  steps.reserve(notices.size + 2)  // Usually only the last notice's two deadlines come to pass.
   for index, notice in notices {
     invariant index == notices.size or every step in steps { step.at < notices[index].at }
     invariant every now: Moment {
