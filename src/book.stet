@@ -3,9 +3,9 @@ part book_promises
 
 import ./history {
   History, has_kept_payment, has_no_payment_between, has_time_from_before_refund, in_effect,
-  is_active, is_ending_on_a_free_plan, is_gone, is_in_turn, is_latest_choice, is_latest_plan,
-  is_monthly_payment_since, is_owed_grace, is_refunded, is_unpaid_since, may_precede, pays_for,
-  plan_in, stands, trial_plan,
+  is_active, is_ending_on_a_free_plan, is_gone, is_in_billing_order, is_latest_choice,
+  sets_latest_unrefunded_plan, is_monthly_payment_since, is_owed_grace, is_refunded,
+  is_unpaid_since, may_precede, pays_for, plan_in, stands, trial_plan,
 }
 import ./notice { Notice }
 
@@ -36,8 +36,8 @@ pub spec fn are_dealt_out(notices: [Notice], people: [Person]) -> Bool {
 
 pub spec fn Person.has_true_history(self, grace: Duration) -> Bool {
   history.is_history_of(@history, @notices, grace)
-    and is_in_turn(@notices)
-    and notice.is_in_order(@notices)
+    and is_in_billing_order(@notices)
+    and notice.is_sorted_without_repeats(@notices)
 }
 
 pub fn Book.new(take notices: List<Notice>, grace: Duration) -> Book {
@@ -56,7 +56,7 @@ fn people_in(ordered: [Notice], grace: Duration) -> List<Person> {
     }
   }
 
-  proved require notice.is_in_order(ordered)
+  proved require notice.is_sorted_without_repeats(ordered)
   claim is_in_customer_order(result) and are_dealt_out(ordered, result)
   claim every person in result { person.has_true_history(grace) }
 
@@ -94,8 +94,8 @@ pub proof fn order_and_repeats_are_ignored(
 
 fn Person.new(notices: [Notice], grace: Duration) -> Person {
   proved require history.is_sorted_by_time(notices),
-    is_in_turn(notices),
-    notice.is_in_order(notices)
+    is_in_billing_order(notices),
+    notice.is_sorted_without_repeats(notices)
   claim notices.size > 0 and result.customer == notices[0].customer and result.notices == notices
   claim result.has_true_history(grace)
 

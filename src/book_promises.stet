@@ -30,7 +30,7 @@ pub proof fn a_paid_period_is_honored(
 // However years are ended, nobody loses time that they paid for but by paying for a monthly plan
 // afterwards, or getting that very payment back. In particular, the month that ends a year is
 // honored, and so is the period before a renewal that's refunded.
-pub proof fn only_a_monthly_payment_shortens_a_period(
+pub proof fn only_a_refund_or_a_monthly_payment_shortens_a_period(
   notices: List<Notice>,
   grace: Duration,
   payment: Notice,
@@ -50,7 +50,7 @@ pub proof fn only_a_monthly_payment_shortens_a_period(
   if Book.new(notices, grace) returns book {
     if book.find(payment.customer) is some(person)
         and not is_refunded(payment, person.notices, now) {
-      history.only_a_monthly_payment_sets_aside(person.notices, payment, now)
+      history.only_a_refund_or_a_monthly_payment_sets_aside(person.notices, payment, now)
     }
   }
 }
@@ -88,7 +88,7 @@ pub proof fn the_latest_plan_applies(
     if book.find(customer) is some(person) {
       is_gone(person.history, now) or any latest in notices {
         latest.customer == customer
-          and is_latest_plan(latest, person.notices, now)
+          and sets_latest_unrefunded_plan(latest, person.notices, now)
           and person.history.revenue_at(now) == plan_in(latest)?.monthly_cents()
       }
     }
@@ -295,7 +295,7 @@ proof fn revenue_comes_from_their_notices(
 
   spec own = book.notices_of(customer)
 
-  claim notice.is_in_order(own)
+  claim notice.is_sorted_without_repeats(own)
   claim every each in own { each.customer == customer and notices.has(each) }
   claim every each in notices { each.customer != customer or own.has(each) }
   claim book.revenue_of(customer, now)

@@ -42,7 +42,7 @@ pub fn in_order(take notices: List<Notice>) -> List<Notice> {
   ordered
 }
 
-pub spec fn is_in_order(notices: [Notice]) -> Bool {
+pub spec fn is_sorted_without_repeats(notices: [Notice]) -> Bool {
   every later in 0..notices.size {
     every earlier in 0..later { notices[earlier].sort_key() < notices[later].sort_key() }
   }

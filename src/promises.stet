@@ -7,7 +7,7 @@ pub spec fn is_sorted_by_time(notices: [Notice]) -> Bool {
   }
 }
 
-pub spec fn is_in_turn(notices: [Notice]) -> Bool {
+pub spec fn is_in_billing_order(notices: [Notice]) -> Bool {
   every later in 0..notices.size {
     every earlier in 0..later { may_precede(notices[earlier], notices[later]) }
   }
@@ -161,24 +161,28 @@ pub proof fn a_paid_period_is_honored(
   payment: Notice,
   now: Moment,
 ) {
-  require is_history_of(history, notices, grace), is_in_turn(notices)
+  require is_history_of(history, notices, grace), is_in_billing_order(notices)
   require in_effect(notices, now).has(payment), pays_for(payment, now, 0s)
 
   claim is_active(history, now)
 
-  no_payment_is_forgotten(notices, now)
+  the_period_covers_each_payment(notices, now)
 }
 
 // A notice can only be put out of effect by its own refund, or by a monthly payment that's made
 // with it or after it.
-pub proof fn only_a_monthly_payment_sets_aside(notices: [Notice], earlier: Notice, now: Moment) {
-  require is_in_turn(notices), not is_refunded(earlier, notices, now)
+pub proof fn only_a_refund_or_a_monthly_payment_sets_aside(
+  notices: [Notice],
+  earlier: Notice,
+  now: Moment,
+) {
+  require is_in_billing_order(notices), not is_refunded(earlier, notices, now)
   require every each in notices { not is_monthly_payment_since(each, earlier, now) }
 
   claim if notices.has(earlier) and earlier.at <= now { in_effect(notices, now).has(earlier) }
 
   if notices.size > 0 {
-    only_a_monthly_payment_sets_aside(notices[..notices.size - 1], earlier, now)
+    only_a_refund_or_a_monthly_payment_sets_aside(notices[..notices.size - 1], earlier, now)
     the_latest_payment_goes_last(notices[..notices.size - 1], now)
   }
 }
@@ -210,12 +214,12 @@ pub proof fn grace_is_given(
   payment: Notice,
   now: Moment,
 ) {
-  require is_history_of(history, notices, grace), is_in_turn(notices)
+  require is_history_of(history, notices, grace), is_in_billing_order(notices)
   require is_owed_grace(payment, in_effect(notices, now), now), pays_for(payment, now, grace)
 
   claim is_active(history, now)
 
-  no_grace_is_forgotten(notices, payment, now)
+  a_term_keeps_the_grace_that_is_owed(notices, payment, now)
 }
 
 pub spec fn is_owed_grace(payment: Notice, notices: [Notice], now: Moment) -> Bool {
@@ -237,12 +241,12 @@ pub proof fn revenue_needs_a_payment(
   grace: Duration,
   now: Moment,
 ) {
-  require is_history_of(history, notices, grace), is_in_turn(notices), grace >= 0s
+  require is_history_of(history, notices, grace), is_in_billing_order(notices), grace >= 0s
 
   claim is_gone(history, now)
     or any payment in in_effect(notices, now) { pays_for(payment, now, grace) }
 
-  no_payment_is_invented(notices, now)
+  a_payment_bought_the_period(notices, now)
 }
 
 // Whoever has gone stays gone until they pay. That includes someone who is on a free plan as their
@@ -254,14 +258,14 @@ pub proof fn only_a_payment_brings_someone_back(
   then: Moment,
   now: Moment,
 ) {
-  require is_history_of(history, notices, grace), is_in_turn(notices), grace >= 0s
+  require is_history_of(history, notices, grace), is_in_billing_order(notices), grace >= 0s
   require then < now, has_no_payment_between(notices, then, now)
 
   claim if is_gone(history, then) or is_ending_on_a_free_plan(history, then) {
     is_gone(history, now)
   }
 
-  no_departure_is_forgotten(notices, grace, then, now)
+  a_term_stays_ended_until_they_pay(notices, grace, then, now)
 }
 
 pub spec fn has_no_payment_between(notices: [Notice], then: Moment, now: Moment) -> Bool {
@@ -284,15 +288,15 @@ pub proof fn the_latest_plan_applies(
   grace: Duration,
   now: Moment,
 ) {
-  require is_history_of(history, notices, grace), is_in_turn(notices)
+  require is_history_of(history, notices, grace), is_in_billing_order(notices)
 
   claim is_gone(history, now) or any latest in notices {
-    is_latest_plan(latest, notices, now)
+    sets_latest_unrefunded_plan(latest, notices, now)
       and history.revenue_at(now) == plan_in(latest)?.monthly_cents()
   }
 
-  no_plan_is_forgotten(notices, now)
-  no_refund_is_forgotten(notices, now)
+  both_periods_have_their_newest_plans(notices, now)
+  no_refunded_payment_is_in_effect(notices, now)
   prove every earlier in in_effect(notices, now) {
     every later in notices {
       if earlier.at < later.at <= now {
@@ -305,7 +309,7 @@ pub proof fn the_latest_plan_applies(
 }
 
 // This notice hasn't been refunded by `now`, and any later one that set a plan has.
-pub spec fn is_latest_plan(latest: Notice, notices: [Notice], now: Moment) -> Bool {
+pub spec fn sets_latest_unrefunded_plan(latest: Notice, notices: [Notice], now: Moment) -> Bool {
   latest.at <= now and not is_refunded(latest, notices, now) and every later in notices {
     if latest.at < later.at <= now { plan_in(later) is none or is_refunded(later, notices, now) }
   }
@@ -326,7 +330,7 @@ pub proof fn a_trial_keeps_its_plan(
 
   claim if trial_plan(history, now) is some(plan) { is_latest_choice(plan, notices, now) }
 
-  no_trial_plan_is_forgotten(notices, now)
+  a_running_trial_has_the_latest_choice(notices, now)
 }
 
 pub spec fn trial_plan(history: History, now: Moment) -> Plan? {
@@ -354,7 +358,7 @@ pub proof fn canceling_ends_with_the_paid_period(
   cancellation: Notice,
   now: Moment,
 ) {
-  require is_history_of(history, notices, grace), is_in_turn(notices)
+  require is_history_of(history, notices, grace), is_in_billing_order(notices)
   require every each in notices { each.customer == cancellation.customer }
   require stands(cancellation, in_effect(notices, now), now)
 
@@ -362,8 +366,8 @@ pub proof fn canceling_ends_with_the_paid_period(
     payment.at <= cancellation.at and pays_for(payment, now, 0s)
   }
 
-  no_cancellation_is_forgotten(notices, cancellation, now)
-  no_payment_is_invented(notices, now)
+  a_standing_cancellation_marks_both_periods(notices, cancellation, now)
+  a_payment_bought_the_period(notices, now)
 }
 
 // True if this is a cancellation that has been made by `now`, and not taken back since.
@@ -425,8 +429,8 @@ pub spec fn is_current(step: Step?, account: Account, now: Moment, grace: Durati
   }
 }
 
-proof fn no_payment_is_forgotten(notices: [Notice], now: Moment) {
-  require is_in_turn(notices)
+proof fn the_period_covers_each_payment(notices: [Notice], now: Moment) {
+  require is_in_billing_order(notices)
 
   claim every payment in in_effect(notices, now) {
     if paid_until(payment) is some(until) and now < until {
@@ -439,8 +443,8 @@ proof fn no_payment_is_forgotten(notices: [Notice], now: Moment) {
   the_period_is_the_furthest_payments(notices, now)
 }
 
-proof fn no_payment_is_invented(notices: [Notice], now: Moment) {
-  require is_in_turn(notices)
+proof fn a_payment_bought_the_period(notices: [Notice], now: Moment) {
+  require is_in_billing_order(notices)
 
   claim if replayed(notices, now).account.term is some(term) and term.kind is :paid {
     any payment in in_effect(notices, now) { paid_until(payment) == term.period.until }
@@ -449,8 +453,12 @@ proof fn no_payment_is_invented(notices: [Notice], now: Moment) {
   the_period_is_the_furthest_payments(notices, now)
 }
 
-proof fn no_cancellation_is_forgotten(notices: [Notice], cancellation: Notice, now: Moment) {
-  require is_in_turn(notices)
+proof fn a_standing_cancellation_marks_both_periods(
+  notices: [Notice],
+  cancellation: Notice,
+  now: Moment,
+) {
+  require is_in_billing_order(notices)
   require every each in notices { each.customer == cancellation.customer }
 
   spec ledger = replayed(notices, now)
@@ -467,7 +475,7 @@ proof fn no_cancellation_is_forgotten(notices: [Notice], cancellation: Notice, n
 
   if notices.size > 0 {
     (before, last) = (notices[..notices.size - 1], notices[notices.size - 1])
-    no_cancellation_is_forgotten(before, cancellation, now)
+    a_standing_cancellation_marks_both_periods(before, cancellation, now)
     what_a_refund_would_leave(notices, now)
     prove before.size == 0 or latest_time(before, now) <= latest_time(notices, now)
     if last.at <= now and last.event is not :canceled {
@@ -530,8 +538,8 @@ proof fn a_cancellation_stood_before(
   }
 }
 
-proof fn no_plan_is_forgotten(notices: [Notice], now: Moment) {
-  require is_in_turn(notices)
+proof fn both_periods_have_their_newest_plans(notices: [Notice], now: Moment) {
+  require is_in_billing_order(notices)
 
   claim has_true_plans(
     replayed(notices, now),
@@ -542,7 +550,7 @@ proof fn no_plan_is_forgotten(notices: [Notice], now: Moment) {
 
   if notices.size > 0 {
     (before, last) = (notices[..notices.size - 1], notices[notices.size - 1])
-    no_plan_is_forgotten(before, now)
+    both_periods_have_their_newest_plans(before, now)
     a_refund_adds_no_time(before, now)
     the_period_is_the_furthest_payments(before, now)
     the_ledger_knows_the_latest_payment(before, now)
@@ -590,21 +598,22 @@ proof fn a_notice_keeps_both_plans_true(
 proof fn a_later_plan_wins(plan: Plan, notices: [Notice], next: Notice) {
   require every each in notices { each.at <= next.at }
 
-  claim if plan_in(next) == plan or (plan_in(next) is none and is_last_plan(plan, notices)) {
-    is_last_plan(plan, notices + [next])
+  claim if plan_in(next) == plan
+      or (plan_in(next) is none and is_newest_plan_among(plan, notices)) {
+    is_newest_plan_among(plan, notices + [next])
   }
 }
 
 // The earlier period's plan only matters while it has time left, or once a refund has put it back.
 spec fn has_true_plans(ledger: Ledger, counted: [Notice], left: [Notice], at: Moment) -> Bool {
   is_put_back = ledger.account.term is some(term) and term.kind is :paid and term.refund is not none
-  (if paid_period(ledger) is some(period) { is_last_plan(period.plan, counted) })
+  (if paid_period(ledger) is some(period) { is_newest_plan_among(period.plan, counted) })
     and if ledger.earlier_period is some(period) and (at < period.until or is_put_back) {
-      is_last_plan(period.plan, left)
+      is_newest_plan_among(period.plan, left)
     }
 }
 
-spec fn is_last_plan(plan: Plan, notices: [Notice]) -> Bool {
+spec fn is_newest_plan_among(plan: Plan, notices: [Notice]) -> Bool {
   any latest in notices {
     plan_in(latest) == plan
       and every later in notices { later.at <= latest.at or plan_in(later) is none }
@@ -612,7 +621,7 @@ spec fn is_last_plan(plan: Plan, notices: [Notice]) -> Bool {
 }
 
 proof fn a_refund_adds_no_time(notices: [Notice], now: Moment) {
-  require is_in_turn(notices)
+  require is_in_billing_order(notices)
 
   claim is_within_paid_period(replayed(notices, now), latest_time(notices, now))
 
@@ -633,7 +642,7 @@ proof fn later_notices_are_in_effect(
   later: Notice,
   now: Moment,
 ) {
-  require is_in_turn(notices)
+  require is_in_billing_order(notices)
 
   claim if in_effect(notices, now).has(earlier)
       and notices.has(later)
@@ -647,7 +656,7 @@ proof fn later_notices_are_in_effect(
   }
 }
 
-proof fn no_trial_plan_is_forgotten(notices: [Notice], now: Moment) {
+proof fn a_running_trial_has_the_latest_choice(notices: [Notice], now: Moment) {
   require is_sorted_by_time(notices)
 
   claim if replayed(notices, now).account.term is some(term)
@@ -656,11 +665,21 @@ proof fn no_trial_plan_is_forgotten(notices: [Notice], now: Moment) {
     is_latest_choice(term.period.plan, notices, now)
   }
 
-  if notices.size > 0 { no_trial_plan_is_forgotten(notices[..notices.size - 1], now) }
+  if notices.size > 0 {
+    a_running_trial_has_the_latest_choice(notices[..notices.size - 1], now)
+  }
 }
 
-proof fn no_departure_is_forgotten(notices: [Notice], grace: Duration, then: Moment, now: Moment) {
-  require is_in_turn(notices), grace >= 0s, then < now, has_no_payment_between(notices, then, now)
+proof fn a_term_stays_ended_until_they_pay(
+  notices: [Notice],
+  grace: Duration,
+  then: Moment,
+  now: Moment,
+) {
+  require is_in_billing_order(notices),
+    grace >= 0s,
+    then < now,
+    has_no_payment_between(notices, then, now)
 
   claim if notices.last() is some(last) and last.at <= then {
     replayed(notices, then) == replayed(notices, now)
@@ -671,7 +690,7 @@ proof fn no_departure_is_forgotten(notices: [Notice], grace: Duration, then: Mom
   }
 
   if notices.size > 0 {
-    no_departure_is_forgotten(notices[..notices.size - 1], grace, then, now)
+    a_term_stays_ended_until_they_pay(notices[..notices.size - 1], grace, then, now)
     a_refund_adds_no_time(notices[..notices.size - 1], now)
   }
 }
@@ -680,8 +699,8 @@ spec fn has_ended_by(account: Account, at: Moment, grace: Duration) -> Bool {
   if account.term is some(term) and term.kind is :paid { term.ends_at(grace) <= at }
 }
 
-proof fn no_grace_is_forgotten(notices: [Notice], payment: Notice, now: Moment) {
-  require is_in_turn(notices)
+proof fn a_term_keeps_the_grace_that_is_owed(notices: [Notice], payment: Notice, now: Moment) {
+  require is_in_billing_order(notices)
 
   spec counted = in_effect(notices, now)
   spec is_uncut = every each in counted { not cuts_grace_short(each, payment, now) }
@@ -701,10 +720,10 @@ proof fn no_grace_is_forgotten(notices: [Notice], payment: Notice, now: Moment) 
       and term.period.plan.cents > 0
   }
 
-  no_plan_is_forgotten(notices, now)
+  both_periods_have_their_newest_plans(notices, now)
   if notices.size > 0 {
     (before, last) = (notices[..notices.size - 1], notices[notices.size - 1])
-    no_grace_is_forgotten(before, payment, now)
+    a_term_keeps_the_grace_that_is_owed(before, payment, now)
     the_period_is_the_furthest_payments(before, now)
     the_ledger_knows_the_latest_payment(before, now)
     what_a_refund_would_leave(notices, now)
@@ -718,7 +737,7 @@ proof fn no_grace_is_forgotten(notices: [Notice], payment: Notice, now: Moment) 
 }
 
 proof fn the_period_is_the_furthest_payments(notices: [Notice], now: Moment) {
-  require is_in_turn(notices)
+  require is_in_billing_order(notices)
 
   spec ledger = replayed(notices, now)
   spec latest = latest_time(notices, now)
@@ -815,7 +834,7 @@ proof fn the_ledger_knows_the_latest_payment(notices: [Notice], now: Moment) {
 }
 
 proof fn a_second_refund_takes_nothing(notices: [Notice], now: Moment) {
-  require is_in_turn(notices)
+  require is_in_billing_order(notices)
 
   claim if replayed(notices, now).account.term is some(term) and term.refund is not none {
     left_by_refund(notices, now) == in_effect(notices, now)
@@ -828,7 +847,7 @@ proof fn a_second_refund_takes_nothing(notices: [Notice], now: Moment) {
 }
 
 proof fn the_latest_payment_goes_last(notices: [Notice], now: Moment) {
-  require is_in_turn(notices)
+  require is_in_billing_order(notices)
 
   claim every each in notices {
     if paid_until(each) is not none and each.at <= now {
@@ -842,7 +861,7 @@ proof fn the_latest_payment_goes_last(notices: [Notice], now: Moment) {
 }
 
 proof fn what_a_refund_would_leave(notices: [Notice], now: Moment) {
-  require is_in_turn(notices), notices.size > 0
+  require is_in_billing_order(notices), notices.size > 0
 
   spec before = notices[..notices.size - 1]
   spec last = notices[notices.size - 1]

@@ -8,17 +8,17 @@ pub proof fn a_refunded_payment_never_counts(
   grace: Duration,
   now: Moment,
 ) {
-  require is_history_of(history, notices, grace), is_in_turn(notices), grace >= 0s
+  require is_history_of(history, notices, grace), is_in_billing_order(notices), grace >= 0s
 
   claim is_gone(history, now) or has_kept_payment(notices, now, grace)
 
   revenue_needs_a_payment(history, notices, grace, now)
-  no_refund_is_forgotten(notices, now)
+  no_refunded_payment_is_in_effect(notices, now)
 }
 
-pub spec fn has_kept_payment(notices: [Notice], now: Moment, extra: Duration) -> Bool {
+pub spec fn has_kept_payment(notices: [Notice], now: Moment, grace: Duration) -> Bool {
   any payment in notices {
-    pays_for(payment, now, extra) and not is_refunded(payment, notices, now)
+    pays_for(payment, now, grace) and not is_refunded(payment, notices, now)
   }
 }
 
@@ -29,7 +29,7 @@ pub proof fn only_time_that_is_left_outlasts_a_refund(
   refund: Notice,
   now: Moment,
 ) {
-  require is_history_of(history, notices, grace), is_in_turn(notices), grace >= 0s
+  require is_history_of(history, notices, grace), is_in_billing_order(notices), grace >= 0s
   require every each in notices { each.customer == refund.customer }
   require is_unpaid_since(refund, notices, now)
 
@@ -37,8 +37,8 @@ pub proof fn only_time_that_is_left_outlasts_a_refund(
 
   a_refund_stands_until_they_pay(notices, refund, now)
   a_refund_left_time(notices, now)
-  no_payment_is_invented(notices, now)
-  no_refund_is_forgotten(notices, now)
+  a_payment_bought_the_period(notices, now)
+  no_refunded_payment_is_in_effect(notices, now)
 }
 
 // They have a payment for `now` that hasn't been given back, and that still had time left when
@@ -67,7 +67,7 @@ pub spec fn is_unpaid_since(refund: Notice, notices: [Notice], now: Moment) -> B
 
 // Two lists with the same notices up to `now` lead to the same ledger then.
 pub proof fn later_notices_change_nothing(one: [Notice], other: [Notice], now: Moment) {
-  require notice.is_in_order(one), notice.is_in_order(other)
+  require notice.is_sorted_without_repeats(one), notice.is_sorted_without_repeats(other)
   require every each in one { each.at > now or other.has(each) },
     every each in other { each.at > now or one.has(each) }
 
@@ -84,8 +84,8 @@ pub proof fn later_notices_change_nothing(one: [Notice], other: [Notice], now: M
   }
 }
 
-proof fn no_refund_is_forgotten(notices: [Notice], now: Moment) {
-  require is_in_turn(notices)
+proof fn no_refunded_payment_is_in_effect(notices: [Notice], now: Moment) {
+  require is_in_billing_order(notices)
 
   claim every payment in in_effect(notices, now) { not is_refunded(payment, notices, now) }
 
@@ -102,7 +102,7 @@ proof fn a_refund_sets_its_payment_aside(
   payment: Notice,
   now: Moment,
 ) {
-  require is_in_turn(notices)
+  require is_in_billing_order(notices)
 
   claim if notices.has(refund) and refund.at <= now and gives_back(refund, payment, notices) {
     not in_effect(notices, now).has(payment)
@@ -120,7 +120,7 @@ proof fn a_refund_sets_its_payment_aside(
 }
 
 proof fn a_refund_stands_until_they_pay(notices: [Notice], refund: Notice, now: Moment) {
-  require is_in_turn(notices), every each in notices { each.customer == refund.customer }
+  require is_in_billing_order(notices), every each in notices { each.customer == refund.customer }
 
   claim if is_unpaid_since(refund, notices, now)
       and replayed(notices, now).account.term is some(term) {
@@ -133,7 +133,7 @@ proof fn a_refund_stands_until_they_pay(notices: [Notice], refund: Notice, now: 
 }
 
 proof fn a_refund_left_time(notices: [Notice], now: Moment) {
-  require is_in_turn(notices)
+  require is_in_billing_order(notices)
 
   claim if replayed(notices, now).account.term is some(term)
       and term.kind is :paid
