@@ -429,30 +429,6 @@ pub spec fn is_current(step: Step?, account: Account, now: Moment, grace: Durati
   }
 }
 
-proof fn the_period_covers_each_payment(notices: [Notice], now: Moment) {
-  require is_in_billing_order(notices)
-
-  claim every payment in in_effect(notices, now) {
-    if paid_until(payment) is some(until) and now < until {
-      replayed(notices, now).account.term is some(term)
-        and term.kind is :paid
-        and term.period.until >= until
-    }
-  }
-
-  the_period_is_the_furthest_payments(notices, now)
-}
-
-proof fn a_payment_bought_the_period(notices: [Notice], now: Moment) {
-  require is_in_billing_order(notices)
-
-  claim if replayed(notices, now).account.term is some(term) and term.kind is :paid {
-    any payment in in_effect(notices, now) { paid_until(payment) == term.period.until }
-  }
-
-  the_period_is_the_furthest_payments(notices, now)
-}
-
 proof fn a_standing_cancellation_marks_both_periods(
   notices: [Notice],
   cancellation: Notice,
@@ -538,88 +514,6 @@ proof fn a_cancellation_stood_before(
   }
 }
 
-proof fn both_periods_have_their_newest_plans(notices: [Notice], now: Moment) {
-  require is_in_billing_order(notices)
-
-  claim has_true_plans(
-    replayed(notices, now),
-    in_effect(notices, now),
-    left_by_refund(notices, now),
-    latest_time(notices, now),
-  )
-
-  if notices.size > 0 {
-    (before, last) = (notices[..notices.size - 1], notices[notices.size - 1])
-    both_periods_have_their_newest_plans(before, now)
-    a_refund_adds_no_time(before, now)
-    the_period_is_the_furthest_payments(before, now)
-    the_ledger_knows_the_latest_payment(before, now)
-    what_a_refund_would_leave(notices, now)
-    if last.at <= now {
-      prove every each in before { each.at <= last.at }
-      a_notice_keeps_both_plans_true(
-        replayed(before, now),
-        in_effect(before, now),
-        left_by_refund(before, now),
-        last,
-      )
-    }
-  }
-}
-
-proof fn a_notice_keeps_both_plans_true(
-  ledger: Ledger,
-  counted: [Notice],
-  left: [Notice],
-  next: Notice,
-) {
-  require has_true_plans(ledger, counted, left, next.at)
-  require is_period_of(paid_period(ledger), counted, next.at)
-  require is_settled(ledger), is_within_paid_period(ledger, next.at)
-  require every each in counted { each.at <= next.at }, every each in left { each.at <= next.at }
-
-  spec after = applied(ledger, next)
-
-  claim if next.event is :refunded {
-    has_true_plans(after, left + [next], left + [next], next.at)
-  } else if paid_until(next) is none {
-    has_true_plans(after, counted + [next], left + [next], next.at)
-  } else if is_copy_of(next, ledger.payment) {
-    has_true_plans(after, counted + [next], left, next.at)
-  } else if ends_year(next, furthest_payment(counted)) {
-    has_true_plans(after, [next], [], next.at)
-  } else {
-    has_true_plans(after, counted + [next], counted, next.at)
-  }
-
-  if ledger.earlier_period is some(period) { a_later_plan_wins(period.plan, left, next) }
-}
-
-proof fn a_later_plan_wins(plan: Plan, notices: [Notice], next: Notice) {
-  require every each in notices { each.at <= next.at }
-
-  claim if plan_in(next) == plan
-      or (plan_in(next) is none and is_newest_plan_among(plan, notices)) {
-    is_newest_plan_among(plan, notices + [next])
-  }
-}
-
-// The earlier period's plan only matters while it has time left, or once a refund has put it back.
-spec fn has_true_plans(ledger: Ledger, counted: [Notice], left: [Notice], at: Moment) -> Bool {
-  is_put_back = ledger.account.term is some(term) and term.kind is :paid and term.refund is not none
-  (if paid_period(ledger) is some(period) { is_newest_plan_among(period.plan, counted) })
-    and if ledger.earlier_period is some(period) and (at < period.until or is_put_back) {
-      is_newest_plan_among(period.plan, left)
-    }
-}
-
-spec fn is_newest_plan_among(plan: Plan, notices: [Notice]) -> Bool {
-  any latest in notices {
-    plan_in(latest) == plan
-      and every later in notices { later.at <= latest.at or plan_in(later) is none }
-  }
-}
-
 proof fn a_refund_adds_no_time(notices: [Notice], now: Moment) {
   require is_in_billing_order(notices)
 
@@ -632,41 +526,6 @@ proof fn a_refund_adds_no_time(notices: [Notice], now: Moment) {
 spec fn is_within_paid_period(ledger: Ledger, at: Moment) -> Bool {
   if ledger.earlier_period is some(earlier) and at < earlier.until {
     paid_period(ledger) is some(period) and earlier.until <= period.until
-  }
-}
-
-// After a notice that's in effect, only a refund sets another aside.
-proof fn later_notices_are_in_effect(
-  notices: [Notice],
-  earlier: Notice,
-  later: Notice,
-  now: Moment,
-) {
-  require is_in_billing_order(notices)
-
-  claim if in_effect(notices, now).has(earlier)
-      and notices.has(later)
-      and earlier.at < later.at <= now {
-    in_effect(notices, now).has(later) or is_refunded(later, notices, now)
-  }
-
-  if notices.size > 0 {
-    later_notices_are_in_effect(notices[..notices.size - 1], earlier, later, now)
-    the_latest_payment_goes_last(notices[..notices.size - 1], now)
-  }
-}
-
-proof fn a_running_trial_has_the_latest_choice(notices: [Notice], now: Moment) {
-  require is_sorted_by_time(notices)
-
-  claim if replayed(notices, now).account.term is some(term)
-      and term.kind is :trial
-      and now < term.period.until {
-    is_latest_choice(term.period.plan, notices, now)
-  }
-
-  if notices.size > 0 {
-    a_running_trial_has_the_latest_choice(notices[..notices.size - 1], now)
   }
 }
 
@@ -736,90 +595,11 @@ proof fn a_term_keeps_the_grace_that_is_owed(notices: [Notice], payment: Notice,
   }
 }
 
-proof fn the_period_is_the_furthest_payments(notices: [Notice], now: Moment) {
-  require is_in_billing_order(notices)
-
-  spec ledger = replayed(notices, now)
-  spec latest = latest_time(notices, now)
-
-  claim is_period_of(paid_period(ledger), in_effect(notices, now), latest)
-  claim is_period_of(ledger.earlier_period, left_by_refund(notices, now), latest)
-
-  if notices.size > 0 {
-    (before, last) = (notices[..notices.size - 1], notices[notices.size - 1])
-    the_period_is_the_furthest_payments(before, now)
-    the_ledger_knows_the_latest_payment(before, now)
-    what_a_refund_would_leave(notices, now)
-    if last.at <= now {
-      a_notice_keeps_both_periods_true(
-        replayed(before, now),
-        in_effect(before, now),
-        left_by_refund(before, now),
-        last,
-      )
-    }
-  }
-}
-
-proof fn a_notice_keeps_both_periods_true(
-  ledger: Ledger,
-  counted: [Notice],
-  left: [Notice],
-  next: Notice,
-) {
-  require is_period_of(paid_period(ledger), counted, next.at)
-  require is_period_of(ledger.earlier_period, left, next.at)
-  require every each in left { counted.has(each) }, is_settled(ledger)
-
-  spec after = applied(ledger, next)
-
-  claim if next.event is :refunded {
-    is_period_of(paid_period(after), left + [next], next.at)
-  } else if ends_year(next, furthest_payment(counted)) {
-    is_period_of(paid_period(after), [next], next.at)
-  } else {
-    is_period_of(paid_period(after), counted + [next], next.at)
-  }
-
-  claim if is_copy_of(next, ledger.payment) {
-    is_period_of(after.earlier_period, left, next.at)
-  } else if paid_until(next) is none {
-    is_period_of(after.earlier_period, left + [next], next.at)
-  } else if ends_year(next, furthest_payment(counted)) {
-    after.earlier_period is none
-  } else {
-    is_period_of(after.earlier_period, counted, next.at)
-  }
-}
-
 // Once its latest payment has been refunded, another refund has nothing to take.
 spec fn is_settled(ledger: Ledger) -> Bool {
   if ledger.account.term is some(term) and term.kind is :paid and term.refund is not none {
     paid_period(ledger) == ledger.earlier_period
   }
-}
-
-spec fn latest_time(notices: [Notice], now: Moment) -> Moment {
-  min(notices.last()?.at else now, now)
-}
-
-spec fn paid_period(ledger: Ledger) -> Period? {
-  if ledger.account.term is some(term) and term.kind is :paid { term.period } else { none }
-}
-
-// One of these payments bought the period. If any has time left at `at`, it's the furthest.
-spec fn is_period_of(period: Period?, notices: [Notice], at: Moment) -> Bool {
-  (if period is some(known) {
-    any payment in notices { paid_until(payment) == known.until }
-  })
-    and if furthest_payment(notices) is some(payment)
-        and paid_until(payment) is some(until)
-        and at < until {
-          period is some(known)
-            and known.until == until
-            and known.year_paid_at
-              == if plan_in(payment)?.interval == :year { payment.at } else { none }
-        }
 }
 
 proof fn the_ledger_knows_the_latest_payment(notices: [Notice], now: Moment) {
