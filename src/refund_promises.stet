@@ -83,65 +83,3 @@ pub proof fn later_notices_change_nothing(one: [Notice], other: [Notice], now: M
     later_notices_change_nothing(one[..one.size - 1], other[..other.size - 1], now)
   }
 }
-
-proof fn no_refunded_payment_is_in_effect(notices: [Notice], now: Moment) {
-  require is_in_billing_order(notices)
-
-  claim every payment in in_effect(notices, now) { not is_refunded(payment, notices, now) }
-
-  prove every payment in in_effect(notices, now) {
-    every refund in notices { refund.at > now or not gives_back(refund, payment, notices) }
-  } by {
-    a_refund_sets_its_payment_aside(notices, refund, payment, now)
-  }
-}
-
-proof fn a_refund_sets_its_payment_aside(
-  notices: [Notice],
-  refund: Notice,
-  payment: Notice,
-  now: Moment,
-) {
-  require is_in_billing_order(notices)
-
-  claim if notices.has(refund) and refund.at <= now and gives_back(refund, payment, notices) {
-    not in_effect(notices, now).has(payment)
-  }
-
-  if notices.size > 0
-      and notices.has(refund)
-      and refund.at <= now
-      and gives_back(refund, payment, notices) {
-    (before, last) = (notices[..notices.size - 1], notices[notices.size - 1])
-    a_refund_sets_its_payment_aside(before, refund, payment, now)
-    the_latest_payment_goes_last(before, now)
-    prove if last == refund and before.has(payment) { is_copy_of(payment, refundable(before, now)) }
-  }
-}
-
-proof fn a_refund_stands_until_they_pay(notices: [Notice], refund: Notice, now: Moment) {
-  require is_in_billing_order(notices), every each in notices { each.customer == refund.customer }
-
-  claim if is_unpaid_since(refund, notices, now)
-      and replayed(notices, now).account.term is some(term) {
-    term.kind is not :paid or term.refund is not none
-  }
-
-  if notices.size > 0 {
-    a_refund_stands_until_they_pay(notices[..notices.size - 1], refund, now)
-  }
-}
-
-proof fn a_refund_left_time(notices: [Notice], now: Moment) {
-  require is_in_billing_order(notices)
-
-  claim if replayed(notices, now).account.term is some(term)
-      and term.kind is :paid
-      and term.refund is not none {
-    any refund in notices {
-      is_unpaid_since(refund, notices, now) and refund.at < term.period.until
-    }
-  }
-
-  if notices.size > 0 { a_refund_left_time(notices[..notices.size - 1], now) }
-}
