@@ -2,7 +2,7 @@
 //
 // It doesn't depend on today's date. It runs on into the future, to the end that would come if no
 // more notices did, and the clock only decides how much of it has happened.
-part promises, refund_promises
+part promises, refund_promises, replay, vocabulary, refund_vocabulary
 part lemmas/endings, lemmas/periods, lemmas/plans, lemmas/refunds
 
 import ./account { Account, Ledger, Payment, Period, Status }
