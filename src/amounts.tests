@@ -86,7 +86,7 @@ test "each earlier month's amounts and latest changes are the model's" (story: S
   for months_ago in 1..business.month_count() {
     lines = panel_lines(screen(edit state, (80, 24), "["), 1)
     for index, (figure, shares) in business.lines(months_ago) {
-      title = if figure is :current { "Closing" } else { titles[index] }
+      title = if figure is :closing { "Closing" } else { titles[index] }
       expect lines[index].join(" ").starts_with("{title} {shares.size} ")
       expect last_amount(lines[index]) == total(shares)
     }

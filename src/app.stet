@@ -42,7 +42,7 @@ pub type App {
   pub follow_ups_problem: Text? = none,  // Why those couldn't be read just now.
   pub save_problem: Text? = none,  // Why the last mark wasn't saved.
   pub shows_skipped: Bool = false,
-  pub readonly figure: Figure = :current,  // The number that's selected on the dashboard.
+  pub readonly figure: Figure = :closing,  // The number that's selected on the dashboard.
   pub readonly listing: Listing? = none,   // The people behind it, while they're open.
   opened_customer: Text? = none,           // Whose history is open, on top of the listing.
   pub readonly trend: Trend? = none,       // It's only worked out while it's open.
@@ -83,7 +83,7 @@ fn App.set_report(edit self, take report: Report) {
   is_month_lost = @report.earlier_month() is some(month) and not report.months.has(month)
   @report = Frozen.of(report)
   if is_month_lost and @figure.is_of_shown_month() { @listing = none }
-  if not cursor.is_on_dashboard(@report.value, @figure) { (@figure, @listing) = (:current, none) }
+  if not cursor.is_on_dashboard(@report.value, @figure) { (@figure, @listing) = (:closing, none) }
   if @opened_person() is none { @opened_customer = none }
   if edit @trend is some(open) { open = Trend.new(@report.value, open.selected_month()) }
 

@@ -1,7 +1,7 @@
 // For each signup month, how many people were still paying in each month since.
 import time { YearMonth }
 import ./book { Book, Person }
-import ./statement { is_in_calendar, month_of }
+import ./calendar { closing_time, month_of }
 
 // `members` are positions in the book. `remaining` has a count for each month from the signup month
 // to this one.
@@ -55,7 +55,7 @@ pub spec fn Cohort.has_true_counts(self, book: Book, now: Moment) -> Bool {
       @remaining_in(month) is some(count)
         and count == @members.count(member => {
           book.people.get(member) is some(person)
-            and person.history.revenue_at(census_time(month, now)) > 0
+            and person.history.revenue_at(closing_time(month, now)) > 0
         })
     } else {
       @remaining_in(month) is none
@@ -96,7 +96,7 @@ fn Cohort.new(book: Book, month: YearMonth, members: [Size], now: Moment) -> Coh
   prove every index, later in months { month.months_until(later) == index }
 
   remaining: List<Size> = months.map(later => {
-    at = census_time(later, now)
+    at = closing_time(later, now)
     members.count(index => remains(book.people[index], at))
   })
 
@@ -106,19 +106,6 @@ fn Cohort.new(book: Book, month: YearMonth, members: [Size], now: Moment) -> Coh
 // None if the month is before the signup month, or hasn't begun.
 pub fn Cohort.remaining_in(self, month: YearMonth) -> Size? {
   @remaining.get(@month.months_until(month))
-}
-
-// A month's count is taken at its last instant, or now if it isn't over.
-pub fn census_time(month: YearMonth, now: Moment) -> Moment {
-  is_over = month.months_until(month_of(now)) > 0
-  if is_over { month.last_day().start_of_day() + 24h - 1us } else { now }
-}
-
-pub proof fn a_census_is_at_the_end_of_its_month(month: YearMonth, now: Moment, moment: Moment) {
-  require is_in_calendar(moment)
-
-  claim (moment <= census_time(month, now))
-    == (moment <= now and month.months_until(month_of(moment)) <= 0)
 }
 
 pub fn remains(person: Person, at: Moment) -> Bool { person.history.revenue_at(at) > 0 }

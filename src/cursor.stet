@@ -9,7 +9,7 @@ pub fn moved(report: Report, from: Figure, move: Move) -> Figure {
   to = match from {
     :joined(signup) => move_in_grid(report, signup, none, move)
     :remaining(signup, month) => move_in_grid(report, signup, month, move)
-    :opening | :changes(_) | :current | :watch(_) => move_in_lines(report, from, move)
+    :opening | :changes(_) | :closing | :watch(_) => move_in_lines(report, from, move)
   }
 
   to else from
@@ -33,7 +33,7 @@ fn move_in_grid(report: Report, signup: YearMonth, month: YearMonth?, move: Move
   match (move, month) {
     (:up, _) => cell((try report.cohorts.get(row - 1)).month, month)
     (:down, _) => cell((try report.cohorts.get(row + 1)).month, month)
-    (:left, none) | (:other_panel, _) => :current
+    (:left, none) | (:other_panel, _) => :closing
     (:left, some(column)) =>
       cell(signup, if column == signup { none } else { column.plus_months(-1) })
     (:right, none) => cell(signup, signup)
@@ -55,6 +55,6 @@ pub fn is_on_dashboard(report: Report, figure: Figure) -> Bool {
   match figure {
     :joined(signup) => report.cohort(signup) is not none
     :remaining(signup, month) => report.cohort(signup)?.remaining_in(month) is not none
-    :opening | :changes(_) | :current | :watch(_) => true
+    :opening | :changes(_) | :closing | :watch(_) => true
   }
 }

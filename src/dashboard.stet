@@ -55,7 +55,7 @@ fn statement_panel(state: App) {
     else panic("there's a line for each kind of change")
   ui.panel("{month_name(month)} {month.year}", height: :fit, () => {
     for line in lines {
-      if line.figure is :current { ui.separator() }
+      if line.figure is :closing { ui.separator() }
       show_line(line, state, amount_width(lines), () => if line.figure is :changes(_) {
         bar(line.cents, largest)
       } else {
@@ -97,7 +97,7 @@ fn amount_width(lines: [Line]) -> Size {
 
 fn show_line(line: Line, state: App, width: Size, middle: fn()) {
   ui.row(height: :fixed(1), gap: 1, () => {
-    style = Style { bold: line.figure is :current }
+    style = Style { bold: line.figure is :closing }
     count = line.count.with_commas()
     name = line_title(line.figure, state.report.value)
     title = name.pad_end(max(title_width - count.size - 1, 0)) + " " + count
@@ -115,7 +115,7 @@ fn line_title(figure: Figure, report: Report) -> Str {
   match figure {
     :opening => "Opening"
     :changes(kind) => kind.plural
-    :current => if report.earlier_month() is none { "Now" } else { "Closing" }
+    :closing => if report.earlier_month() is none { "Now" } else { "Closing" }
     :watch(watch) => watch.label
     :joined(_) | :remaining(_, _) => panic("only the grid has cohorts")
   }

@@ -108,7 +108,7 @@ pub fn Model.lines(self, months_ago: Int = 0) -> List<(Figure, List<Share>)> {
     lines.push((:changes(kind), shares))
   }
 
-  lines.push((:current, month.paying))
+  lines.push((:closing, month.paying))
   for watch in Watch.all {
     shares = @subscribers
       .filter(each => each.is_watched(watch, @tick, @grace()))

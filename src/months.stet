@@ -1,10 +1,11 @@
 // The months that there are to look at, which run from the first signup's to this one.
 import time { YearMonth }
 import ./book { Book }
-import ./cohorts { a_census_is_at_the_end_of_its_month, census_time }
-import ./statement {
-  Statement, a_month_opens_after_all_earlier_ones, is_in_calendar, month_of, opening_time,
+import ./calendar {
+  a_month_closes_before_all_later_ones, a_month_opens_after_all_earlier_ones, closing_time,
+  is_in_calendar, month_of, opening_time,
 }
+import ./statement { Statement }
 
 // Has the oldest first. Until someone has signed up, there's only this month.
 pub fn months_at(book: Book, now: Moment) -> List<YearMonth> {
@@ -35,12 +36,12 @@ fn first_signup(book: Book, now: Moment) -> Moment {
   first
 }
 
-// The month has to have begun. It closes when the grid counts it: at its last instant, or else now.
+// The month has to have begun.
 pub fn statement_of(book: Book, month: YearMonth, now: Moment) -> Statement {
-  claim result.is_true_of(book, opening_time(month), census_time(month, now))
-  claim result.has_true_totals(book, opening_time(month), census_time(month, now))
+  claim result.is_true_of(book, opening_time(month), closing_time(month, now))
+  claim result.has_true_totals(book, opening_time(month), closing_time(month, now))
 
-  Statement.new(book, opening_time(month), census_time(month, now))
+  Statement.new(book, opening_time(month), closing_time(month, now))
 }
 
 pub proof fn a_closing_is_the_next_opening(
@@ -51,9 +52,9 @@ pub proof fn a_closing_is_the_next_opening(
 ) {
   require is_in_calendar(now), month.months_until(next) == 1, next.months_until(month_of(now)) >= 0
 
-  claim census_time(month, now) == opening_time(next)
+  claim closing_time(month, now) == opening_time(next)
   claim if statement_of(book, month, now) returns earlier {
-    if statement_of(book, next, now) returns later { earlier.current == later.opening }
+    if statement_of(book, next, now) returns later { earlier.closing == later.opening }
   }
 }
 
@@ -77,7 +78,7 @@ pub proof fn every_change_is_in_exactly_one_month(
 
   // Together these say that a statement covers just the instants of its own month.
   a_month_opens_after_all_earlier_ones(month, at)
-  a_census_is_at_the_end_of_its_month(month, now, at)
+  a_month_closes_before_all_later_ones(month, now, at)
 
   if months_at(book, now) returns months {
     spec index = month_of(first_signup(book, now)).months_until(month_of(at))

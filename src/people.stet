@@ -68,8 +68,8 @@ fn title(report: Report, figure: Figure) -> Text {
   match figure {
     :opening => "Paying at the start of {shown}"
     :changes(kind) => "{kind.plural} in {shown}"
-    :current if report.earlier_month() is none => "Paying now"
-    :current => "Paying at the end of {shown}"
+    :closing if report.earlier_month() is none => "Paying now"
+    :closing => "Paying at the end of {shown}"
     :watch(watch) => title_for_today(watch.label, report)
     :joined(signup) => title_for_today("Signed up in {month_and_year(signup)}", report)
     :remaining(signup, month) => {

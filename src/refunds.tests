@@ -114,7 +114,7 @@ test "after an early renewal is refunded, they leave after the period before it 
     ("2027-01-05", pays(2900, "2027-02-20")),
     ("2027-01-06", :refunded),
   ]))
-  desk.open(:current)
+  desk.open(:closing)
   expect desk.shows("Cy Monthly paid until 20 Jan 2027 $29.00")
   desk.set_time(midnight("2027-01-27"))
   desk.open(:changes(:departure))
@@ -137,7 +137,7 @@ test "refunding an upgrade puts the old price back" {
 
   var desk = ann.desk(refunded_upgrade())
   expect desk.shows("$24.17 a month")
-  desk.open(:current)
+  desk.open(:closing)
   expect desk.shows("Ann Yearly paid until 10 Oct 2027 $24.17")
 }
 

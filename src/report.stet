@@ -1,12 +1,11 @@
 // Every number on the dashboard at one moment, and the people behind each.
 import time { YearMonth }
 import ./book { Book }
-import ./cohorts { Cohort, census_time, cohorts_at, is_true_grid, remains }
+import ./calendar { closing_time, month_of, opening_time }
+import ./cohorts { Cohort, cohorts_at, is_true_grid, remains }
 import ./history { ChangeKind, Step }
 import ./months { months_at, statement_of }
-import ./statement {
-  Statement, month_of, net, net_of, opening_time, the_five_kinds_are_all_the_changes,
-}
+import ./statement { Statement, net, net_of, the_five_kinds_are_all_the_changes }
 
 // How long a failed payment is still worth chasing when the person isn't a subscriber.
 const chasing_time = 30 * 24h
@@ -19,17 +18,17 @@ pub table Watch | label: Str {
   failures      | "Failed payments"
 }
 
-// Names a number on the dashboard. In an earlier month, `current` is the closing revenue.
+// Names a number on the dashboard. This month's `closing` is the revenue now.
 pub type Figure =
   | opening
   | changes(ChangeKind)
-  | current
+  | closing
   | watch(Watch)
   | joined(signup: YearMonth)
   | remaining(signup: YearMonth, month: YearMonth)
 
 // The others are about today, whichever month is shown.
-pub fn Figure.is_of_shown_month(self) -> Bool { self is :opening | :changes(_) | :current }
+pub fn Figure.is_of_shown_month(self) -> Bool { self is :opening | :changes(_) | :closing }
 
 pub data Line { figure: Figure, count: Size, cents: Int }
 
@@ -71,7 +70,7 @@ pub fn Report.new(book: Frozen<Book>, now: Moment, chosen: YearMonth? = none) ->
     == if chosen is some(month) and result.months.has(month) { month } else { month_of(now) }
 
   claim result.opened == opening_time(result.shown_month)
-  claim result.closed == census_time(result.shown_month, now)
+  claim result.closed == closing_time(result.shown_month, now)
   claim if result.shown_month == month_of(now) { result.closed == now }
   claim result.statement.is_true_of(book.value, result.opened, result.closed)
   claim result.statement.has_true_totals(book.value, result.opened, result.closed)
@@ -87,10 +86,10 @@ pub fn Report.new(book: Frozen<Book>, now: Moment, chosen: YearMonth? = none) ->
 
   months = months_at(book.value, now)
   shown_month = if chosen is some(month) and months.has(month) { month } else { month_of(now) }
-  (opened, closed) = (opening_time(shown_month), census_time(shown_month, now))
+  (opened, closed) = (opening_time(shown_month), closing_time(shown_month, now))
   statement = statement_of(book.value, shown_month, now)
   (opening, revenue_now) = if shown_month == month_of(now) {
-    (statement.opening, statement.current)
+    (statement.opening, statement.closing)
   } else {
     (book.revenue_at(opening_time(month_of(now))), book.revenue_at(now))
   }
@@ -121,7 +120,7 @@ spec fn are_lines_of(
 ) -> Bool {
   lines.size == 7
     and lines[0].figure is :opening
-    and lines[6].figure is :current
+    and lines[6].figure is :closing
     and (every index, kind in ChangeKind.all { lines[index + 1].figure == :changes(kind) })
     and every line in lines {
       match line.figure {
@@ -129,7 +128,7 @@ spec fn are_lines_of(
           and line.count == book.people.count(person => person.history.revenue_at(opened) > 0)
         :changes(kind) => line.cents == net_of(statement.changes, kind)
           and line.count == statement.changes.count(change => change.kind == kind)
-        :current => line.cents == statement.current
+        :closing => line.cents == statement.closing
           and line.count == book.people.count(person => person.history.revenue_at(closed) > 0)
         :watch(_) | :joined(_) | :remaining(_, _) => false
       }
@@ -147,7 +146,7 @@ fn statement_lines(book: Book, statement: Statement, opened: Moment, closed: Mom
     lines.push(Line { figure: :changes(kind), count, cents: statement.total(kind) })
   }
 
-  lines.push(Line { figure: :current, count: paying_count(book, closed), cents: statement.current })
+  lines.push(Line { figure: :closing, count: paying_count(book, closed), cents: statement.closing })
   proof the_five_kinds_are_all_the_changes(statement.changes)
   prove lines[1..6].sum(line => line.cents)
     == lines[1].cents + lines[2].cents + lines[3].cents + lines[4].cents + lines[5].cents
@@ -180,8 +179,8 @@ pub fn Report.time_of(self, figure: Figure, row: Row) -> Moment {
   match figure {
     :opening => @opened
     :changes(_) => row.changed_at else panic("a change has a time")
-    :remaining(_, month) => census_time(month, @now)
-    :current => @closed
+    :remaining(_, month) => closing_time(month, @now)
+    :closing => @closed
     :watch(_) | :joined(_) => @now
   }
 }
@@ -205,11 +204,11 @@ pub fn Report.people_behind(self, figure: Figure) -> List<Row> {
   match figure {
     :opening => paying_rows(@book.value, @opened)
     :changes(kind) => change_rows(@statement, kind)
-    :current => paying_rows(@book.value, @closed)
+    :closing => paying_rows(@book.value, @closed)
     :watch(watch) => watched_rows(@book.value, watch, @now)
     :joined(signup) => @cohort_rows(signup, @now)
     :remaining(signup, month) =>
-      @cohort_rows(signup, census_time(month, @now)).filter(row => row.cents > 0)
+      @cohort_rows(signup, closing_time(month, @now)).filter(row => row.cents > 0)
   }
 }
 

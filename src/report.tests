@@ -144,7 +144,7 @@ test "each month has the model's numbers and people, and the rest stay about tod
 test "a month opens with what the last one closed with" (story: Story, when: When) {
   (book, now) = (book_of(story), story.moment(when.tick()))
   first = time.date(now).with_day(1).start_of_day()
-  expect Report.new(book, now).statement.opening == Report.new(book, first - 1us).statement.current
+  expect Report.new(book, now).statement.opening == Report.new(book, first - 1us).statement.closing
 }
 
 test "notices from the distant past and future are no trouble" {
@@ -153,6 +153,6 @@ test "notices from the distant past and future are no trouble" {
     \{"customer":"b","at":"9999-12-30T00:00:00Z","type":"paid","cents":7,"per":"month","until":"9999-12-31T23:59:59Z"}
     """)
   report = report_on(0, file.notices)
-  expect file.notices.size == 2 and report.names(:current) == "a 5"
+  expect file.notices.size == 2 and report.names(:closing) == "a 5"
   expect report.cohorts.map(cohort => cohort.remaining.size) == [1970 * 12 + 1]
 }

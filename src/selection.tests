@@ -140,14 +140,14 @@ fn notices_for(situations: [Situation; 4]) -> List<Notice> {
   notices
 }
 
-type Opened = failures | overdue | leaving | trials | current | upgrades | cell
+type Opened = failures | overdue | leaving | trials | closing | upgrades | cell
 
 table figure_of(opened: Opened) -> Figure {
   :failures => :watch(:failures)
   :overdue  => :watch(:overdue)
   :leaving  => :watch(:leaving)
   :trials   => :watch(:trials)
-  :current  => :current
+  :closing  => :closing
   :upgrades => :changes(:upgrade)
   :cell     => :remaining(YearMonth { year: 1970, month: 1 }, YearMonth { year: 1970, month: 2 })
 }

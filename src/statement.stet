@@ -1,5 +1,4 @@
 // One month, or the month so far: the revenue that it opened with, each change, and where they led.
-import time { YearMonth }
 import ./book { Book, Person }
 import ./history { ChangeKind, History, a_step_is_what_revenue_did, revenue_changes_only_at_a_step }
 import ./plan { Cents }
@@ -16,40 +15,24 @@ pub spec fn net_of(changes: [Change], kind: ChangeKind) -> Int {
 }
 
 // `changes` has the newest first.
-pub data Statement { opening: Int, changes: List<Change>, current: Int }
+pub data Statement { opening: Int, changes: List<Change>, closing: Int }
 
-pub fn month_of(moment: Moment) -> YearMonth { time.date(moment).year_month() }
-
-// The last instant before the month, so a change on the stroke of midnight belongs to the new one.
-pub fn opening_time(month: YearMonth) -> Moment { month.first_day().start_of_day() - 1us }
-
-// From the year 0 to 9999. That's any time that a notice can give.
-pub spec fn is_in_calendar(moment: Moment) -> Bool {
-  time.min_millis * 1000 <= moment.micros() < (time.max_millis + 1) * 1000
-}
-
-pub proof fn a_month_opens_after_all_earlier_ones(month: YearMonth, moment: Moment) {
-  require is_in_calendar(moment)
-
-  claim (moment > opening_time(month)) == (month.months_until(month_of(moment)) >= 0)
-}
-
-pub spec fn Statement.is_true_of(self, book: Book, opened: Moment, now: Moment) -> Bool {
+pub spec fn Statement.is_true_of(self, book: Book, opened: Moment, closed: Moment) -> Bool {
   @opening == book.people.sum(person => person.history.revenue_at(opened))
-    and @current == book.people.sum(person => person.history.revenue_at(now))
-    and @opening + net(@changes) == @current
-    and lists_only_true_changes(@changes, book.people, opened, now)
+    and @closing == book.people.sum(person => person.history.revenue_at(closed))
+    and @opening + net(@changes) == @closing
+    and lists_only_true_changes(@changes, book.people, opened, closed)
     and lists_none_twice(@changes)
     and every index, person in book.people {
-      lists_every_change_of(@changes, index, person.history, opened, now)
+      lists_every_change_of(@changes, index, person.history, opened, closed)
     }
 }
 
 // Goes by the histories alone, so it's the same for anything else that sums up the month.
-pub spec fn Statement.has_true_totals(self, book: Book, opened: Moment, now: Moment) -> Bool {
+pub spec fn Statement.has_true_totals(self, book: Book, opened: Moment, closed: Moment) -> Bool {
   every kind: ChangeKind {
     net_of(@changes, kind)
-      == book.people.sum(person => person.history.total_between(opened, now, kind))
+      == book.people.sum(person => person.history.total_between(opened, closed, kind))
   }
 }
 
@@ -64,10 +47,10 @@ pub spec fn lists_only_true_changes(
   changes: [Change],
   people: [Person],
   opened: Moment,
-  now: Moment,
+  closed: Moment,
 ) -> Bool {
   every change in changes {
-    opened < change.at <= now
+    opened < change.at <= closed
       and change.person < people.size
       and change.is_true_of(people[change.person].history)
   }
@@ -79,10 +62,10 @@ pub spec fn lists_every_change_of(
   person: Int,
   history: History,
   opened: Moment,
-  now: Moment,
+  closed: Moment,
 ) -> Bool {
   every at: Moment {
-    if opened < at <= now and history.revenue_at(at - 1us) != history.revenue_at(at) {
+    if opened < at <= closed and history.revenue_at(at - 1us) != history.revenue_at(at) {
       any change in changes { change.person == person and change.at == at }
     }
   }
@@ -98,38 +81,38 @@ pub spec fn lists_none_twice(changes: [Change]) -> Bool {
   }
 }
 
-// Covers what happened after `opened`, up to and including `now`.
-pub fn Statement.new(book: Book, opened: Moment, now: Moment) -> Statement {
-  require opened <= now
-  claim result.is_true_of(book, opened, now)
-  claim result.has_true_totals(book, opened, now)
+// Covers what happened after `opened`, up to and including `closed`.
+pub fn Statement.new(book: Book, opened: Moment, closed: Moment) -> Statement {
+  require opened <= closed
+  claim result.is_true_of(book, opened, closed)
+  claim result.has_true_totals(book, opened, closed)
 
   var changes = List<Change>()
   for index, person in book.people {
     invariant net(changes)
-      == book.people[..index].sum(each => each.history.revenue_at(now))
+      == book.people[..index].sum(each => each.history.revenue_at(closed))
         - book.people[..index].sum(each => each.history.revenue_at(opened))
 
     invariant every kind: ChangeKind {
       net_of(changes, kind)
-        == book.people[..index].sum(each => each.history.total_between(opened, now, kind))
+        == book.people[..index].sum(each => each.history.total_between(opened, closed, kind))
     }
 
-    invariant lists_only_true_changes(changes, book.people, opened, now)
+    invariant lists_only_true_changes(changes, book.people, opened, closed)
     invariant every change in changes { change.person < index }
     invariant every done in 0..index {
-      lists_every_change_of(changes, done, book.people[done].history, opened, now)
+      lists_every_change_of(changes, done, book.people[done].history, opened, closed)
     }
 
     invariant lists_none_twice(changes)
 
-    add_changes(edit changes, index, person.history, opened, now)
+    add_changes(edit changes, index, person.history, opened, closed)
   }
 
-  changes.sort_by(change => now - change.at)
+  changes.sort_by(change => closed - change.at)
 
   // Neither total is worked out from the changes, so the screen's sum is a real check on them.
-  Statement { opening: book.revenue_at(opened), changes, current: book.revenue_at(now) }
+  Statement { opening: book.revenue_at(opened), changes, closing: book.revenue_at(closed) }
 }
 
 fn add_changes(
@@ -137,23 +120,23 @@ fn add_changes(
   person: Size,
   history: History,
   opened: Moment,
-  now: Moment,
+  closed: Moment,
 ) {
-  require opened <= now
+  require opened <= closed
   proved require lists_none_twice(changes), every change in changes { change.person != person }
-  claim net(changes) == net(old changes) + history.revenue_at(now) - history.revenue_at(opened)
+  claim net(changes) == net(old changes) + history.revenue_at(closed) - history.revenue_at(opened)
   claim every kind: ChangeKind {
-    net_of(changes, kind) == net_of(old changes, kind) + history.total_between(opened, now, kind)
+    net_of(changes, kind) == net_of(old changes, kind) + history.total_between(opened, closed, kind)
   }
 
   claim (old changes).is_prefix_of(changes) and lists_none_twice(changes)
   claim every change in changes[(old changes).size..] {
-    change.person == person and opened < change.at <= now and change.is_true_of(history)
+    change.person == person and opened < change.at <= closed and change.is_true_of(history)
   }
 
-  claim lists_every_change_of(changes, person, history, opened, now)
+  claim lists_every_change_of(changes, person, history, opened, closed)
 
-  for index in history.steps_by(opened)..history.steps_by(now) {
+  for index in history.steps_by(opened)..history.steps_by(closed) {
     invariant net(changes)
       == net(old changes) + history.revenue_before(index) - history.revenue_at(opened)
 
@@ -164,7 +147,7 @@ fn add_changes(
 
     invariant every change in changes[(old changes).size..] {
       change.person == person
-        and opened < change.at <= now
+        and opened < change.at <= closed
         and change.is_true_of(history)
         and history.steps_by(change.at) <= index
     }
@@ -183,7 +166,7 @@ fn add_changes(
   }
 
   prove every at: Moment {
-    if opened < at <= now and history.revenue_at(at - 1us) != history.revenue_at(at) {
+    if opened < at <= closed and history.revenue_at(at - 1us) != history.revenue_at(at) {
       any change in changes { change.person == person and change.at == at }
     }
   } by {

@@ -3,11 +3,11 @@ part trend_promises
 
 import time { YearMonth }
 import ./book { Book, Person }
-import ./cohorts { census_time }
+import ./calendar { closing_time, opening_time }
 import ./history { ChangeKind, History, a_step_is_what_revenue_did }
 import ./months { months_at }
 import ./report { Report }
-import ./statement { net_of, opening_time }
+import ./statement { net_of }
 
 // It covers what happened after `opened`, up to and including `closed`.
 pub data Summary {
@@ -48,13 +48,13 @@ pub fn summaries(book: Book, now: Moment) -> List<Summary> {
   }
 
   claim every row in result {
-    row.opened == opening_time(row.month) and row.closed == census_time(row.month, now)
+    row.opened == opening_time(row.month) and row.closed == closing_time(row.month, now)
   }
 
   claim every row in result { row.is_true_of(book.people) }
 
   var rows = months_at(book, now)
-    .map(month => Summary { month, opened: opening_time(month), closed: census_time(month, now) })
+    .map(month => Summary { month, opened: opening_time(month), closed: closing_time(month, now) })
   for index, person in book.people {
     invariant every row in rows { row.is_true_of(book.people[..index]) }
 

@@ -58,7 +58,7 @@ pub proof fn the_trend_agrees_with_the_dashboard(book: Frozen<Book>, now: Moment
       if rows.has(row) {
         report.shown_month == row.month
           and row.opening == report.statement.opening
-          and row.closing == report.statement.current
+          and row.closing == report.statement.closing
           and row.subscribers == report.statement_lines[6].count
           and every kind: ChangeKind {
             row.totals[Int(kind)] == net_of(report.statement.changes, kind)

@@ -50,7 +50,7 @@ test "someone who moves from a year to a month and cancels leaves after that mon
   expect_watched(notices, :leaving, on(5, 10), on(6, 1))
 
   report = report_at(notices, on(1, 7, 2027))
-  expect report.statement.current == 0
+  expect report.statement.closing == 0
   expect report.cohort(YearMonth { year: 2026, month: 3 })?.remaining
     == [1, 1, 1, 0, 0, 0, 0, 0, 0, 0, 0]
 }
