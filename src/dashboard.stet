@@ -5,12 +5,12 @@ import ./app { App }
 import ./cursor { Move }
 import ./grid
 import ./report { Figure, Line, Report }
+import ./styles { bar, change_style, muted }
 import ./wording {
   day_and_month, dollars, month_and_year, month_name, signed_dollars, title_for_today,
 }
 
 const title_width = 19
-const partial_blocks = ["", "▏", "▎", "▍", "▌", "▋", "▊", "▉"]
 
 const move_keys: [(Key, Char, Move); 4] = [
   (:up, 'k', :up),
@@ -42,11 +42,6 @@ pub fn show(edit state: App) {
   if ui.is_pressed(:char(']')) { state.move_by_months(1) }
   if ui.is_pressed(:char('m')) { state.open_trend() }
   if ui.is_pressed(:escape) { state.show_month(state.report.month()) }
-}
-
-// Gains are green and losses are red.
-pub fn change_style(cents: Int) -> Style {
-  Style { color: if cents > 0 { :green } else if cents < 0 { :red } else { :usual } }
 }
 
 fn statement_panel(state: App) {
@@ -121,15 +116,6 @@ fn line_title(figure: Figure, report: Report) -> Str {
   }
 }
 
-// The largest amount fills the room, and any amount at all gets at least a sliver.
-pub fn bar(cents: Int, largest: Int) {
-  ui.canvas((edit frame) => if cents != 0 {
-    eighths =
-      cents.abs().mul_div(frame.columns * 8, largest, :up) else panic("it's a share of the room")
-    frame.put(0, 0, "█".repeat(eighths / 8) + partial_blocks[eighths % 8], change_style(cents))
-  })
-}
-
 fn latest_panel(report: Report) {
   changes = report.statement.changes
   (title, if_empty): (Text, Str) = match report.earlier_month() {
@@ -138,13 +124,13 @@ fn latest_panel(report: Report) {
   }
 
   ui.panel(title, height: :fill, () => ui.with_size((_, rows) => {
-    if changes.is_empty() { ui.label(if_empty, style: Style { dim: true }) }
+    if changes.is_empty() { ui.label(if_empty, style: muted) }
 
     shown = changes.first_items(rows)
     width = shown.map(change => signed_dollars(change.cents()).size).max() else 0
     for change in shown {
       ui.row(gap: 1, () => {
-        ui.label(day_and_month(change.at).pad_start(6), style: Style { dim: true })
+        ui.label(day_and_month(change.at).pad_start(6), style: muted)
         ui.label(report.book.people[change.person].name, width: :fill)
         amount = signed_dollars(change.cents()).pad_start(width)
         ui.label("{change.kind.label} {amount}", style: change_style(change.cents()))

@@ -5,8 +5,8 @@ import ./app { App }
 import ./follow_ups { FollowUps }
 import ./helpers { day, week, words }
 import ./notice { Notice, NoticeFile }
-import ./people
 import ./report { Figure }
+import ./styles
 import ./view
 
 pub const up = "\x1b[A"
@@ -19,7 +19,7 @@ pub data Desk { state: App, session: ui.Session, frame: tui.Frame, saved: List<T
 pub fn Desk.new(notices: List<Notice>, now: Moment = day(40)) -> Desk {
   var desk = Desk {
     state: App.new(NoticeFile { notices }, week, now),
-    session: ui.Session.new((80, 24), people.theme),
+    session: ui.Session.new((80, 24), styles.theme),
     frame: tui.Frame.new((80, 24)),
   }
 

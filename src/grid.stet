@@ -4,20 +4,20 @@ import extra/term_ui as ui
 import extra/tui { Frame, Style }
 import ./cohorts { Cohort }
 import ./report { Figure, Report }
+import ./styles { muted }
 import ./wording { month_and_year, short_month_name, title_for_today }
 
 const label_width = 8
-const heading = Style { dim: true }
 
 // From the 256-color palette: dark red where nobody remains, through amber, to green for everyone.
 const heat: [u8; 6] = [52, 94, 58, 22, 28, 34]
 
 pub fn show(report: Report, selected: Figure) {
   ui.panel(title_for_today("Who remains", report), width: :fill, height: :fill, () => {
-    if report.cohorts.is_empty() { return ui.text("Nobody has signed up yet.", style: heading) }
+    if report.cohorts.is_empty() { return ui.text("Nobody has signed up yet.", style: muted) }
 
     ui.canvas((edit frame) => draw(edit frame, report, selected))
-    ui.text(caption(report, selected), style: heading)
+    ui.text(caption(report, selected), style: muted)
   })
 }
 
@@ -26,10 +26,10 @@ fn draw(edit frame: Frame, report: Report, selected: Figure) {
   width = max("{largest}".size, 3) + 1
   months = visible_months(report, selected, max((frame.columns - label_width) / width - 1, 1))
 
-  frame.put(0, 0, "Signup".pad_end(label_width) + "New".pad_start(width), heading)
+  frame.put(0, 0, "Signup".pad_end(label_width) + "New".pad_start(width), muted)
   for month in months {
     title = if month == report.month() { "Now" } else { short_month_name(month) }
-    frame.append(title.pad_start(width), heading)
+    frame.append(title.pad_start(width), muted)
   }
 
   // The rows scroll just far enough to keep the selected one in sight.

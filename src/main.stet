@@ -13,8 +13,8 @@ import ./book { Book }
 import ./exports { OutsideMonths }
 import ./feed { Feed }
 import ./follow_ups
-import ./people
 import ./sample
+import ./styles
 import ./view
 
 // Explains every change in monthly revenue, from a file of billing notices.
@@ -68,7 +68,7 @@ fn refresh_notices(edit state: State, notices: Path) {
 // Takes over the terminal, runs the view until it ends, and then puts the terminal back.
 fn run_on_screen(edit state: State, notices: Path, folder: Path) -> ui.Ending {
   // Keys pile up while the file is read, and Escape mustn't join the next one to make an Alt key.
-  options = ui.Options { theme: people.theme, uses_alt: false }
+  options = ui.Options { theme: styles.theme, uses_alt: false }
   (ending, received) = terminal.full_screen(time_to_stop, screen => with ScreenIo = screen.io() {
     ui.run(edit state, options, (edit draft, edit provider) => with ui.View = edit provider {
       if ui.every("clock", tick) {

@@ -2,14 +2,10 @@
 import extra/term_ui as ui
 import extra/tui { Key, Style }
 import ./app { App, Listing }
-import ./dashboard { change_style }
-import ./follow_ups { FailedPayment }
 import ./history { History }
 import ./report { Figure, Report, Row }
+import ./styles { change_style, follow_up_mark, muted }
 import ./wording { day_and_month, dollars, month_and_year, signed_dollars, title_for_today }
-
-// The program has to run with this, or a list would highlight a row while nobody is selected.
-pub const theme = ui.Theme { inactive_selection: Style {} }
 
 const first_moves: [Key; 6] = [:up, :down, :char('j'), :char('k'), :page_up, :page_down]
 
@@ -30,7 +26,7 @@ pub fn show(edit state: App, listing: Listing) {
   }
 
   ui.panel(title(report.value, figure), height: :fill, () => {
-    // A table always has a row selected, but `theme` hides that while the focus is elsewhere.
+    // A table always has a row selected, but the theme hides that while the focus is elsewhere.
     if not listing.has_selection {
       ui.control("nobody", height: :fixed(0), _ => {})
       ui.focus("nobody")
@@ -99,17 +95,9 @@ fn cell(state: App, row: Row, column: Size) {
     (3, some(_)) =>
       ui.label(signed_dollars(row.cents), style: change_style(row.cents), align: :right)
     else => if state.failed_payment(person) is some(payment) {
-      (mark, style) = follow_up_mark(state, payment)
+      (mark, style) = follow_up_mark(state.is_followed_up(payment))
       ui.label("{day_and_month(payment.at).pad_start(6)} {mark}", style: style)
     }
-  }
-}
-
-pub fn follow_up_mark(state: App, payment: FailedPayment) -> (Text, Style) {
-  if state.is_followed_up(payment) {
-    ("done", Style { color: :green })
-  } else {
-    ("to do", Style { color: :yellow })
   }
 }
 
@@ -139,7 +127,7 @@ fn footer(report: Report, figure: Figure, listing: Listing) {
   cents = rows.sum(row => row.cents)
   total = if figure is :changes(_) { signed_dollars(cents) } else { dollars(cents) }
   ui.row(gap: 2, () => {
-    ui.label(contact, style: Style { dim: true }, width: :fill)
+    ui.label(contact, style: muted, width: :fill)
     ui.label("{rows.size.with_commas()} in all: {total}", style: Style { bold: true })
   })
 }

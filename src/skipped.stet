@@ -1,7 +1,7 @@
 // The screen that lists the lines of the file which couldn't be read.
 import extra/term_ui as ui
-import extra/tui { Style }
 import ./notice { SkippedLine }
+import ./styles { muted }
 
 pub fn show(lines: [SkippedLine]) {
   ui.panel("Skipped lines", height: :fill, () => {
@@ -9,7 +9,7 @@ pub fn show(lines: [SkippedLine]) {
     ui.scroll_list("skipped", lines.size, row => {
       line = lines[row]
       ui.row(gap: 2, () => {
-        ui.label("line {line.number}", style: Style { dim: true }, width: :fixed(12))
+        ui.label("line {line.number}", style: muted, width: :fixed(12))
         ui.text(line.reason, width: :fill)
       })
     })

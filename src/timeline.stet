@@ -3,15 +3,12 @@ import extra/term_ui as ui
 import extra/tui { Style }
 import ./app { App }
 import ./book { Person }
-import ./dashboard { change_style }
 import ./history { Step }
 import ./notice { Event, Notice }
-import ./people
 import ./plan { Plan }
 import ./report { Report }
+import ./styles { change_style, follow_up_mark, muted }
 import ./wording { dollars, full_date, signed_dollars, title_for_today }
-
-const muted = Style { dim: true }
 
 pub fn show(state: App, person: Person) {
   report = state.report.value
@@ -23,7 +20,7 @@ pub fn show(state: App, person: Person) {
     }
 
     if state.failed_payment(person) is some(payment) {
-      (mark, style) = people.follow_up_mark(state, payment)
+      (mark, style) = follow_up_mark(state.is_followed_up(payment))
       ui.label("A payment failed on {full_date(payment.at)}. Follow-up: {mark}", style: style)
     }
 

@@ -1,8 +1,7 @@
 // The screen with a row for each month.
 import extra/term_ui as ui
-import extra/tui { Style }
 import ./app { App, Trend }
-import ./dashboard { bar, change_style }
+import ./styles { bar, change_style, muted }
 import ./wording { dollars, month_and_year, one_decimal, signed_dollars }
 
 const columns: List<ui.TableColumn> = [
@@ -34,7 +33,7 @@ pub fn show(edit state: App, trend: Trend) {
 
     state.select_month(moved_to)
     ui.separator()
-    ui.label("* {month_and_year(this_month)} is unfinished.", style: Style { dim: true })
+    ui.label("* {month_and_year(this_month)} is unfinished.", style: muted)
   })
 
   if ui.is_pressed(:enter, help: "show month") { state.show_selected_month() }

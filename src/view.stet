@@ -2,11 +2,12 @@
 import extra/term_ui as ui
 import extra/tui { Run, Style }
 import ./app { App }
-import ./dashboard { change_style }
+import ./dashboard
 import ./follow_ups { FailedPayment, FollowUps, Unavailable }
 import ./people
 import ./report { Report }
 import ./skipped
+import ./styles { change_style, muted }
 import ./timeline
 import ./trend_table
 import ./wording { clock_time, dollars, full_date, signed_dollars }
@@ -97,6 +98,6 @@ fn headline(report: Report) {
       wraps: false,
       width: :fill,
     )
-    ui.label("{full_date(report.now)} {clock_time(report.now)} UTC", style: Style { dim: true })
+    ui.label("{full_date(report.now)} {clock_time(report.now)} UTC", style: muted)
   })
 }
