@@ -3,9 +3,11 @@
 import time
 import extra/term_ui as ui
 import ./app { App }
-import ./helpers { Story, When, day, notices_of, paid, week, words }
+import ./desks { words }
+import ./helpers { day, notices_of, paid, week }
 import ./model { Model, total }
 import ./notice { NoticeFile }
+import ./stories { Story, When }
 import ./view
 
 // From the smallest terminal that README.md allows.

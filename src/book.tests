@@ -1,10 +1,8 @@
 import random
-import ./helpers {
-  Bill, Days, Price, Story, changed, day, monthly, notices_of, paid, plan_at, ticks_per_day, trial,
-  week,
-}
+import ./helpers { changed, day, monthly, notices_of, paid, trial, week }
 import ./notice { Event }
 import ./plan { Plan }
+import ./stories { Bill, Days, Price, Story, plan_at, ticks_per_day }
 
 test "duplicate or shuffled notices make the same book" (story: Story, seed: u32) {
   notices = story.notices()

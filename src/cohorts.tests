@@ -1,5 +1,6 @@
-import ./helpers { Story, When, day, notices_of, paid, trial, week }
+import ./helpers { day, notices_of, paid, trial, week }
 import ./notice { Notice }
+import ./stories { Story, When }
 
 fn grid(notices: List<Notice>, now: Moment) -> List<Text> {
   cohorts_at(Book.new(notices, week), now)

@@ -3,7 +3,7 @@ import extra/term_ui as ui
 import extra/tui
 import ./app { App }
 import ./follow_ups { FollowUps }
-import ./helpers { day, week, words }
+import ./helpers { day, week }
 import ./notice { Notice, NoticeFile }
 import ./report { Figure }
 import ./styles
@@ -53,3 +53,13 @@ pub fn Desk.set_time(edit self, now: Moment) {
 }
 
 pub fn Desk.shows(self, text: Str) -> Bool { words(@frame.text()).contains(text) }
+
+// A screen's text without its borders, bars or padding.
+pub fn words(screen: Str) -> Text {
+  var plain = ""
+  for char in screen.chars {
+    plain.push_char(if char is '─'..='▟' { ' ' } else { char })
+  }
+
+  plain.words().list().join(" ")
+}

@@ -1,8 +1,9 @@
 import csv
 import time { YearMonth }
-import ./helpers { Story, When, day, notices_of, paid, week }
+import ./helpers { day, notices_of, paid, week }
 import ./history { ChangeKind }
 import ./model { Figures, Model }
+import ./stories { Story, When }
 
 expect [0, -5, 100, 123_456_789].map(amount) == ["0.00", "-0.05", "1.00", "1234567.89"]
 

@@ -6,7 +6,7 @@ import server/scenarios {
   HostProcess, becomes_true, move_clock, remove_file, run_command, set_disk_fault, start_command,
   write_file,
 }
-import ./helpers { words }
+import ./desks { words }
 import ./main as program
 import ./notice { Notice }
 import ./winter { midnight, today }

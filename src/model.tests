@@ -2,9 +2,9 @@
 // through each tick of a story in turn, so it has no deadlines to schedule and nothing to look up.
 // It keeps its own calendar, and takes only the names of things from the program.
 import time { YearMonth }
-import ./helpers { Action, Customer, Price, Story, ticks_per_day }
 import ./history { ChangeKind }
 import ./report { Figure, Watch }
+import ./stories { Action, Customer, Price, Story, ticks_per_day }
 
 // By then every period, grace and follow-up in a story is over.
 pub const last_tick = 115 * ticks_per_day

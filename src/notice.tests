@@ -1,4 +1,4 @@
-import ./helpers { Story }
+import ./stories { Story }
 
 const start = `"customer":"ann","at":"1970-01-01T00:01:00Z"`
 const pro = `"plan":"Pro","cents":9900,"per":"year"`

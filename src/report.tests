@@ -1,6 +1,7 @@
-import ./helpers { Bill, Story, When, day, notices_of, paid, trial, week }
+import ./helpers { day, notices_of, paid, trial, week }
 import ./model { Model, Share }
 import ./notice { Notice }
+import ./stories { Bill, Story, When }
 
 fn report_on(today: Int, notices: List<Notice>) -> Report {
   Report.new(Frozen.of(Book.new(notices, week)), day(today))

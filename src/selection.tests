@@ -1,7 +1,7 @@
 // Who is selected in a list of people, as the file and the clock change it under the user.
 import time { YearMonth }
-import ./desks { Desk, down, escape, up }
-import ./helpers { changed, day, notices_of, paid, trial, week, words }
+import ./desks { Desk, down, escape, up, words }
+import ./helpers { changed, day, notices_of, paid, trial }
 import ./notice { Event, Notice }
 import ./report { Figure }
 

@@ -1,7 +1,8 @@
 import ./calendar { month_of, opening_time }
-import ./helpers { Story, When, changed, day, notices_of, paid, week }
+import ./helpers { changed, day, notices_of, paid, week }
 import ./model { Model }
 import ./notice { Notice }
+import ./stories { Story, When }
 
 fn february(notices: List<Notice>, now: Moment) -> Statement {
   Statement.new(Book.new(notices, week), opening_time(month_of(day(31))), now)

@@ -1,5 +1,6 @@
 import ./book { Book }
-import ./helpers { Story, When, changed, day, notices_of, paid, week }
+import ./helpers { changed, day, notices_of, paid, week }
+import ./stories { Story, When }
 
 // The line for the step in force at `at`, in the history of these notices' first customer.
 fn line_at(notices: List<Notice>, grace: Duration, at: Moment) -> Text {

@@ -1,6 +1,7 @@
-import ./helpers { Story, changed, day, notices_of, paid, week }
+import ./helpers { changed, day, notices_of, paid, week }
 import ./model { Figures, Model }
 import ./notice { Notice }
+import ./stories { Story }
 
 fn february(notices: List<Notice>) -> Summary { summaries(Book.new(notices, week), day(70))[1] }
 

@@ -1,5 +1,5 @@
-import ./desks { Desk, down, escape }
-import ./helpers { changed, day, notices_of, paid, words }
+import ./desks { Desk, down, escape, words }
+import ./helpers { changed, notices_of, paid }
 import ./winter { midnight, pays, person, today }
 
 fn after(keys: Str) -> Desk {

@@ -1,8 +1,10 @@
 // A Session runs the view with no terminal.
 import extra/tui
 import ./ann
-import ./helpers { Story, When, changed, day, notices_of, paid, trial, week, words, yearly }
+import ./desks { words }
+import ./helpers { changed, day, notices_of, paid, trial, week, yearly }
 import ./notice { Notice, NoticeFile }
+import ./stories { Story, When }
 
 // A small business on 10 March 1970.
 fn example() -> App {
