@@ -1,32 +1,22 @@
 // These tests read the numbers back off the screen, as a user would. They have to add up, and to
 // be the model's.
 import time
-import extra/term_ui as ui
 import ./app { App }
-import ./desks { words }
-import ./helpers { day, notices_of, paid, week }
+import ./desks { Desk, words }
+import ./helpers { day, notices_of, paid }
 import ./model { Model, total }
-import ./notice { NoticeFile }
+import ./notice
 import ./stories { Story, When }
-import ./view
 
 // From the smallest terminal that README.md allows.
 type Columns = Int where 80 <= it <= 140
 type Rows = Int where 24 <= it <= 40
 
-fn screen(edit state: App, size: (Int, Int), keys: Str = "") -> Text {
-  var session = ui.Session.new(size)
-  session.send_keys(keys)
-  frame = session.render((edit provider) => with ui.View = edit provider {
-    view.show(edit state, (_, _) => panic("these tests mark nothing"))
-  })
-
-  frame.text()
-}
-
 // The words on each line between the nth border from the left and the next, where there are any.
-fn panel_lines(shown: Str, border: Size) -> List<List<Text>> {
-  shown.lines()
+fn Desk.panel_lines(self, border: Size) -> List<List<Text>> {
+  expect @saved.is_empty()  // Looking at the numbers marks nothing.
+  @frame.text()
+    .lines()
     .map(line => words(line.split_text("│").get(border) else ""))
     .filter(line => not line.is_empty())
     .map(line => line.words().map(word => copy word))
@@ -44,9 +34,9 @@ fn cents_in(word: Str) -> Int? {
 fn last_amount(line: [Text]) -> Int? { cents_in(try line.last_where(word => word.has('$'))) }
 
 // The notices come by way of their lines, so these tests go all the way from a file to the screen.
-fn app_at(story: Story, when: When) -> App {
+fn desk_at(story: Story, when: When, size: (Int, Int) = (80, 24)) -> Desk {
   file = notice.parse_file(story.notices().map(each => each.to_line()).join("\n"))
-  App.new(file, story.grace(), story.moment(when.tick()))
+  Desk.of(App.new(file, story.grace(), story.moment(when.tick())), size)
 }
 
 fn model_at(story: Story, when: When) -> Model {
@@ -67,9 +57,8 @@ test "the dashboard's amounts add up, and are the model's" (
 ) {
   set_time_limit(120s)
   business = model_at(story, when)
-  var state = app_at(story, when)
-  shown = screen(edit state, (size.0, size.1))
-  lines = panel_lines(shown, 1)
+  desk = desk_at(story, when, (size.0, size.1))
+  lines = desk.panel_lines(1)
   for index, (_, shares) in business.lines() {
     expect lines[index].join(" ").starts_with("{titles[index]} {shares.size} ")
     expect last_amount(lines[index]) == total(shares)
@@ -77,16 +66,17 @@ test "the dashboard's amounts add up, and are the model's" (
 
   amounts = lines[..7].filter_map(line => last_amount(line))
   expect amounts[..6].sum() == amounts[6]
-  expect shown.lines()[0].words().filter_map(word => cents_in(word))
+  expect desk.frame.text().lines()[0].words().filter_map(word => cents_in(word))
     == [amounts[6], amounts[1..6].sum()]
 }
 
 test "each earlier month's amounts and latest changes are the model's" (story: Story, when: When) {
   set_time_limit(120s)
   business = model_at(story, when)
-  var state = app_at(story, when)
+  var desk = desk_at(story, when)
   for months_ago in 1..business.month_count() {
-    lines = panel_lines(screen(edit state, (80, 24), "["), 1)
+    desk.press("[")
+    lines = desk.panel_lines(1)
     for index, (figure, shares) in business.lines(months_ago) {
       title = if figure is :closing { "Closing" } else { titles[index] }
       expect lines[index].join(" ").starts_with("{title} {shares.size} ")
@@ -102,8 +92,9 @@ test "each earlier month's amounts and latest changes are the model's" (story: S
 test "the trend's numbers are the model's" (story: Story, when: When, size: (Columns, Rows)) {
   set_time_limit(120s)
   months = model_at(story, when).trend().reversed()
-  var state = app_at(story, when)
-  lines = panel_lines(screen(edit state, (size.0, size.1), "m"), 1)
+  var desk = desk_at(story, when, (size.0, size.1))
+  desk.press("m")
+  lines = desk.panel_lines(1)
   expect lines.size == months.size + 2  // There's a heading, and a note about this month.
   for index, figures in months {
     [name, year, closing, net, subscribers, churn, retention] =
@@ -123,15 +114,14 @@ fn percentage(share: Int?) -> Text {
 test "the note of follow-ups to do leaves room for the amount" {
   (count, cents) = each((1000, 7900), (1, 8_333_333_333))
   notices = List.filled_by(count, id => notices_of("c{id}", [(0, paid(cents, 30)), (30, :failed)]))
-  var state = App.new(NoticeFile { notices: notices.flat_map(own => own) }, week, day(31))
-  expect last_amount(panel_lines(screen(edit state, (80, 24)), 1)[10]) == count * cents
+  desk = Desk.new(notices.flat_map(own => own), day(31))
+  expect last_amount(desk.panel_lines(1)[10]) == count * cents
 }
 
 test "the latest changes are the model's, as far as they fit" (story: Story, when: When) {
   set_time_limit(120s)
   business = model_at(story, when)
-  var state = app_at(story, when)
-  lines = panel_lines(screen(edit state, (80, 24)), 1)[titles.size..]
+  lines = desk_at(story, when).panel_lines(1)[titles.size..]
   changes = business.this_month().changes.sorted_by(change => business.now() - change.at)
   if changes.is_empty() { return }
 
@@ -146,7 +136,7 @@ test "the latest changes are the model's, as far as they fit" (story: Story, whe
 test "the grid's numbers are the model's" (story: Story, when: When) {
   set_time_limit(120s)
   business = model_at(story, when)
-  var state = app_at(story, when), expected = ""
+  var expected = ""
   for (figure, shares) in business.cells() {
     if figure is :joined(signup) {
       expected.add("\n{time.month_names[signup.month - 1][..3]} {signup.year}")
@@ -156,19 +146,18 @@ test "the grid's numbers are the model's" (story: Story, when: When) {
   }
 
   // The panel's first line is its heading, and a later one has its caption.
-  rows = panel_lines(screen(edit state, (80, 24)), 3)[1..].filter(line => not line.has("remain"))
+  rows = desk_at(story, when).panel_lines(3)[1..].filter(line => not line.has("remain"))
   expect rows.map(row => "\n" + row.join(" ")).join("") == expected
 }
 
 test "each list's amounts are the model's, and add up to its total" (story: Story, when: When) {
   set_time_limit(120s)
   business = model_at(story, when)
-  var state = app_at(story, when)
   for (figure, shares) in business.lines() + business.cells() {
-    state.open_figure(figure)
-
     // The screen is tall enough for every row, and the seven lines around them.
-    lines = panel_lines(screen(edit state, (80, max(shares.size + 7, 24))), 1)
+    var desk = desk_at(story, when, (80, max(shares.size + 7, 24)))
+    desk.open(figure)
+    lines = desk.panel_lines(1)
     (rows, footer) = (lines[1..lines.size - 1], lines[lines.size - 1])
     expect rows.size == shares.size
     expect rows.filter_map(row => last_amount(row)).sorted()
@@ -185,12 +174,10 @@ test "the changes in a person's history are the model's, and add up to what they
   business = model_at(story, when)
   for (figure, members) in business.cells().filter(((figure, _)) => figure is :joined(_)) {
     for index, member in members {
-      var state = app_at(story, when)
-      state.open_figure(figure)
-      lines = panel_lines(
-        screen(edit state, (80, 20 + 6 * story.drafts.size), "j".repeat(index) + "\r"),
-        1,
-      )
+      var desk = desk_at(story, when, (80, 20 + 6 * story.drafts.size))
+      desk.open(figure)
+      desk.press("j".repeat(index) + "\r")
+      lines = desk.panel_lines(1)
       shown = lines.filter_map(line => named_change(line))
       changes = business.months
         .flat_map(month => month.changes)
@@ -211,7 +198,8 @@ fn named_change(line: [Text]) -> (Text, Int)? {
 test "a list that scrolls to a wider amount shows all of it, and totals the rows out of sight" {
   notices = List.filled_by(30, id => notices_of("c{id}", [(0, paid(900, 30))])).flat_map(own => own)
     + notices_of("whale", [(0, paid(123_456_789, 30))])
-  var state = App.new(NoticeFile { notices }, week, day(1))
-  lines = panel_lines(screen(edit state, (80, 24), "\r" + "j".repeat(30)), 1)
+  var desk = Desk.new(notices, day(1))
+  desk.press("\r" + "j".repeat(30))
+  lines = desk.panel_lines(1)
   expect lines.last_items(2).map(line => last_amount(line) else 0) == [123_456_789, 123_483_789]
 }

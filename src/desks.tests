@@ -11,18 +11,19 @@ import ./view
 
 pub const up = "\x1b[A"
 pub const down = "\x1b[B"
+pub const right = "\x1b[C"
+pub const left = "\x1b[D"
 pub const escape = "\x1b"
 
 // The program on one screen. `saved` has the customer of each mark that was saved or taken back.
 pub data Desk { state: App, session: ui.Session, frame: tui.Frame, saved: List<Text> = [] }
 
 pub fn Desk.new(notices: List<Notice>, now: Moment = day(40)) -> Desk {
-  var desk = Desk {
-    state: App.new(NoticeFile { notices }, week, now),
-    session: ui.Session.new((80, 24), styles.theme),
-    frame: tui.Frame.new((80, 24)),
-  }
+  Desk.of(App.new(NoticeFile { notices }, week, now))
+}
 
+pub fn Desk.of(take state: App, size: (Int, Int) = (80, 24)) -> Desk {
+  var desk = Desk { state, session: ui.Session.new(size, styles.theme), frame: tui.Frame.new(size) }
   desk.press("")
   desk
 }
@@ -53,6 +54,8 @@ pub fn Desk.set_time(edit self, now: Moment) {
 }
 
 pub fn Desk.shows(self, text: Str) -> Bool { words(@frame.text()).contains(text) }
+
+pub fn Desk.selected_text(self) -> Text { words(ui.highlighted_text(@frame)) }
 
 // A screen's text without its borders, bars or padding.
 pub fn words(screen: Str) -> Text {

@@ -1,4 +1,4 @@
-import ./desks { Desk, down, escape, words }
+import ./desks { Desk, down, escape }
 import ./helpers { changed, notices_of, paid }
 import ./winter { midnight, pays, person, today }
 
@@ -8,7 +8,7 @@ fn after(keys: Str) -> Desk {
   desk
 }
 
-fn Desk.selected_month(self) -> Text { copy words(ui.highlighted_text(@frame)).first_bytes(8) }
+fn Desk.selected_month(self) -> Text { copy @selected_text().first_bytes(8) }
 
 test "m lists the months, newest first, with this one selected and unfinished" {
   desk = after("m")
