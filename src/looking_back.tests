@@ -3,13 +3,7 @@ import ./desks { Desk, escape }
 import ./follow_ups { FailedPayment }
 import ./helpers { yearly }
 import ./notice { Notice, NoticeFile, SkippedLine }
-import ./winter { midnight, pays, person, today }
-
-fn after(keys: Str) -> Desk {
-  var desk = Desk.new(winter.notices(), today())
-  desk.press(keys)
-  desk
-}
+import ./winter { desk_after, midnight, pays, person, today }
 
 // Nobody else signed up in October.
 fn without_ann_and_cy() -> List<Notice> {
@@ -17,7 +11,7 @@ fn without_ann_and_cy() -> List<Notice> {
 }
 
 test "[ shows December, and the rest of the screen says that it's about today" {
-  desk = after("[")
+  desk = desk_after("[")
   expect desk.shows(
     each(
       "December 2026",
@@ -51,19 +45,19 @@ test "Enter opens December's people, under a title that names it" {
     ),
     ("[kkkkkk\r", "Paying at the start of Dec 2026", "$79.00 c1 4 in all: $161.17"),
   )
-  desk = after(keys)
+  desk = desk_after(keys)
   expect desk.shows(title) and desk.shows(rows)
 }
 
 test "a closing lists the plan that someone had then" {
   switch = person("c3", "Cy", [("2027-01-01", :changed(yearly(12_000)))])
-  var desk = after("[\r")
+  var desk = desk_after("[\r")
   desk.set_notices(winter.notices() + switch)
   expect desk.shows("Cy Monthly paid until 20 Jan 2027 $29.00")
 }
 
 test "follow-ups stay about today, and Escape goes back a step at a time" {
-  var desk = after("[pf")
+  var desk = desk_after("[pf")
   expect desk.shows("Failed payments, as of today") and desk.shows("3 Jan done c4 1 in all")
   expect desk.state.is_followed_up(FailedPayment { customer: "c4", at: midnight("2027-01-03") })
   desk.press("\r")
@@ -85,16 +79,16 @@ test "[ and ] stop at either end" {
     ("[]]]", "January 2027"),
     ("]]][", "December 2026"),
   )
-  expect after(keys).shows(month)
+  expect desk_after(keys).shows(month)
 }
 
 test "[ and ] do nothing in a list, a history or the trend" {
-  expect "{after(each("[\r", "[\r\r", "[m") + each("[", "]")).state.report.shown_month}"
+  expect "{desk_after(each("[\r", "[\r\r", "[m") + each("[", "]")).state.report.shown_month}"
     == "2026-12"
 }
 
 test "when October is lost its list closes, and the dashboard returns to this month for good" {
-  var desk = after("[[[[[")
+  var desk = desk_after("[[[[[")
   expect desk.shows("Opening 0 $0.00") and desk.shows("Closing 2 $33.17")
   desk.press("\r")
   expect desk.shows("Ann Yearly paid until 10 Oct 2027 $24.17")
@@ -107,13 +101,13 @@ test "when October is lost its list closes, and the dashboard returns to this mo
 }
 
 test "a list about today stays open when the month is lost" {
-  var desk = after("[[[p")
+  var desk = desk_after("[[[p")
   desk.set_notices(without_ann_and_cy())
   expect desk.shows("3 Jan to do c4 1 in all")
 }
 
 test "a history stays open when the month is lost, though the list behind it closes" {
-  var desk = after("[[[\rj\r")
+  var desk = desk_after("[[[\rj\r")
   desk.set_notices(winter.notices().filter(each => each.at >= midnight("2026-11-01")))
   expect desk.shows("Cy c3 $29.00 a month")
   desk.press(escape)
@@ -121,10 +115,10 @@ test "a history stays open when the month is lost, though the list behind it clo
 }
 
 test "a late notice corrects November, which is still shown" {
-  expect after("[[k\r").shows("Cy Monthly 12 Nov payment never came -$9.00 c3 1 in all")
-  expect after("[[kkkk\r").shows("Cy Monthly 20 Nov $0.00 to $29.00 +$29.00 c3 1 in all")
+  expect desk_after("[[k\r").shows("Cy Monthly 12 Nov payment never came -$9.00 c3 1 in all")
+  expect desk_after("[[kkkk\r").shows("Cy Monthly 20 Nov $0.00 to $29.00 +$29.00 c3 1 in all")
 
-  var desk = after("[[")
+  var desk = desk_after("[[")
   desk.set_notices(winter.notices() + person("c3", "Cy", [("2026-11-05", pays(900, "2026-12-05"))]))
   expect desk.shows("November 2026") and desk.shows("Closing 4 $161.17")
   expect desk.shows("Departures 0 $0.00") and desk.shows("Returns 0 $0.00")
@@ -132,13 +126,13 @@ test "a late notice corrects November, which is still shown" {
 }
 
 test "December stays chosen as February begins" {
-  var desk = after("[")
+  var desk = desk_after("[")
   desk.set_time(midnight("2027-02-01"))
   expect desk.shows("December 2026") and desk.shows("Closing 4 $111.17")
 }
 
 test "someone who is viewing this month moves on with the clock, however they came to it" {
-  var desk = after(each("", "[]", "[{escape}"))
+  var desk = desk_after(each("", "[]", "[{escape}"))
   desk.set_time(midnight("2027-02-01"))
   expect desk.shows("February 2027")
   desk.press("[")
@@ -147,7 +141,7 @@ test "someone who is viewing this month moves on with the clock, however they ca
 
 test "a clock that's set back closes a month's list only if the month hasn't begun" {
   (date, expected) = each(("2026-12-31", "Paying now"), ("2026-11-30", "November 2026"))
-  var desk = after("[\r")
+  var desk = desk_after("[\r")
   desk.set_time(midnight(date))
   expect desk.shows(expected)
 }
@@ -159,7 +153,7 @@ test "a quiet month says so" {
 }
 
 test "every key is named at 80 by 24, even with skipped lines" {
-  var desk = after("")
+  var desk = desk_after("")
   skipped = [SkippedLine { number: 1, reason: "oops" }]
   desk.state.set_notices(NoticeFile { notices: winter.notices(), skipped }, today())
   desk.press("[")

@@ -1,17 +1,11 @@
 import ./desks { Desk, down, escape }
 import ./helpers { changed, notices_of, paid }
-import ./winter { midnight, pays, person, today }
-
-fn after(keys: Str) -> Desk {
-  var desk = Desk.new(winter.notices(), today())
-  desk.press(keys)
-  desk
-}
+import ./winter { desk_after, midnight, pays, person }
 
 fn Desk.selected_month(self) -> Text { copy @selected_text().first_bytes(8) }
 
 test "m lists the months, newest first, with this one selected and unfinished" {
-  desk = after("m")
+  desk = desk_after("m")
   expect desk.shows(
     "Month Closing Net change Subscribers Churn Retention "
       + "Jan 2027* $82.17 -$29.00 3 25.0% 73.9% "
@@ -24,13 +18,13 @@ test "m lists the months, newest first, with this one selected and unfinished" {
 }
 
 test "each bar is in proportion to its closing revenue" {
-  lengths = after("m").frame.text().lines()[3..7].map(line => line.count("█"))
+  lengths = desk_after("m").frame.text().lines()[3..7].map(line => line.count("█"))
   expect lengths[2] == 20  // That is all the room that the other columns leave.
   expect lengths == [8217, 11_117, 16_117, 3317].map(cents => cents * lengths[2] / 16_117)
 }
 
 test "Enter shows the selected month, and Escape leaves the shown one alone" {
-  var desk = after("m{each(down, "jjk", "kkj")}\r")
+  var desk = desk_after("m{each(down, "jjk", "kkj")}\r")
   expect desk.shows("December 2026") and desk.shows("Closing 4 $111.17")
   desk.press("m")
   expect desk.selected_month() == "Dec 2026"
@@ -39,21 +33,21 @@ test "Enter shows the selected month, and Escape leaves the shown one alone" {
 }
 
 test "this month still moves on with the clock after it's chosen in the table" {
-  var desk = after("[mk\r")
+  var desk = desk_after("[mk\r")
   desk.set_time(midnight("2027-02-01"))
   expect desk.shows("February 2027")
 }
 
 test "the table follows the clock, and the selection stays with its month" {
   (keys, month) = each(("m", "Jan 2027"), ("mj", "Dec 2026"))
-  var desk = after(keys)
+  var desk = desk_after(keys)
   desk.set_time(midnight("2027-02-01"))
   expect desk.shows("Feb 2027* $24.17 $0.00 1 0.0% 100.0% Jan 2027 $24.17 -$87.00 1 75.0% 21.7%")
   expect desk.selected_month() == month
 }
 
 test "a late notice corrects the table" {
-  var desk = after("mj")
+  var desk = desk_after("mj")
   desk.set_notices(
     winter.notices() + person("c6", "Flo", [("2026-09-01", pays(500, "2026-10-01"))])
   )
@@ -63,7 +57,7 @@ test "a late notice corrects the table" {
 
 test "when the selected month is lost, the dashboard's is selected" {
   (keys, month) = each(("[mjj", "Dec 2026"), ("[[[m", "Jan 2027"))
-  var desk = after(keys)
+  var desk = desk_after(keys)
   desk.set_notices(winter.notices().filter(each => each.at >= midnight("2026-11-01")))
   expect desk.selected_month() == month and not desk.shows("Oct 2026")
 }

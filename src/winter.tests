@@ -1,5 +1,6 @@
 // The owner's example of a business, which runs from October 2026 to January 2027.
 import time
+import ./desks { Desk }
 import ./helpers { monthly, yearly }
 import ./notice { Event, Notice }
 import ./plan { Cents }
@@ -35,4 +36,10 @@ pub fn notices() -> List<Notice> {
     ("2026-12-16", :canceled),
   ])
   ann + bob + cy + di + ed
+}
+
+pub fn desk_after(keys: Str) -> Desk {
+  var desk = Desk.new(notices(), today())
+  desk.press(keys)
+  desk
 }
