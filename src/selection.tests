@@ -180,8 +180,7 @@ test "only a key selects someone, and f and Enter act on nobody else" (
 ) {
   set_time_limit(120s)
   var situations = start, desk = Desk.new(notices_for(start))
-  desk.state.open_figure(figure_of(list))
-  desk.press("")
+  desk.open(figure_of(list))
   var chosen: Name? = desk.names().first(), position = 0, opened: Text? = none
   for happening in happenings.first_items(40) {
     desk.saved.clear()
@@ -191,10 +190,7 @@ test "only a key selects someone, and f and Enter act on nobody else" (
         desk.set_notices(notices_for(situations))
         if situation is :absent and opened == seated[seat] { opened = none }
       }
-      :set_day(today) => {
-        desk.state.set_time(day(today))
-        desk.press("")
-      }
+      :set_day(today) => desk.set_time(day(today))
       :move(press) => {
         desk.press(press.keys)
         names = desk.names()

@@ -1,5 +1,5 @@
 import ./ann
-import ./desks { Desk, down, left, right, up }
+import ./desks { Desk, down, escape, left, right, up }
 import ./helpers { changed, day, notices_of, paid, trial, yearly }
 import ./notice { Notice, NoticeFile }
 import ./stories { Story, When }
@@ -17,7 +17,7 @@ fn example() -> Desk {
 }
 
 test "the dashboard explains the month" {
-  var desk = example()
+  desk = example()
   expected = each(
     "$64.33 a month +$9.00 this month 10 Mar 1970 00:00:00 UTC",
     "Opening 4 $55.33",
@@ -45,7 +45,7 @@ test "the clock alone ends a grace period" {
 }
 
 test "an empty file has a dashboard too" {
-  var desk = Desk.new([], day(0))
+  desk = Desk.new([], day(0))
   expect desk.shows("Nothing has changed this month.")
 }
 
@@ -114,7 +114,7 @@ test "Escape goes back to the same number" {
   desk.press("k\r" + left)
   expect desk.selected_text() == "Departures 1"
   desk.press("\r")
-  desk.press("\x1b")
+  desk.press(escape)
   expect desk.selected_text() == "Departures 1"
 }
 
@@ -136,7 +136,7 @@ test "Enter on a person opens their history, newest first" {
       + "1 Feb 1970 00:00 Renewal fell due "
       + "1 Jan 1970 00:00 Paid for Monthly $9.00/month until 1 Feb signup +$9.00 1970"
   )
-  desk.press("\x1b")
+  desk.press(escape)
   expect desk.selected_text().starts_with("ed")
 }
 
