@@ -34,6 +34,16 @@ proof fn a_term_keeps_the_grace_that_is_owed(notices: [Notice], payment: Notice,
       if not ends_year(last, furthest_payment(in_effect(before, now))) {
         prove every each in in_effect(before, now) { not cuts_grace_short(each, payment, now) }
       }
+
+      // A refund of a later payment puts back a priced period that covers this one.
+      if last.event is :refunded and counted.has(payment) and paid_until(payment) is some(until) {
+        prove left_by_refund(before, now).has(payment) and last.at < until
+        prove replayed(before, now).earlier_period is some(earlier)
+            and earlier.until >= until
+            and earlier.plan.cents > 0 by {
+          both_periods_have_their_newest_plans(before, now)
+        }
+      }
     }
   }
 }
